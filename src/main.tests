@@ -1,6 +1,6 @@
 // These tests run the real server on a simulated network, disk and clock, which starts on
 // 2027-03-01 just after 09:00 UTC.
-import server/scenarios { TestClient, anonymous, as_user, kill, start, stored_rows }
+import server/scenarios { TestClient, anonymous, as_user, kill, start }
 
 with scenarios
 
@@ -20,7 +20,7 @@ test "staff can add a home, and it survives a crash" {
     expect staff().post("/homes", household).text_at("household.name") == "Okafor"
     kill()
     start([])
-    expect stored_rows("homes").size == 1
+    expect staff().get("/homes").text_at("items.0.household.children.0.born") == "2020-05-01"
   })
 }
 
@@ -33,5 +33,31 @@ test "a household that makes no sense is refused" {
       `{"name":"Okafor","kids":[]}`,
     )
     expect staff().post("/homes", household).status() == 400
+  })
+}
+
+fn add_home(household: Str) -> Text { staff().post("/homes", household).text_at("id") }
+
+test "a change to a household keeps what it doesn't mention" {
+  with_server(() => {
+    home = add_home(`{"name":"Okafor","children":[{"born":"2020-05-01"}]}`)
+    expect staff().patch("/homes/{home}", `{"separate_rooms":2}`).status() == 200
+    expect staff().patch("/homes/{home}", `{"separate_rooms":-2}`).status() == 400
+    shown = staff("bob").get("/homes/{home}")
+    expect shown.int_at("household.separate_rooms") == 2
+    expect shown.int_at("household.children.size") == 1
+  })
+}
+
+test "homes are listed in pages, and can be removed" {
+  with_server(() => {
+    ids = List.filled_by(3, _ => add_home(`{"name":"Okafor"}`))
+    first = staff().get("/homes?limit=2")
+    second = staff().get("/homes?limit=2&from={first.text_at("next")}")
+    expect first.int_at("items.size") == 2 and second.text_at("items.0.id") == ids[2]
+    expect second.json_at("next") == "null"
+    expect staff().delete("/homes/{ids[0]}").status() == 204
+    expect staff().delete("/homes/{ids[0]}").status() == 404
+    expect staff().get("/homes/{ids[0]}").status() == 404
   })
 }
