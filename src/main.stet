@@ -8,11 +8,13 @@ import server/auth
 import server/config
 import server/http
 import server/saved_state
+import ./animal_routes
 import ./home_routes
 import ./state { database }
 
 fn add_routes(edit router: http.Router<Text>) {
   home_routes.add_routes(edit router)
+  animal_routes.add_routes(edit router)
   router.health("/healthz", () => true)
 }
 

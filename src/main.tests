@@ -1,5 +1,6 @@
 // These tests run the real server on a simulated network, disk and clock, which starts on
 // 2027-03-01 just after 09:00 UTC.
+import json
 import server/scenarios { TestClient, anonymous, as_user, kill, start }
 
 with scenarios
@@ -31,6 +32,7 @@ test "a household that makes no sense is refused" {
       `{"name":"Okafor","separate_rooms":-1}`,
       `{"name":"Okafor","children":[{"born":"2020-02-30"}]}`,
       `{"name":"Okafor","kids":[]}`,
+      `{"name":"Okafor","pets":[{"name":"Rex","species":"dog"}]}`,
     )
     expect staff().post("/homes", household).status() == 400
   })
@@ -59,5 +61,36 @@ test "homes are listed in pages, and can be removed" {
     expect staff().delete("/homes/{ids[0]}").status() == 204
     expect staff().delete("/homes/{ids[0]}").status() == 404
     expect staff().get("/homes/{ids[0]}").status() == 404
+  })
+}
+
+fn add_animal(species: Str, size: Str = "small", restrictions: Str = `{}`) -> Text {
+  profile = json.object().put("name", "a {species}").put("species", species).put("size", size)
+  body = profile.put("restrictions", json.parse(restrictions).root().tree()).finish()
+  staff().post("/animals", body).text_at("id")
+}
+
+test "a new restriction is added to an animal's others, and the animal can be removed" {
+  with_server(() => {
+    cat = add_animal("cat", restrictions: `{"not_with":[{"species":"dog"}]}`)
+    expect staff().patch("/animals/{cat}", `{"restrictions":{"min_child_age":8}}`).status() == 200
+    shown = staff().get("/animals/{cat}")
+    expect shown.int_at("profile.restrictions.min_child_age") == 8
+    expect shown.json_at("profile.restrictions.not_with.0.sizes") == `["small","medium","large"]`
+    expect staff().get("/animals").text_at("items.0.id") == cat
+    expect staff().delete("/animals/{cat}").status() == 204
+    expect staff().get("/animals/{cat}").status() == 404
+  })
+}
+
+test "a restriction that's misspelled or means nothing is refused, and not ignored" {
+  with_server(() => {
+    change = each(
+      `{"restrictions":{"notwith":[{"species":"dog"}]}}`,
+      `{"restrictions":{"not_with":[{"species":"dogs"}]}}`,
+      `{"restrictions":{"not_with":[{"species":"dog","sizes":[]}]}}`,
+      `{"restrictions":{"min_child_age":19}}`,
+    )
+    expect staff().patch("/animals/{add_animal("cat")}", change).status() == 400
   })
 }

@@ -1,9 +1,14 @@
 // The stored data, and the rules that every change to it follows.
 import server/saved_state { Tx }
 import server/store
+import ./animals { Animal }
 import ./homes { Home }
 
-pub type State { pub homes: store.Table<Text, Home> = store.Table() }
+pub type State {
+  pub homes: store.Table<Text, Home> = store.Table(),
+  pub animals: store.Table<Text, Animal> = store.Table(),
+}
+
 pub State is store.Tables
 
 pub const database = saved_state.Database<State>.new()
@@ -11,6 +16,6 @@ pub const database = saved_state.Database<State>.new()
 pub State is saved_state.Stored {
   fn rules(_before: State, after: State, edit _tx: Tx) {
     // A new table won't compile until it's listed here. Give it a rule, or write `name: _`.
-    State { homes: _ } = after
+    State { homes: _, animals: _ } = after
   }
 }

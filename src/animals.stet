@@ -1,0 +1,53 @@
+// What staff record about an animal, and which animals can live together.
+import json { Json }
+
+pub type Name = Text
+  where not it.is_blank() and it.char_count() <= 100, "must have 1 to 100 characters"
+
+pub type Species = dog | cat | rabbit | rodent | ferret | bird | reptile
+pub type BodySize = small | medium | large
+
+// Care that a home has to be approved to give.
+pub type Need = medication | bottle_feeding | recovery | pregnancy | mobility | behavior
+pub type Needs = List<Need> where it.size <= 20, "must list at most 20 needs"
+
+pub data Kind is Json { species: Species, size: BodySize }
+
+pub type BodySizes = List<BodySize> where 1 <= it.size <= 3, "must list 1 to 3 sizes"
+
+// Some sizes of one species, such as large dogs.
+pub data Group is Json { species: Species, sizes: BodySizes = [:small, :medium, :large] }
+pub type Groups = List<Group> where it.size <= 30, "must list at most 30 groups"
+
+// 18 means a home with no children.
+pub type ChildAge = Int where 0 <= it <= 18
+
+pub data Restrictions is Json {
+  not_with: Groups = [],
+  only_animal: Bool = false,
+  separate_room: Bool = false,
+  min_child_age: ChildAge = 0,
+}
+
+// Describes one of the shelter's animals, or a pet that lives in a foster home.
+pub data Profile is Json {
+  name: Name,
+  species: Species,
+  size: BodySize,
+  needs: Needs = [],
+  restrictions: Restrictions = Restrictions {},
+}
+
+// One of the shelter's animals.
+pub data Animal { profile: Profile }
+
+pub fn Profile.kind(self) -> Kind { Kind { species: @species, size: @size } }
+
+pub fn includes(groups: [Group], kind: Kind) -> Bool {
+  groups.any(group => group.species == kind.species and group.sizes.has(kind.size))
+}
+
+// This is one direction only. Two animals can share a home if each tolerates the other.
+pub fn Profile.tolerates(self, kind: Kind) -> Bool {
+  not @restrictions.only_animal and not includes(@restrictions.not_with, kind)
+}
