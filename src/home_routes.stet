@@ -3,7 +3,8 @@ import error
 import json { Json }
 import server/http { Created, Reply, Request, Response, SignedIn }
 import server/verbs { Verbs }
-import ./homes { Home, Household }
+import ./homes { Home, Household, Status }
+import ./inspections { Inspection, Notes, Outcome }
 import ./paging { Page, Wanted }
 import ./state { database }
 
@@ -13,22 +14,28 @@ pub fn add_routes(edit router: http.Router<Text>) {
   router.write("POST /homes", add)
   router.write("PATCH /homes/:id", change)
   router.write("DELETE /homes/:id", remove)
+  router.read("GET /homes/:id/inspections", list_inspections)
+  router.write("POST /homes/:id/inspections", add_inspection)
 }
 
-data HomeView is Json { id: Text, household: Household }
+data HomeView is Json { id: Text, household: Household, status: Status }
 
-fn view_of(id: Str, home: Home) -> HomeView { HomeView { id, household: home.household } }
+fn view_of(id: Str, home: Home, now: Moment) -> HomeView {
+  HomeView { id, household: home.household, status: home.status(now) }
+}
 
 fn list(_: SignedIn<Text>, request: Request, wanted: Wanted) -> Page<HomeView> {
+  now = Clock.now()
   database.read(request, state => {
     Page.of(
-      state.homes.all().page(wanted.from, wanted.limit, (id, home) => some(view_of(id, home)))
+      state.homes.all().page(wanted.from, wanted.limit, (id, home) => some(view_of(id, home, now)))
     )
   })
 }
 
 fn show(_: SignedIn<Text>, request: Request, id: Str) -> HomeView {
-  database.read(request, state => view_of(id, error.found(state.homes.get(id))))
+  now = Clock.now()
+  database.read(request, state => view_of(id, error.found(state.homes.get(id)), now))
 }
 
 fn add(staff: SignedIn<Text>, request: Request, household: Household) -> Response {
@@ -36,7 +43,7 @@ fn add(staff: SignedIn<Text>, request: Request, household: Household) -> Respons
     id = tx.new_id()
     home = Home { household }
     state.homes.insert(id, home)
-    Created(view_of(id, home)).respond()
+    Created(view_of(id, home, tx.now)).respond()
   })
 }
 
@@ -47,11 +54,11 @@ fn change(
   id: Str,
   patch: http.Patch<Household>,
 ) -> Response {
-  database.write(request, staff, (state, _) => {
+  database.write(request, staff, (state, tx) => {
     var home = error.found(state.homes.get(id))
     home.household = patch.applied_to(home.household)
     state.homes.put(id, home)
-    http.json_of(200, view_of(id, home))
+    http.json_of(200, view_of(id, home, tx.now))
   })
 }
 
@@ -59,6 +66,51 @@ fn remove(staff: SignedIn<Text>, request: Request, id: Str) -> Response {
   database.write(request, staff, (state, _) => {
     if not state.homes.has(id) { fail error.not_found() }
     state.homes.remove(id)
+    _ = state.inspections.remove_range(:under(id))
     http.empty(204)
+  })
+}
+
+// The latest comes first.
+fn list_inspections(
+  _: SignedIn<Text>,
+  request: Request,
+  id: Str,
+  wanted: Wanted,
+) -> Page<Inspection> {
+  database.read(request, state => {
+    if not state.homes.has(id) { fail error.not_found() }
+    rows = state.inspections.all().under(id).reversed()
+    Page.of(rows.page(wanted.from, wanted.limit, (_, inspection) => some(copy inspection)))
+  })
+}
+
+data Report is Json { inspected_at: Moment? = none, outcome: Outcome, notes: Notes = "" }
+
+fn add_inspection(staff: SignedIn<Text>, request: Request, id: Str, report: Report) -> Response {
+  database.write(request, staff, (state, tx) => {
+    var home = error.found(state.homes.get(id))
+    inspected_at = report.inspected_at else tx.now
+
+    // A mistyped year would otherwise outrank every real inspection until it came.
+    if inspected_at > tx.now {
+      fail error.bad_request("An inspection can't be in the future.", code: "in_the_future")
+    }
+
+    if report.outcome is :passed(grant) and grant.lapses_at <= inspected_at {
+      fail error.bad_request("An inspection has to lapse after it's made.", code: "lapses_too_soon")
+    }
+
+    inspection = Inspection {
+      inspected_at,
+      recorded_by: tx.user_id,
+      outcome: report.outcome,
+      notes: report.notes,
+    }
+
+    state.inspections.insert((id, inspected_at, tx.new_id()), inspection)
+    home.record(inspection)
+    state.homes.put(id, home)
+    Created(view_of(id, home, tx.now)).respond()
   })
 }

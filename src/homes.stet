@@ -2,6 +2,7 @@
 import json { Json }
 import time
 import ./animals { Name, Profile }
+import ./inspections { Inspection }
 
 pub type RoomCount = Int where 0 <= it <= 100
 
@@ -17,4 +18,30 @@ pub data Household is Json {
   pets: Pets = [],
 }
 
-pub data Home { household: Household }
+// `inspection` is the latest one, and the only one that counts.
+pub data Home { household: Household, inspection: Inspection? = none }
+
+// An old report that's entered late doesn't displace a newer one. Of two with the same time, the
+// one that's entered second is a correction.
+pub fn Home.record(edit self, inspection: Inspection) {
+  claim @household == old @household
+  claim if old @inspection is some(newer) and newer.inspected_at > inspection.inspected_at {
+    @inspection == some(newer)
+  } else {
+    @inspection == some(inspection)
+  }
+
+  if @inspection is some(latest) and latest.inspected_at > inspection.inspected_at { return }
+  @inspection = inspection
+}
+
+pub type Status = approved | not_inspected | failed_inspection | lapsed
+
+// A lapse is worked out from the time on each use, so no job has to run for it to take effect.
+pub fn Home.status(self, now: Moment) -> Status {
+  match @inspection?.outcome {
+    none => :not_inspected
+    some(:failed) => :failed_inspection
+    some(:passed(grant)) => if now < grant.lapses_at { :approved } else { :lapsed }
+  }
+}

@@ -1,7 +1,7 @@
 // These tests run the real server on a simulated network, disk and clock, which starts on
 // 2027-03-01 just after 09:00 UTC.
 import json
-import server/scenarios { TestClient, anonymous, as_user, kill, start }
+import server/scenarios { Reply, TestClient, anonymous, as_user, kill, start, stored_rows, wait }
 
 with scenarios
 
@@ -92,5 +92,66 @@ test "a restriction that's misspelled or means nothing is refused, and not ignor
       `{"restrictions":{"min_child_age":19}}`,
     )
     expect staff().patch("/animals/{add_animal("cat")}", change).status() == 400
+  })
+}
+
+const failed = `{"result":"failed"}`
+
+// An outcome that approves cats and dogs.
+fn passed(places: Int = 2, lapses_at: Str = "2028-03-01T00:00:00Z") -> Text {
+  accepts = json.parse(`[{"species":"cat"},{"species":"dog"}]`).root().tree()
+  json.object()
+    .put("result", "passed")
+    .put("lapses_at", lapses_at)
+    .put("places", places)
+    .put("accepts", accepts)
+    .finish()
+}
+
+fn inspect(home: Str, outcome: Str, at: Str? = none) -> Reply {
+  var report = json.object().put("outcome", json.parse(outcome).root().tree())
+  if at is some(time) { report = report.put("inspected_at", time) }
+  staff().post("/homes/{home}/inspections", report.finish())
+}
+
+fn status_of(home: Str) -> Text { staff().get("/homes/{home}").text_at("status") }
+
+test "a home is approved from its inspection until that lapses" {
+  with_server(() => {
+    home = add_home(`{"name":"Okafor"}`)
+    expect status_of(home) == "not_inspected"
+    expect inspect(home, passed(lapses_at: "2027-03-01T11:00:00Z")).status() == 201
+    wait(1h)
+    expect status_of(home) == "approved"
+    wait(1h)
+    expect status_of(home) == "lapsed"
+  })
+}
+
+test "the latest inspection counts, in whatever order they're entered" {
+  with_server(() => {
+    home = add_home(`{"name":"Okafor"}`)
+    _ = inspect(home, failed, "2027-02-01T10:00:00Z")
+    _ = inspect(home, passed(), "2027-01-01T10:00:00Z")
+    expect status_of(home) == "failed_inspection"
+    _ = inspect(home, passed(places: 3), "2027-02-01T10:00:00Z")  // a correction
+    expect status_of(home) == "approved"
+
+    history = staff().get("/homes/{home}/inspections")
+    expect history.int_at("items.size") == 3 and history.int_at("items.0.outcome.places") == 3
+    expect history.text_at("items.2.recorded_by") == "ann"
+    _ = staff().delete("/homes/{home}")
+    expect stored_rows("inspections").is_empty()
+  })
+}
+
+test "an inspection with impossible times is refused" {
+  with_server(() => {
+    home = add_home(`{"name":"Okafor"}`)
+    expect inspect(home, passed(), "2028-01-01T10:00:00Z").text_at("error") == "in_the_future"
+    expect inspect(home, passed(lapses_at: "2027-01-01T00:00:00Z")).text_at("error")
+      == "lapses_too_soon"
+    expect inspect("nowhere", passed()).status() == 404
+    expect status_of(home) == "not_inspected"
   })
 }
