@@ -18,6 +18,23 @@ pub data Household is Json {
   pets: Pets = [],
 }
 
+// A baby who's on the way counts as 0. A birthday on February 29 comes on March 1 in other years.
+fn Child.age(self, today: time.Date) -> Int {
+  is_before_birthday = (today.month, today.day) < (@born.month, @born.day)
+  max(today.year - @born.year - if is_before_birthday { 1 } else { 0 }, 0)
+}
+
+pub fn Household.youngest_age(self, today: time.Date) -> Int? {
+  @children.map(child => child.age(today)).min()
+}
+
+// This is negative if the household has lost a room that was in use.
+pub fn Household.spare_rooms(self, fosters: [Profile]) -> Int {
+  @separate_rooms
+    - @pets.count(pet => pet.restrictions.separate_room)
+    - fosters.count(foster => foster.restrictions.separate_room)
+}
+
 // `inspection` is the latest one, and the only one that counts.
 pub data Home { household: Household, inspection: Inspection? = none }
 
@@ -42,6 +59,6 @@ pub fn Home.status(self, now: Moment) -> Status {
   match @inspection?.outcome {
     none => :not_inspected
     some(:failed) => :failed_inspection
-    some(:passed(grant)) => if now < grant.lapses_at { :approved } else { :lapsed }
+    some(:passed(grant)) => if grant.has_lapsed(now) { :lapsed } else { :approved }
   }
 }

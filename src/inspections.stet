@@ -8,6 +8,8 @@ pub type Notes = Text where it.char_count() <= 4_000, "must have at most 4,000 c
 // What a home that passed is approved for. `places` counts fostered animals, and not its own pets.
 pub data Grant { lapses_at: Moment, places: Places, accepts: Groups, needs: Needs = [] }
 
+pub fn Grant.has_lapsed(self, now: Moment) -> Bool { now >= @lapses_at }
+
 pub type Outcome = passed(Grant) | failed
 pub Outcome is Json { tag = :member("result") }
 

@@ -1,0 +1,87 @@
+// Decides whether an animal fits in a home, and says why not.
+import json { Json }
+import time
+import ./animals { Need, Profile, includes }
+import ./homes { Home }
+import ./safety
+
+pub data Unmet { need: Need }
+pub data Resident { name: Text, is_pet: Bool }
+
+pub type Obstacle =
+  | not_inspected
+  | failed_inspection
+  | lapsed
+  | kind_not_approved
+  | need_not_approved(Unmet)
+  | child_too_young
+  | cannot_live_with(Resident)
+  | not_tolerated_by(Resident)
+  | full
+  | no_separate_room
+
+pub Obstacle is Json { tag = :member("reason") }
+
+// Returns everything that keeps the animal out of a home whose other fostered animals are
+// `fosters`.
+pub fn obstacles(home: Home, fosters: [Profile], animal: Profile, now: Moment) -> List<Obstacle> {
+  claim result.is_empty() == safety.fits(home, fosters, animal, now)
+
+  hazards(home, fosters, animal, now) + shortages(home, fosters, animal)
+}
+
+// Returns the obstacles that aren't just a lack of room.
+pub fn hazards(home: Home, fosters: [Profile], animal: Profile, now: Moment) -> List<Obstacle> {
+  claim result.is_empty() == safety.is_safe(home, fosters, animal, now)
+
+  var found = gaps_in_inspection(home, animal, now)
+  if home.household.youngest_age(time.date(now)) is some(age)
+      and age < animal.restrictions.min_child_age {
+    found.push(:child_too_young)
+  }
+
+  found
+    + clashes(animal, home.household.pets, are_pets: true)
+    + clashes(animal, fosters, are_pets: false)
+}
+
+fn gaps_in_inspection(home: Home, animal: Profile, now: Moment) -> List<Obstacle> {
+  claim result.is_empty() == safety.is_covered(home, animal, now)
+
+  inspection = home.inspection else return [:not_inspected]
+  :passed(grant) = inspection.outcome else return [:failed_inspection]
+  var found = List<Obstacle>()
+  if grant.has_lapsed(now) { found.push(:lapsed) }
+  if not includes(grant.accepts, animal.kind()) { found.push(:kind_not_approved) }
+  for need in animal.needs {
+    if not grant.needs.has(need) { found.push(:need_not_approved(Unmet { need })) }
+  }
+
+  found
+}
+
+fn clashes(animal: Profile, others: [Profile], are_pets: Bool) -> List<Obstacle> {
+  claim result.is_empty() == every other in others { safety.get_along(animal, other) }
+
+  var found = List<Obstacle>()
+  for other in others {
+    resident = Resident { name: other.name, is_pet: are_pets }
+    if not animal.tolerates(other.kind()) { found.push(:cannot_live_with(resident)) }
+    if not other.tolerates(animal.kind()) { found.push(:not_tolerated_by(resident)) }
+  }
+
+  found
+}
+
+fn shortages(home: Home, fosters: [Profile], animal: Profile) -> List<Obstacle> {
+  var found = List<Obstacle>()
+  if home.inspection?.outcome is some(:passed(grant)) and fosters.size >= grant.places {
+    found.push(:full)
+  }
+
+  if animal.restrictions.separate_room and home.household.spare_rooms(fosters) <= 0 {
+    found.push(:no_separate_room)
+  }
+
+  found
+}

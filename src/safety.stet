@@ -1,0 +1,60 @@
+// When an animal may live in a home, for claims alone. It calls none of the code that it judges, so
+// that one slip can't change both.
+import time
+import ./animals { Group, Profile }
+import ./homes { Home, Household }
+
+pub spec fn is_listed(groups: [Group], animal: Profile) -> Bool {
+  any group in groups {
+    group.species == animal.species and group.sizes.has(animal.size)
+  }
+}
+
+pub spec fn objects_to(animal: Profile, other: Profile) -> Bool {
+  animal.restrictions.only_animal or is_listed(animal.restrictions.not_with, other)
+}
+
+pub spec fn get_along(a: Profile, b: Profile) -> Bool {
+  not objects_to(a, b) and not objects_to(b, a)
+}
+
+// Every child is at least 0, even one who isn't born yet.
+pub spec fn is_at_least(years: Int, born: time.Date, today: time.Date) -> Bool {
+  years <= 0
+    or (born.year + years) * 10_000 + born.month * 100 + born.day
+      <= today.year * 10_000 + today.month * 100 + today.day
+}
+
+pub spec fn is_covered(home: Home, animal: Profile, now: Moment) -> Bool {
+  home.inspection?.outcome is some(:passed(grant))
+    and now < grant.lapses_at
+    and is_listed(grant.accepts, animal)
+    and every need in animal.needs { grant.needs.has(need) }
+}
+
+pub spec fn suits_children(household: Household, animal: Profile, today: time.Date) -> Bool {
+  every child in household.children {
+    is_at_least(animal.restrictions.min_child_age, child.born, today)
+  }
+}
+
+// `fosters` are the shelter's other animals in the home.
+pub spec fn is_safe(home: Home, fosters: [Profile], animal: Profile, now: Moment) -> Bool {
+  is_covered(home, animal, now)
+    and suits_children(home.household, animal, time.date(now))
+    and every pet in home.household.pets { get_along(animal, pet) }
+    and every foster in fosters { get_along(animal, foster) }
+}
+
+pub spec fn has_room(home: Home, fosters: [Profile], animal: Profile) -> Bool {
+  rooms_in_use = home.household.pets.count(pet => pet.restrictions.separate_room)
+    + fosters.count(foster => foster.restrictions.separate_room)
+
+  home.inspection?.outcome is some(:passed(grant))
+    and fosters.size < grant.places
+    and (not animal.restrictions.separate_room or rooms_in_use < home.household.separate_rooms)
+}
+
+pub spec fn fits(home: Home, fosters: [Profile], animal: Profile, now: Moment) -> Bool {
+  is_safe(home, fosters, animal, now) and has_room(home, fosters, animal)
+}
