@@ -15,9 +15,12 @@ pub fn add_routes(edit router: http.Router<Text>) {
   router.write("DELETE /animals/:id", remove)
 }
 
-data AnimalView is Json { id: Text, profile: Profile }
+data AnimalView { id: Text, profile: Profile, home_id: Text? }
+AnimalView is Json { writes_null = true }
 
-fn view_of(id: Str, animal: Animal) -> AnimalView { AnimalView { id, profile: animal.profile } }
+fn view_of(id: Str, animal: Animal) -> AnimalView {
+  AnimalView { id, profile: animal.profile, home_id: animal.home_id }
+}
 
 fn list(_: SignedIn<Text>, request: Request, wanted: Wanted) -> Page<AnimalView> {
   database.read(request, state => {

@@ -38,8 +38,10 @@ pub data Profile is Json {
   restrictions: Restrictions = Restrictions {},
 }
 
-// One of the shelter's animals.
-pub data Animal { profile: Profile }
+// One of the shelter's animals. It's at the shelter if it has no `home_id`.
+pub data Animal { profile: Profile, home_id: Text? = none }
+
+pub fn Animal.lives_in(self, home_id: Str) -> Bool { @home_id is some(id) and id == home_id }
 
 pub fn Profile.kind(self) -> Kind { Kind { species: @species, size: @size } }
 

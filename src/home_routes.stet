@@ -65,6 +65,10 @@ fn change(
 fn remove(staff: SignedIn<Text>, request: Request, id: Str) -> Response {
   database.write(request, staff, (state, _) => {
     if not state.homes.has(id) { fail error.not_found() }
+    if not state.placed_in(id).is_empty() {
+      fail error.conflict("Move this home's animals first.", code: "has_animals")
+    }
+
     state.homes.remove(id)
     _ = state.inspections.remove_range(:under(id))
     http.empty(204)

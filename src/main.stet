@@ -10,11 +10,13 @@ import server/http
 import server/saved_state
 import ./animal_routes
 import ./home_routes
+import ./placement_routes
 import ./state { database }
 
 fn add_routes(edit router: http.Router<Text>) {
   home_routes.add_routes(edit router)
   animal_routes.add_routes(edit router)
+  placement_routes.add_routes(edit router)
   router.health("/healthz", () => true)
 }
 

@@ -1,6 +1,7 @@
 // These tests run the real server on a simulated network, disk and clock, which starts on
 // 2027-03-01 just after 09:00 UTC.
 import json
+import tasks
 import server/scenarios { Reply, TestClient, anonymous, as_user, kill, start, stored_rows, wait }
 
 with scenarios
@@ -153,5 +154,54 @@ test "an inspection with impossible times is refused" {
       == "lapses_too_soon"
     expect inspect("nowhere", passed()).status() == 404
     expect status_of(home) == "not_inspected"
+  })
+}
+
+fn approved_home(places: Int = 2) -> Text {
+  home = add_home(`{"name":"Okafor"}`)
+  expect inspect(home, passed(places)).status() == 201
+  home
+}
+
+fn place(animal: Str, home: Str, by: TestClient = staff()) -> Reply {
+  by.post("/animals/{animal}/placement", json.object().put("home_id", home).finish())
+}
+
+fn home_of(animal: Str) -> Text? {
+  json.decode<Text?>(staff().get("/animals/{animal}").json_at("home_id"))
+}
+
+const no_dogs = `{"not_with":[{"species":"dog"}]}`
+
+test "a placement keeps out those whom the animal can't live with, until it leaves" {
+  with_server(() => {
+    (home, cat, dog) =
+      (approved_home(), add_animal("cat", restrictions: no_dogs), add_animal("dog"))
+    expect staff().get("/animals/{dog}/homes").json_at("items.0.fits") == "true"
+    expect place(cat, home).status() == 204 and home_of(cat) == home
+    expect place(cat, home).text_at("error") == "already_there"
+    expect place(dog, "nowhere").text_at("error") == "no_such_home"
+    expect staff().delete("/homes/{home}").text_at("error") == "has_animals"
+
+    why = `[{"reason":"not_tolerated_by","name":"a cat","is_pet":false}]`
+    expect staff().get("/animals/{dog}/homes").json_at("items.0.obstacles") == why
+    refused = place(dog, home)
+    expect refused.status() == 409 and refused.json_at("obstacles") == why
+
+    expect staff().delete("/animals/{cat}/placement").status() == 204 and home_of(cat) is none
+    expect place(dog, home).status() == 204
+    expect place(cat, home).text_at("obstacles.0.reason") == "cannot_live_with"
+  })
+}
+
+test "when a cat and a dog that clash are sent to a home at once, only one gets in" {
+  with_server(() => {
+    home = approved_home()
+    pair = [(add_animal("cat", restrictions: no_dogs), "ann"), (add_animal("dog"), "bob")]
+    statuses = simulate(only: [], () => {
+      tasks.map_index(2, i => place(pair[i].0, home, staff(pair[i].1)).status())
+    })
+
+    expect statuses.has(204) and statuses.has(409)
   })
 }

@@ -1,13 +1,14 @@
 // The stored data, and the rules that every change to it follows.
 import server/saved_state { Tx }
 import server/store
-import ./animals { Animal }
+import ./animals { Animal, Profile }
+import ./fit
 import ./homes { Home }
 import ./inspections { Inspection }
 
 pub type State {
   pub homes: store.Table<Text, Home> = store.Table(),
-  pub animals: store.Table<Text, Animal> = store.Table(),
+  pub animals: store.Table<Text, Animal, store.InMemory, AnimalIndexes> = store.Table(),
 
   // Every inspection, by its home, its time and an id of its own.
   pub inspections: store.Table<(Text, Moment, Text), Inspection> = store.Table(),
@@ -17,9 +18,49 @@ pub State is store.Tables
 
 pub const database = saved_state.Database<State>.new()
 
+pub data AnimalIndexes { pub home: store.Index<Text> }
+
+pub AnimalIndexes is store.Indexes<Text, Animal> {
+  fn add_keys(edit self, _id: Text, animal: Animal) {
+    if animal.home_id is some(home_id) { @home.add(home_id) }
+  }
+}
+
+// The shelter's animals in a home, each with its id.
+pub fn State.placed_in(self, home_id: Str) -> List<(Text, Animal)> {
+  @animals.all_with_key(it => it.home, home_id).to_list()
+}
+
+pub fn State.fosters_in(self, home_id: Str) -> List<Profile> {
+  @placed_in(home_id).map(((_, animal)) => animal.profile)
+}
+
+// The fostered animals that one of them shares its home with.
+pub fn State.fosters_beside(self, animal_id: Str, home_id: Str) -> List<Profile> {
+  @placed_in(home_id).filter(((id, _)) => id != animal_id).map(((_, animal)) => animal.profile)
+}
+
 pub State is saved_state.Stored {
-  fn rules(_before: State, after: State, edit _tx: Tx) {
+  // This runs after every change, whichever route made it. If a rule is broken, nothing is saved.
+  fn rules(before: State, after: State, edit tx: Tx) {
     // A new table won't compile until it's listed here. Give it a rule, or write `name: _`.
-    State { homes: _, animals: _, inspections: _ } = after
+    State { homes, animals, inspections: _ } = after
+
+    // Only an arrival is judged. A home may stop suiting an animal that's already there.
+    arrivals_fit = animals.all_changes(before.animals, (id, was, row) => {
+      animal = row else return true
+      home_id = animal.home_id else return true
+      if was?.home_id == animal.home_id { return true }
+      home = homes.get(home_id) else return false
+      fit.obstacles(home, after.fosters_beside(id, home_id), animal.profile, tx.now).is_empty()
+    })
+
+    tx.guard_rule("an animal arrives only where it fits", arrivals_fit)
+
+    none_stranded = homes.all_changes(before.homes, (id, _, home) => {
+      home is not none or animals.count_by(it => it.home, id) == 0
+    })
+
+    tx.guard_rule("a home isn't removed while it fosters an animal", none_stranded)
   }
 }

@@ -1,0 +1,66 @@
+// The routes that say where an animal could go, and that move it.
+import error
+import json { Json }
+import server/http { Request, Response, SignedIn }
+import server/verbs { Verbs }
+import ./fit { Obstacle }
+import ./paging { Page, Wanted }
+import ./placements { Refusal }
+import ./state { database }
+
+pub fn add_routes(edit router: http.Router<Text>) {
+  router.read("GET /animals/:id/homes", list_homes)
+  router.write("POST /animals/:id/placement", place)
+  router.write("DELETE /animals/:id/placement", bring_back)
+}
+
+data Option is Json { home_id: Text, name: Text, fits: Bool, obstacles: List<Obstacle> }
+
+// Lists every home but the animal's own, with what would keep it out of each.
+fn list_homes(_: SignedIn<Text>, request: Request, id: Str, wanted: Wanted) -> Page<Option> {
+  now = Clock.now()
+  database.read(request, state => {
+    animal = error.found(state.animals.get(id))
+    Page.of(state.homes.all().page(wanted.from, wanted.limit, (home_id, home) => {
+      if animal.lives_in(home_id) { return none }
+      obstacles = fit.obstacles(home, state.fosters_in(home_id), animal.profile, now)
+      some(Option { home_id, name: home.household.name, fits: obstacles.is_empty(), obstacles })
+    }))
+  })
+}
+
+data Placement is Json { home_id: Text }
+
+fn place(staff: SignedIn<Text>, request: Request, id: Str, placement: Placement) -> Response {
+  database.write(request, staff, (state, tx) => {
+    if not state.animals.has(id) { fail error.not_found() }
+    placements.move(edit state, id, placement.home_id, tx.now) catch refusal {
+      return refused(refusal)
+    }
+
+    http.empty(204)
+  })
+}
+
+fn bring_back(staff: SignedIn<Text>, request: Request, id: Str) -> Response {
+  database.write(request, staff, (state, _) => {
+    if not state.animals.has(id) { fail error.not_found() }
+    placements.bring_back(edit state, id) catch refusal { return refused(refusal) }
+    http.empty(204)
+  })
+}
+
+// Has the fields of the server's other errors, and the details.
+data RefusalView is Json { error: Text, message: Text, obstacles: List<Obstacle> }
+
+fn refused(refusal: Refusal) -> Response {
+  (code, message) = match refusal {
+    :no_such_animal => ("no_such_animal", "There's no such animal.")
+    :no_such_home => ("no_such_home", "There's no such home.")
+    :already_there => ("already_there", "The animal already lives in that home.")
+    :does_not_fit(_) => ("does_not_fit", "The animal doesn't fit in that home.")
+  }
+
+  obstacles: List<Obstacle> = if refusal is :does_not_fit(found) { found } else { [] }
+  http.json(409, json.encode(RefusalView { error: code, message, obstacles }))
+}

@@ -1,0 +1,52 @@
+// Moves animals. Nothing else changes where an animal lives.
+import ./fit { Obstacle }
+import ./safety
+import ./state { State }
+
+pub type Refusal = no_such_animal | no_such_home | already_there | does_not_fit(List<Obstacle>)
+
+pub spec fn may_move(state: State, animal_id: Str, to: Str, now: Moment) -> Bool {
+  state.animals.row(animal_id) is some(animal)
+    and state.homes.row(to) is some(home)
+    and not (animal.home_id is some(from) and from == to)
+    and safety.fits(home, state.fosters_in(to), animal.profile, now)
+}
+
+// Moves an animal into a home, from the shelter or from another home. Fails with a Refusal.
+pub fn move(edit state: State, animal_id: Str, to: Str, now: Moment) {
+  claim succeeds == may_move(old state, animal_id, to, now)
+  claim if fails { identical(state, old state) }
+  claim if succeeds {
+    state.animals.row(animal_id) is some(moved) and moved.home_id is some(id) and id == to
+  }
+
+  claim state.animals.differs_only_at(old state.animals, animal_id)
+
+  // The harm, stated of the stored rows, so that it doesn't depend on how a home's animals are
+  // found.
+  claim if succeeds {
+    every other_id: Text {
+      if other_id != animal_id
+          and state.animals.row(animal_id) is some(moved)
+          and state.animals.row(other_id) is some(other)
+          and other.home_id == moved.home_id {
+        safety.get_along(moved.profile, other.profile)
+      }
+    }
+  }
+
+  var animal = state.animals.get(animal_id) else fail Refusal.no_such_animal
+  home = state.homes.get(to) else fail Refusal.no_such_home
+  if animal.lives_in(to) { fail Refusal.already_there }
+  obstacles = fit.obstacles(home, state.fosters_in(to), animal.profile, now)
+  if not obstacles.is_empty() { fail Refusal.does_not_fit(obstacles) }
+  animal.home_id = to
+  state.animals.put(animal_id, animal)
+}
+
+// Brings an animal back to the shelter, if it isn't there already. Fails with a Refusal.
+pub fn bring_back(edit state: State, animal_id: Str) {
+  var animal = state.animals.get(animal_id) else fail Refusal.no_such_animal
+  animal.home_id = none
+  state.animals.put(animal_id, animal)
+}
