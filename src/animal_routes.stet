@@ -13,13 +13,19 @@ pub fn add_routes(edit router: http.Router<Text>) {
   router.write("POST /animals", add)
   router.write("PATCH /animals/:id", change)
   router.write("DELETE /animals/:id", remove)
+  router.write("PUT /animals/:id/settling-in", mark)
 }
 
-data AnimalView { id: Text, profile: Profile, home_id: Text? }
+data AnimalView { id: Text, profile: Profile, home_id: Text?, is_settling_in: Bool }
 AnimalView is Json { writes_null = true }
 
 fn view_of(id: Str, animal: Animal) -> AnimalView {
-  AnimalView { id, profile: animal.profile, home_id: animal.home_id }
+  AnimalView {
+    id,
+    profile: animal.profile,
+    home_id: animal.home_id,
+    is_settling_in: animal.is_settling_in,
+  }
 }
 
 fn list(_: SignedIn<Text>, request: Request, wanted: Wanted) -> Page<AnimalView> {
@@ -52,6 +58,17 @@ fn change(
   database.write(request, staff, (state, _) => {
     var animal = error.found(state.animals.get(id))
     animal.profile = patch.applied_to(animal.profile)
+    state.animals.put(id, animal)
+    http.json_of(200, view_of(id, animal))
+  })
+}
+
+data Mark is Json { is_settling_in: Bool }
+
+fn mark(staff: SignedIn<Text>, request: Request, id: Str, wanted: Mark) -> Response {
+  database.write(request, staff, (state, _) => {
+    var animal = error.found(state.animals.get(id))
+    animal.is_settling_in = wanted.is_settling_in
     state.animals.put(id, animal)
     http.json_of(200, view_of(id, animal))
   })

@@ -39,7 +39,7 @@ pub data Profile is Json {
 }
 
 // One of the shelter's animals. It's at the shelter if it has no `home_id`.
-pub data Animal { profile: Profile, home_id: Text? = none }
+pub data Animal { profile: Profile, home_id: Text? = none, is_settling_in: Bool = false }
 
 pub fn Animal.lives_in(self, home_id: Str) -> Bool { @home_id is some(id) and id == home_id }
 

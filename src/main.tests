@@ -205,3 +205,38 @@ test "when a cat and a dog that clash are sent to a home at once, only one gets 
     expect statuses.has(204) and statuses.has(409)
   })
 }
+
+fn mark(animal: Str, is_settling_in: Bool) {
+  body = json.object().put("is_settling_in", is_settling_in).finish()
+  expect staff().put("/animals/{animal}/settling-in", body).status() == 200
+}
+
+test "an animal that's settling in stays until its mark is cleared, even in a crowded home" {
+  with_server(() => {
+    (home, other, cat) = (approved_home(), approved_home(), add_animal("cat"))
+    mark(cat, true)
+    expect place(cat, home).status() == 204 and place(add_animal("cat"), home).status() == 204
+    _ = inspect(home, passed(places: 1))
+    expect place(cat, other).text_at("error") == "settling_in"
+    expect staff().delete("/animals/{cat}/placement").text_at("error") == "settling_in"
+    mark(cat, false)
+    expect place(cat, other).status() == 204
+  })
+}
+
+test "an animal that's settling in can be taken out of a home that has become unsafe" {
+  with_server(() => {
+    (home, other, cat) =
+      (approved_home(), approved_home(), add_animal("cat", restrictions: no_dogs))
+    expect place(cat, home).status() == 204
+    mark(cat, true)
+    if each(true, false) {
+      _ = inspect(home, failed)
+    } else {
+      _ = staff().patch("/homes/{home}", `{"pets":[{"name":"Rex","species":"dog","size":"large"}]}`)
+    }
+
+    expect place(cat, other).status() == 204
+    expect staff().get("/animals/{cat}").json_at("is_settling_in") == "true"
+  })
+}

@@ -43,9 +43,9 @@ fn place(staff: SignedIn<Text>, request: Request, id: Str, placement: Placement)
 }
 
 fn bring_back(staff: SignedIn<Text>, request: Request, id: Str) -> Response {
-  database.write(request, staff, (state, _) => {
+  database.write(request, staff, (state, tx) => {
     if not state.animals.has(id) { fail error.not_found() }
-    placements.bring_back(edit state, id) catch refusal { return refused(refusal) }
+    placements.bring_back(edit state, id, tx.now) catch refusal { return refused(refusal) }
     http.empty(204)
   })
 }
@@ -58,6 +58,7 @@ fn refused(refusal: Refusal) -> Response {
     :no_such_animal => ("no_such_animal", "There's no such animal.")
     :no_such_home => ("no_such_home", "There's no such home.")
     :already_there => ("already_there", "The animal already lives in that home.")
+    :settling_in => ("settling_in", "The animal is settling in, and its home is still safe for it.")
     :does_not_fit(_) => ("does_not_fit", "The animal doesn't fit in that home.")
   }
 

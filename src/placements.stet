@@ -3,12 +3,18 @@ import ./fit { Obstacle }
 import ./safety
 import ./state { State }
 
-pub type Refusal = no_such_animal | no_such_home | already_there | does_not_fit(List<Obstacle>)
+pub type Refusal =
+  | no_such_animal
+  | no_such_home
+  | already_there
+  | settling_in
+  | does_not_fit(List<Obstacle>)
 
 pub spec fn may_move(state: State, animal_id: Str, to: Str, now: Moment) -> Bool {
   state.animals.row(animal_id) is some(animal)
     and state.homes.row(to) is some(home)
     and not (animal.home_id is some(from) and from == to)
+    and not state.must_stay(animal_id, now)
     and safety.fits(home, state.fosters_in(to), animal.profile, now)
 }
 
@@ -38,6 +44,7 @@ pub fn move(edit state: State, animal_id: Str, to: Str, now: Moment) {
   var animal = state.animals.get(animal_id) else fail Refusal.no_such_animal
   home = state.homes.get(to) else fail Refusal.no_such_home
   if animal.lives_in(to) { fail Refusal.already_there }
+  if state.must_stay(animal_id, now) { fail Refusal.settling_in }
   obstacles = fit.obstacles(home, state.fosters_in(to), animal.profile, now)
   if not obstacles.is_empty() { fail Refusal.does_not_fit(obstacles) }
   animal.home_id = to
@@ -45,8 +52,12 @@ pub fn move(edit state: State, animal_id: Str, to: Str, now: Moment) {
 }
 
 // Brings an animal back to the shelter, if it isn't there already. Fails with a Refusal.
-pub fn bring_back(edit state: State, animal_id: Str) {
+pub fn bring_back(edit state: State, animal_id: Str, now: Moment) {
+  claim succeeds
+    == (old state.animals.row(animal_id) is not none and not (old state).must_stay(animal_id, now))
+
   var animal = state.animals.get(animal_id) else fail Refusal.no_such_animal
+  if state.must_stay(animal_id, now) { fail Refusal.settling_in }
   animal.home_id = none
   state.animals.put(animal_id, animal)
 }

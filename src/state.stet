@@ -5,6 +5,7 @@ import ./animals { Animal, Profile }
 import ./fit
 import ./homes { Home }
 import ./inspections { Inspection }
+import ./safety
 
 pub type State {
   pub homes: store.Table<Text, Home> = store.Table(),
@@ -40,6 +41,23 @@ pub fn State.fosters_beside(self, animal_id: Str, home_id: Str) -> List<Profile>
   @placed_in(home_id).filter(((id, _)) => id != animal_id).map(((_, animal)) => animal.profile)
 }
 
+// An animal that's settling in has to stay where it is, unless that has become unsafe for it. A
+// home that's merely short of room doesn't count.
+pub fn State.must_stay(self, animal_id: Str, now: Moment) -> Bool {
+  claim result
+    == (@animals.row(animal_id) is some(row)
+      and row.is_settling_in
+      and row.home_id is some(id)
+      and @homes.row(id) is some(its_home)
+      and safety.is_safe(its_home, @fosters_beside(animal_id, id), row.profile, now))
+
+  animal = @animals.get(animal_id) else return false
+  home_id = animal.home_id else return false
+  animal.is_settling_in
+    and @homes.get(home_id) is some(home)
+    and fit.hazards(home, @fosters_beside(animal_id, home_id), animal.profile, now).is_empty()
+}
+
 pub State is saved_state.Stored {
   // This runs after every change, whichever route made it. If a rule is broken, nothing is saved.
   fn rules(before: State, after: State, edit tx: Tx) {
@@ -56,6 +74,12 @@ pub State is saved_state.Stored {
     })
 
     tx.guard_rule("an animal arrives only where it fits", arrivals_fit)
+
+    settling_stay = animals.all_changes(before.animals, (id, was, row) => {
+      row is none or was?.home_id == row?.home_id or not before.must_stay(id, tx.now)
+    })
+
+    tx.guard_rule("an animal that's settling in stays, unless that's unsafe", settling_stay)
 
     none_stranded = homes.all_changes(before.homes, (id, _, home) => {
       home is not none or animals.count_by(it => it.home, id) == 0

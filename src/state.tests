@@ -3,12 +3,13 @@
 import ./samples { animal, avoiding, home, now }
 
 // Starts with a cat that avoids dogs in the home "a", an empty home "b", and a dog at the shelter.
-fn is_allowed(make_edit: fn(edit State)) -> Bool {
+fn is_allowed(is_cat_settling: Bool = false, make_edit: fn(edit State)) -> Bool {
   var before = State {}
   for id in ["a", "b"] { before.homes.put(id, home(places: 2)) }
   before.animals.put("cat", Animal {
     profile: animal(:cat, restrictions: avoiding(:dog)),
     home_id: "a",
+    is_settling_in: is_cat_settling,
   })
 
   before.animals.put("dog", Animal { profile: animal(:dog) })
@@ -39,4 +40,12 @@ test "an animal arrives only where it fits" {
 test "a home isn't removed while it fosters an animal" {
   expect is_allowed(state => state.homes.remove("b"))
   expect not is_allowed(state => state.homes.remove("a"))
+}
+
+test "an animal that's settling in stays, even if the same change clears its mark" {
+  expect is_allowed(state => send(edit state, "cat", "b"))
+  expect not is_allowed(is_cat_settling: true, state => send(edit state, "cat", "b"))
+  expect not is_allowed(is_cat_settling: true, state => {
+    _ = state.animals.update("cat", cat => { cat = Animal { profile: cat.profile } })
+  })
 }
