@@ -3,10 +3,11 @@ import error
 import json { Json }
 import server/http { Created, Reply, Request, Response, SignedIn }
 import server/verbs { Verbs }
-import ./homes { Home, Household, Status }
+import ./approvals { Approval }
+import ./homes { Home, Household }
 import ./inspections { Inspection, Notes, Outcome }
 import ./paging { Page, Wanted }
-import ./state { database }
+import ./state { State, database }
 
 pub fn add_routes(edit router: http.Router<Text>) {
   router.read("GET /homes", list)
@@ -18,32 +19,37 @@ pub fn add_routes(edit router: http.Router<Text>) {
   router.write("POST /homes/:id/inspections", add_inspection)
 }
 
-data HomeView is Json { id: Text, household: Household, status: Status }
+data HomeView is Json { id: Text, household: Household, foster_ids: List<Text>, approval: Approval }
 
-fn view_of(id: Str, home: Home, now: Moment) -> HomeView {
-  HomeView { id, household: home.household, status: home.status(now) }
+fn view_of(state: State, id: Str, now: Moment) -> HomeView {
+  home = error.found(state.homes.get(id))
+  HomeView {
+    id,
+    household: home.household,
+    foster_ids: state.placed_in(id).map(((animal_id, _)) => animal_id),
+    approval: approvals.derive(home, state.fosters_in(id), now),
+  }
 }
 
 fn list(_: SignedIn<Text>, request: Request, wanted: Wanted) -> Page<HomeView> {
   now = Clock.now()
   database.read(request, state => {
     Page.of(
-      state.homes.all().page(wanted.from, wanted.limit, (id, home) => some(view_of(id, home, now)))
+      state.homes.all().page(wanted.from, wanted.limit, (id, _) => some(view_of(state, id, now)))
     )
   })
 }
 
 fn show(_: SignedIn<Text>, request: Request, id: Str) -> HomeView {
   now = Clock.now()
-  database.read(request, state => view_of(id, error.found(state.homes.get(id)), now))
+  database.read(request, state => view_of(state, id, now))
 }
 
 fn add(staff: SignedIn<Text>, request: Request, household: Household) -> Response {
   database.write(request, staff, (state, tx) => {
     id = tx.new_id()
-    home = Home { household }
-    state.homes.insert(id, home)
-    Created(view_of(id, home, tx.now)).respond()
+    state.homes.insert(id, Home { household })
+    Created(view_of(state, id, tx.now)).respond()
   })
 }
 
@@ -58,7 +64,7 @@ fn change(
     var home = error.found(state.homes.get(id))
     home.household = patch.applied_to(home.household)
     state.homes.put(id, home)
-    http.json_of(200, view_of(id, home, tx.now))
+    http.json_of(200, view_of(state, id, tx.now))
   })
 }
 
@@ -115,6 +121,6 @@ fn add_inspection(staff: SignedIn<Text>, request: Request, id: Str, report: Repo
     state.inspections.insert((id, inspected_at, tx.new_id()), inspection)
     home.record(inspection)
     state.homes.put(id, home)
-    Created(view_of(id, home, tx.now)).respond()
+    Created(view_of(state, id, tx.now)).respond()
   })
 }

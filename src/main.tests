@@ -115,7 +115,7 @@ fn inspect(home: Str, outcome: Str, at: Str? = none) -> Reply {
   staff().post("/homes/{home}/inspections", report.finish())
 }
 
-fn status_of(home: Str) -> Text { staff().get("/homes/{home}").text_at("status") }
+fn status_of(home: Str) -> Text { staff().get("/homes/{home}").text_at("approval.status") }
 
 test "a home is approved from its inspection until that lapses" {
   with_server(() => {
@@ -238,5 +238,25 @@ test "an animal that's settling in can be taken out of a home that has become un
 
     expect place(cat, other).status() == 204
     expect staff().get("/animals/{cat}").json_at("is_settling_in") == "true"
+  })
+}
+
+test "the approval follows each placement and each change to the household" {
+  with_server(() => {
+    (home, cat) = (approved_home(), add_animal("cat", restrictions: no_dogs))
+    expect staff().get("/homes/{home}").int_at("approval.accepts.size") == 2
+    _ = place(cat, home)
+    shown = staff().get("/homes/{home}")
+    expect shown.json_at("approval.accepts")
+      == `[{"species":"cat","sizes":["small","medium","large"]}]`
+    expect shown.int_at("approval.places_left") == 1 and shown.text_at("foster_ids.0") == cat
+
+    changed = staff().patch("/homes/{home}", `{"children":[{"born":"2021-03-02"}]}`)
+    expect changed.int_at("approval.youngest_child_age") == 5
+    _ = staff().delete("/animals/{cat}")
+    wait(24h)
+    shown_later = staff().get("/homes/{home}")
+    expect shown_later.int_at("approval.youngest_child_age") == 6
+    expect shown_later.int_at("approval.accepts.size") == 2
   })
 }
