@@ -4,8 +4,9 @@ import json { Json }
 import server/http { Created, Reply, Request, Response, SignedIn }
 import server/verbs { Verbs }
 import ./animals { Animal, Profile }
+import ./fit { Obstacle }
 import ./paging { Page, Wanted }
-import ./state { database }
+import ./state { State, database }
 
 pub fn add_routes(edit router: http.Router<Text>) {
   router.read("GET /animals", list)
@@ -14,37 +15,58 @@ pub fn add_routes(edit router: http.Router<Text>) {
   router.write("PATCH /animals/:id", change)
   router.write("DELETE /animals/:id", remove)
   router.write("PUT /animals/:id/settling-in", mark)
+  router.read("GET /concerns", list_concerns)
 }
 
-data AnimalView { id: Text, profile: Profile, home_id: Text?, is_settling_in: Bool }
+data AnimalView {
+  id: Text,
+  profile: Profile,
+  home_id: Text?,
+  is_settling_in: Bool,
+  concerns: List<Obstacle>,
+}
+
 AnimalView is Json { writes_null = true }
 
-fn view_of(id: Str, animal: Animal) -> AnimalView {
+fn view_of(state: State, id: Str, now: Moment) -> AnimalView {
+  animal = error.found(state.animals.get(id))
   AnimalView {
     id,
     profile: animal.profile,
     home_id: animal.home_id,
     is_settling_in: animal.is_settling_in,
+    concerns: state.concerns(id, now),
   }
 }
 
 fn list(_: SignedIn<Text>, request: Request, wanted: Wanted) -> Page<AnimalView> {
+  now = Clock.now()
   database.read(request, state => {
     rows = state.animals.all()
-    Page.of(rows.page(wanted.from, wanted.limit, (id, animal) => some(view_of(id, animal))))
+    Page.of(rows.page(wanted.from, wanted.limit, (id, _) => some(view_of(state, id, now))))
+  })
+}
+
+// Lists the fostered animals whose homes no longer suit them.
+fn list_concerns(_: SignedIn<Text>, request: Request, wanted: Wanted) -> Page<AnimalView> {
+  now = Clock.now()
+  database.read(request, state => {
+    Page.of(state.animals.all().page(wanted.from, wanted.limit, (id, _) => {
+      if state.concerns(id, now).is_empty() { none } else { some(view_of(state, id, now)) }
+    }))
   })
 }
 
 fn show(_: SignedIn<Text>, request: Request, id: Str) -> AnimalView {
-  database.read(request, state => view_of(id, error.found(state.animals.get(id))))
+  now = Clock.now()
+  database.read(request, state => view_of(state, id, now))
 }
 
 fn add(staff: SignedIn<Text>, request: Request, profile: Profile) -> Response {
   database.write(request, staff, (state, tx) => {
     id = tx.new_id()
-    animal = Animal { profile }
-    state.animals.insert(id, animal)
-    Created(view_of(id, animal)).respond()
+    state.animals.insert(id, Animal { profile })
+    Created(view_of(state, id, tx.now)).respond()
   })
 }
 
@@ -55,22 +77,22 @@ fn change(
   id: Str,
   patch: http.Patch<Profile>,
 ) -> Response {
-  database.write(request, staff, (state, _) => {
+  database.write(request, staff, (state, tx) => {
     var animal = error.found(state.animals.get(id))
     animal.profile = patch.applied_to(animal.profile)
     state.animals.put(id, animal)
-    http.json_of(200, view_of(id, animal))
+    http.json_of(200, view_of(state, id, tx.now))
   })
 }
 
 data Mark is Json { is_settling_in: Bool }
 
 fn mark(staff: SignedIn<Text>, request: Request, id: Str, wanted: Mark) -> Response {
-  database.write(request, staff, (state, _) => {
+  database.write(request, staff, (state, tx) => {
     var animal = error.found(state.animals.get(id))
     animal.is_settling_in = wanted.is_settling_in
     state.animals.put(id, animal)
-    http.json_of(200, view_of(id, animal))
+    http.json_of(200, view_of(state, id, tx.now))
   })
 }
 

@@ -4,6 +4,7 @@ import json { Json }
 import server/http { Created, Reply, Request, Response, SignedIn }
 import server/verbs { Verbs }
 import ./approvals { Approval }
+import ./fit { Obstacle }
 import ./homes { Home, Household }
 import ./inspections { Inspection, Notes, Outcome }
 import ./paging { Page, Wanted }
@@ -19,14 +20,27 @@ pub fn add_routes(edit router: http.Router<Text>) {
   router.write("POST /homes/:id/inspections", add_inspection)
 }
 
-data HomeView is Json { id: Text, household: Household, foster_ids: List<Text>, approval: Approval }
+data FosterView is Json { id: Text, name: Text, concerns: List<Obstacle> }
+
+data HomeView is Json {
+  id: Text,
+  household: Household,
+  fosters: List<FosterView>,
+  approval: Approval,
+}
 
 fn view_of(state: State, id: Str, now: Moment) -> HomeView {
   home = error.found(state.homes.get(id))
   HomeView {
     id,
     household: home.household,
-    foster_ids: state.placed_in(id).map(((animal_id, _)) => animal_id),
+    fosters: state.placed_in(id).map(((animal_id, animal)) => {
+      FosterView {
+        id: animal_id,
+        name: animal.profile.name,
+        concerns: state.concerns(animal_id, now),
+      }
+    }),
     approval: approvals.derive(home, state.fosters_in(id), now),
   }
 }

@@ -249,7 +249,7 @@ test "the approval follows each placement and each change to the household" {
     shown = staff().get("/homes/{home}")
     expect shown.json_at("approval.accepts")
       == `[{"species":"cat","sizes":["small","medium","large"]}]`
-    expect shown.int_at("approval.places_left") == 1 and shown.text_at("foster_ids.0") == cat
+    expect shown.int_at("approval.places_left") == 1 and shown.text_at("fosters.0.id") == cat
 
     changed = staff().patch("/homes/{home}", `{"children":[{"born":"2021-03-02"}]}`)
     expect changed.int_at("approval.youngest_child_age") == 5
@@ -258,5 +258,49 @@ test "the approval follows each placement and each change to the household" {
     shown_later = staff().get("/homes/{home}")
     expect shown_later.int_at("approval.youngest_child_age") == 6
     expect shown_later.int_at("approval.accepts.size") == 2
+  })
+}
+
+test "a fostered animal becomes a concern when its household changes, until that's undone" {
+  with_server(() => {
+    (home, cat) = (approved_home(), add_animal("cat", restrictions: no_dogs))
+    _ = place(cat, home)
+    _ = place(add_animal("cat"), home)
+    expect staff().get("/concerns").int_at("items.size") == 0
+
+    changed =
+      staff().patch("/homes/{home}", `{"pets":[{"name":"Rex","species":"dog","size":"large"}]}`)
+    why = `[{"reason":"cannot_live_with","name":"Rex","is_pet":true}]`
+    expect changed.json_at("fosters.0.concerns") == why
+    concerns = staff().get("/concerns")
+    expect concerns.int_at("items.size") == 1 and concerns.text_at("items.0.id") == cat
+
+    _ = staff().patch("/homes/{home}", `{"pets":[]}`)
+    expect staff().get("/concerns").int_at("items.size") == 0
+  })
+}
+
+test "a new restriction makes a concern of both animals that it's about" {
+  with_server(() => {
+    (home, cat, dog) = (approved_home(), add_animal("cat"), add_animal("dog"))
+    for animal in [cat, dog] { _ = place(animal, home) }
+    changed = staff().patch("/animals/{cat}", `{"restrictions":{"only_animal":true}}`)
+    expect changed.text_at("concerns.0.reason") == "cannot_live_with"
+    expect staff().get("/animals/{dog}").text_at("concerns.0.reason") == "not_tolerated_by"
+  })
+}
+
+test "an inspection that lapses while the server is down still counts" {
+  with_server(() => {
+    (home, cat) = (add_home(`{"name":"Okafor"}`), add_animal("cat"))
+    _ = inspect(home, passed(lapses_at: "2027-03-02T00:00:00Z"))
+    expect place(cat, home).status() == 204
+    kill()
+    wait(24h)
+    start([])
+    expect staff().get("/concerns").text_at("items.0.concerns.0.reason") == "lapsed"
+    expect place(add_animal("cat"), home).text_at("obstacles.0.reason") == "lapsed"
+    _ = inspect(home, passed())
+    expect staff().get("/concerns").int_at("items.size") == 0
   })
 }

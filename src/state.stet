@@ -2,7 +2,7 @@
 import server/saved_state { Tx }
 import server/store
 import ./animals { Animal, Profile }
-import ./fit
+import ./fit { Obstacle }
 import ./homes { Home }
 import ./inspections { Inspection }
 import ./safety
@@ -39,6 +39,20 @@ pub fn State.fosters_in(self, home_id: Str) -> List<Profile> {
 // The fostered animals that one of them shares its home with.
 pub fn State.fosters_beside(self, animal_id: Str, home_id: Str) -> List<Profile> {
   @placed_in(home_id).filter(((id, _)) => id != animal_id).map(((_, animal)) => animal.profile)
+}
+
+// Returns the reasons why a fostered animal wouldn't be placed in its own home now.
+pub fn State.concerns(self, animal_id: Str, now: Moment) -> List<Obstacle> {
+  claim if @animals.row(animal_id) is some(row)
+      and row.home_id is some(id)
+      and @homes.row(id) is some(its_home) {
+    result.is_empty() == safety.fits(its_home, @fosters_beside(animal_id, id), row.profile, now)
+  }
+
+  animal = @animals.get(animal_id) else return []
+  home_id = animal.home_id else return []
+  home = @homes.get(home_id) else panic("a home isn't removed while it fosters an animal")
+  fit.obstacles(home, @fosters_beside(animal_id, home_id), animal.profile, now)
 }
 
 // An animal that's settling in has to stay where it is, unless that has become unsafe for it. A
