@@ -3,6 +3,7 @@
 import json
 import tasks
 import server/scenarios { Reply, TestClient, anonymous, as_user, kill, start, stored_rows, wait }
+import ./chains { Move, Plan }
 
 with scenarios
 
@@ -302,5 +303,69 @@ test "an inspection that lapses while the server is down still counts" {
     expect place(add_animal("cat"), home).text_at("obstacles.0.reason") == "lapsed"
     _ = inspect(home, passed())
     expect staff().get("/concerns").int_at("items.size") == 0
+  })
+}
+
+// Two homes with one place each, of which `home` has `resident`, and a plan to swap in a newcomer.
+data Crowded { home: Text, spare: Text, resident: Text, newcomer: Text }
+
+fn Crowded.new() -> Crowded {
+  (home, spare) = (approved_home(places: 1), approved_home(places: 1))
+  (resident, newcomer) = (add_animal("cat"), add_animal("dog"))
+  expect place(resident, home).status() == 204
+  Crowded { home, spare, resident, newcomer }
+}
+
+fn Crowded.carry_out(self, by: TestClient = staff()) -> Reply {
+  plan = Plan { moves: [Move { animal_id: @resident, from: @home, to: @spare }], home_id: @home }
+  by.post("/animals/{@newcomer}/placement", json.encode(plan))
+}
+
+fn Crowded.is_done(self) -> Bool { home_of(@resident) == @spare and home_of(@newcomer) == @home }
+fn Crowded.is_untouched(self) -> Bool { home_of(@resident) == @home and home_of(@newcomer) is none }
+
+test "a chain whose last step is refused moves nobody" {
+  with_server(() => {
+    crowded = Crowded()
+    _ = staff().patch("/animals/{crowded.newcomer}", `{"needs":["recovery"]}`)
+    refused = crowded.carry_out()
+    expect refused.int_at("step") == 2 and refused.text_at("obstacles.0.need") == "recovery"
+    expect crowded.is_untouched()
+  })
+}
+
+test "a chain of four moves is refused" {
+  with_server(() => {
+    moves = [`{"animal_id":"a","from":"b","to":"c"}`; 4].join(",")
+    body = `{"home_id":"b","moves":[` + moves + "]}"
+    expect staff().post("/animals/{add_animal("cat")}/placement", body).status() == 400
+  })
+}
+
+test "when a chain and a placement want the same place, only one gets it" {
+  with_server(() => {
+    (crowded, rival) = (Crowded(), add_animal("cat"))
+    statuses = simulate(only: [], () => tasks.map_index(2, i => {
+      if i == 0 {
+        crowded.carry_out().status()
+      } else {
+        place(rival, crowded.spare, staff("bob")).status()
+      }
+    }))
+
+    if statuses == [204, 409] {
+      expect crowded.is_done() and home_of(rival) is none
+    } else {
+      expect statuses == [409, 204] and crowded.is_untouched()
+    }
+  })
+}
+
+test "whatever fails, a chain is saved whole or not at all, and can be retried" {
+  with_server(() => {
+    (crowded, ann) = (Crowded(), staff().with_header("idempotency-key", "key"))
+    reply = simulate(() => crowded.carry_out(ann))
+    expect crowded.is_done() or (reply.end is not :status(204) and crowded.is_untouched())
+    expect crowded.carry_out(ann).status() == 204 and crowded.is_done()
   })
 }

@@ -3,6 +3,7 @@ import error
 import json { Json }
 import server/http { Request, Response, SignedIn }
 import server/verbs { Verbs }
+import ./chains { Plan }
 import ./fit { Obstacle }
 import ./paging { Page, Wanted }
 import ./placements { Refusal }
@@ -29,14 +30,12 @@ fn list_homes(_: SignedIn<Text>, request: Request, id: Str, wanted: Wanted) -> P
   })
 }
 
-data Placement is Json { home_id: Text }
-
-fn place(staff: SignedIn<Text>, request: Request, id: Str, placement: Placement) -> Response {
+// A plan may be out of date by the time it's sent, so every step is checked again here. A change
+// that ends in a 409 saves nothing.
+fn place(staff: SignedIn<Text>, request: Request, id: Str, plan: Plan) -> Response {
   database.write(request, staff, (state, tx) => {
     if not state.animals.has(id) { fail error.not_found() }
-    placements.move(edit state, id, placement.home_id, tx.now) catch refusal {
-      return refused(refusal)
-    }
+    chains.carry_out(edit state, id, plan, tx.now) catch e { return refused(e.refusal, e.step) }
 
     http.empty(204)
   })
@@ -51,17 +50,18 @@ fn bring_back(staff: SignedIn<Text>, request: Request, id: Str) -> Response {
 }
 
 // Has the fields of the server's other errors, and the details.
-data RefusalView is Json { error: Text, message: Text, obstacles: List<Obstacle> }
+data RefusalView is Json { error: Text, message: Text, step: Int?, obstacles: List<Obstacle> }
 
-fn refused(refusal: Refusal) -> Response {
+fn refused(refusal: Refusal, step: Int? = none) -> Response {
   (code, message) = match refusal {
     :no_such_animal => ("no_such_animal", "There's no such animal.")
     :no_such_home => ("no_such_home", "There's no such home.")
     :already_there => ("already_there", "The animal already lives in that home.")
-    :settling_in => ("settling_in", "The animal is settling in, and its home is still safe for it.")
+    :not_there => ("not_there", "The animal isn't in the home that it was to leave.")
+    :settling_in => ("settling_in", "The animal is settling in.")
     :does_not_fit(_) => ("does_not_fit", "The animal doesn't fit in that home.")
   }
 
   obstacles: List<Obstacle> = if refusal is :does_not_fit(found) { found } else { [] }
-  http.json(409, json.encode(RefusalView { error: code, message, obstacles }))
+  http.json(409, json.encode(RefusalView { error: code, message, step, obstacles }))
 }

@@ -7,6 +7,7 @@ pub type Refusal =
   | no_such_animal
   | no_such_home
   | already_there
+  | not_there
   | settling_in
   | does_not_fit(List<Obstacle>)
 
