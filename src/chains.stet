@@ -42,6 +42,15 @@ pub fn carry_out(edit state: State, newcomer_id: Str, plan: Plan, now: Moment) {
   }
 }
 
+// Tries the plan on a copy of the State.
+pub fn is_allowed(state: State, newcomer_id: Str, plan: Plan, now: Moment) -> Bool {
+  var trial = copy state
+
+  // allow(lost-edit): this is a dry run
+  carry_out(edit trial, newcomer_id, plan, now) catch _ { return false }
+  true
+}
+
 // This move is only to make room, so a settling animal is refused even if its home is unsafe.
 fn make_room(edit state: State, move: Move, now: Moment) {
   animal = state.animals.get(move.animal_id) else fail Refusal.no_such_animal

@@ -1,0 +1,79 @@
+import ./animals { Animal, Restrictions, Species }
+import ./samples { animal, avoiding, home, now }
+
+fn put(edit state: State, id: Str, take profile: Profile, take home_id: Text? = none) {
+  state.animals.put(id, Animal { profile, home_id })
+}
+
+fn settle(edit state: State, id: Str) {
+  expect state.animals.update(id, row => { row.is_settling_in = true })
+}
+
+// Describes the plan for the animal "new", as in "cat>b new>a".
+fn plan_in(state: State) -> Text {
+  plan = shortest_plan(state, "new", now) else return "none"
+  (plan.moves.map(move => "{move.animal_id}>{move.to}") + ["new>{plan.home_id}"]).join(" ")
+}
+
+// Each home has one place, and takes its own animal and the one from the home before it. So the
+// newcomer only gets in if they all move along.
+fn row_of_homes(moves: Int) -> State {
+  var state = State {}
+  put(edit state, "new", animal(Species.all[0]))
+  for i in 0..moves {
+    state.homes.put("{i}", home(places: 1, accepts: Species.all[i..i + 2]))
+    put(edit state, Species.all[i + 1].name, animal(Species.all[i + 1]), "{i}")
+  }
+
+  state.homes.put("{moves}", home(places: 1, accepts: [Species.all[moves]]))
+  state
+}
+
+test "a chain has up to three moves, and the one into a free place comes first" {
+  expect plan_in(row_of_homes(0)) == "new>0"
+  expect plan_in(row_of_homes(1)) == "cat>1 new>0"
+  expect plan_in(row_of_homes(3)) == "rodent>3 rabbit>2 cat>1 new>0"
+  expect plan_in(row_of_homes(4)) == "none"
+}
+
+test "a settling animal anywhere along the way stops a chain" {
+  var state = row_of_homes(3)
+  settle(edit state, each("cat", "rabbit", "rodent"))
+  expect plan_in(state) == "none"
+}
+
+test "several animals may leave one home, but not for the same last place" {
+  var state = State {}
+  state.homes.put("a", home(places: 2))
+  state.homes.put("b", home(places: 1, accepts: [:cat]))
+  for id in ["x", "y"] { put(edit state, id, animal(:cat), "a") }
+  put(edit state, "new", animal(:dog, restrictions: Restrictions { only_animal: true }))
+  expect plan_in(state) == "none"
+  state.homes.put("b", home(places: 2, accepts: [:cat]))
+  expect plan_in(state) == "y>b x>b new>a"
+}
+
+test "two animals can trade homes only if one of them can arrive first" {
+  var state = State {}
+  state.homes.put("a", home(places: 2, accepts: [:dog, :cat, :rabbit]))
+  state.homes.put("b", home(places: 1, accepts: [:cat, :rabbit]))
+  put(edit state, "cat", animal(:cat, restrictions: avoiding(:dog)), "a")
+  put(edit state, "rabbit", animal(:rabbit), "b")
+  put(edit state, "new", animal(:dog))
+  expect plan_in(state) == "rabbit>a cat>b new>a"
+  put(edit state, "rabbit", animal(:rabbit, restrictions: avoiding(:cat)), "b")
+  expect plan_in(state) == "none"
+}
+
+test "a chain doesn't take away a settling newcomer's only reason to leave" {
+  var state = State {}
+  state.homes.put("a", home(places: 2, accepts: [:dog, :cat, :rabbit]))
+  state.homes.put("b", home(places: 1, accepts: [:dog, :rabbit]))
+  state.homes.put("c", home(places: 1, accepts: [:cat]))
+  put(edit state, "new", animal(:dog, restrictions: avoiding(:cat)), "a")
+  put(edit state, "cat", animal(:cat), "a")
+  put(edit state, "rabbit", animal(:rabbit), "b")
+  expect plan_in(state) == "cat>c rabbit>a new>b"
+  settle(edit state, "new")
+  expect plan_in(state) == "none"
+}
