@@ -2,7 +2,11 @@
 // 2027-03-01 just after 09:00 UTC.
 import json
 import tasks
-import server/scenarios { Reply, TestClient, anonymous, as_user, kill, start, stored_rows, wait }
+import server/access_test { Customer }
+import server/request_search
+import server/scenarios {
+  Reply, TestClient, anonymous, as_user, kill, served_routes, start, stored_rows, wait,
+}
 import ./chains { Move, Plan }
 
 with scenarios
@@ -66,9 +70,13 @@ test "homes are listed in pages, and can be removed" {
   })
 }
 
+fn tree_of(text: Str) -> json.Tree {
+  json.try_decode<json.Tree>(text) else panic("a test's own JSON is valid")
+}
+
 fn add_animal(species: Str, size: Str = "small", restrictions: Str = `{}`) -> Text {
   profile = json.object().put("name", "a {species}").put("species", species).put("size", size)
-  body = profile.put("restrictions", json.parse(restrictions).root().tree()).finish()
+  body = profile.put("restrictions", tree_of(restrictions)).finish()
   staff().post("/animals", body).text_at("id")
 }
 
@@ -101,7 +109,7 @@ const failed = `{"result":"failed"}`
 
 // An outcome that approves cats and dogs.
 fn passed(places: Int = 2, lapses_at: Str = "2028-03-01T00:00:00Z") -> Text {
-  accepts = json.parse(`[{"species":"cat"},{"species":"dog"}]`).root().tree()
+  accepts = tree_of(`[{"species":"cat"},{"species":"dog"}]`)
   json.object()
     .put("result", "passed")
     .put("lapses_at", lapses_at)
@@ -111,7 +119,7 @@ fn passed(places: Int = 2, lapses_at: Str = "2028-03-01T00:00:00Z") -> Text {
 }
 
 fn inspect(home: Str, outcome: Str, at: Str? = none) -> Reply {
-  var report = json.object().put("outcome", json.parse(outcome).root().tree())
+  var report = json.object().put("outcome", tree_of(outcome))
   if at is some(time) { report = report.put("inspected_at", time) }
   staff().post("/homes/{home}/inspections", report.finish())
 }
@@ -368,4 +376,61 @@ test "whatever fails, a chain is saved whole or not at all, and can be retried" 
     expect crowded.is_done() or (reply.end is not :status(204) and crowded.is_untouched())
     expect crowded.carry_out(ann).status() == 204 and crowded.is_done()
   })
+}
+
+fn proposal_for(animal: Str) -> Reply { staff().get("/animals/{animal}/plan") }
+
+test "staff are offered a chain for an animal that fits nowhere, and can carry it out" {
+  with_server(() => {
+    (home, spare) = (approved_home(), approved_home())
+    (cat, dog) =
+      (add_animal("cat", restrictions: no_dogs), add_animal("dog", "large", `{"min_child_age":10}`))
+    _ = staff().patch("/homes/{spare}", `{"children":[{"born":"2024-01-01"}]}`)
+    expect proposal_for(dog).text_at("finding") == "fits_now"
+    _ = place(cat, home)
+
+    proposal = proposal_for(dog)
+    expect proposal.text_at("finding") == "fits_after_moves"
+    plan = proposal.json_at("plan")
+    expect json.decode<Plan>(plan)
+      == Plan { moves: [Move { animal_id: cat, from: home, to: spare }], home_id: home }
+    expect home_of(cat) == home
+
+    // The mark also stops a plan that was made before it.
+    mark(cat, true)
+    expect proposal_for(dog).body == `{"finding":"no_chain","plan":null}`
+    expect proposal_for(cat).text_at("finding") == "settling_in"
+    expect staff().post("/animals/{dog}/placement", plan).text_at("error") == "settling_in"
+
+    mark(cat, false)
+    expect staff().post("/animals/{dog}/placement", plan).status() == 204
+    expect home_of(cat) == spare and home_of(dog) == home
+    expect proposal_for("nobody").status() == 404
+  })
+}
+
+test "every route but the health check turns away a stranger" {
+  with_server(() => {
+    for (method, pattern) in served_routes() {
+      if pattern == "/healthz" { continue }
+      for stranger in [anonymous(), staff("eve")] {
+        expect stranger.call(method, pattern.replace(":id", "x"), "").status() == 401
+      }
+    }
+  })
+}
+
+// Passes through the states that are hard to reach by chance, for the search below to vary.
+fn set_up_shelter(_name: Str) -> Customer {
+  crowded = Crowded()
+  _ = crowded.carry_out()
+  mark(crowded.resident, true)
+  _ = place(add_animal("cat", restrictions: no_dogs), approved_home())
+  Customer { people: [staff("ann"), staff("bob")] }
+}
+
+// This sends generated requests, and fails if one breaks a rule in state.stet, panics or gets
+// a 500.
+test "no sequence of requests breaks a rule" (seed: request_search.Seed) {
+  request_search.run(with_server, seed, set_up_shelter)
 }

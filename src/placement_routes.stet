@@ -7,10 +7,12 @@ import ./chains { Plan }
 import ./fit { Obstacle }
 import ./paging { Page, Wanted }
 import ./placements { Refusal }
+import ./search
 import ./state { database }
 
 pub fn add_routes(edit router: http.Router<Text>) {
   router.read("GET /animals/:id/homes", list_homes)
+  router.read("GET /animals/:id/plan", propose)
   router.write("POST /animals/:id/placement", place)
   router.write("DELETE /animals/:id/placement", bring_back)
 }
@@ -27,6 +29,22 @@ fn list_homes(_: SignedIn<Text>, request: Request, id: Str, wanted: Wanted) -> P
       obstacles = fit.obstacles(home, state.fosters_in(home_id), animal.profile, now)
       some(Option { home_id, name: home.household.name, fits: obstacles.is_empty(), obstacles })
     }))
+  })
+}
+
+type Finding = fits_now | fits_after_moves | no_chain | settling_in
+
+data Proposal { finding: Finding, plan: Plan? = none }
+Proposal is Json { writes_null = true }
+
+// This reserves nothing. To act on the plan, staff send it to `place`.
+fn propose(_: SignedIn<Text>, request: Request, id: Str) -> Proposal {
+  now = Clock.now()
+  database.read(request, state => {
+    if not state.animals.has(id) { fail error.not_found() }
+    if state.must_stay(id, now) { return Proposal { finding: :settling_in } }
+    plan = search.shortest_plan(state, id, now) else return Proposal { finding: :no_chain }
+    Proposal { finding: if plan.moves.is_empty() { :fits_now } else { :fits_after_moves }, plan }
   })
 }
 
