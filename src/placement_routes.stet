@@ -12,9 +12,11 @@ import ./state { database }
 
 pub fn add_routes(edit router: http.Router<Text>) {
   router.read("GET /animals/:id/homes", list_homes)
-  router.read("GET /animals/:id/plan", propose)
   router.write("POST /animals/:id/placement", place)
   router.write("DELETE /animals/:id/placement", bring_back)
+
+  // A large shelter's search can take seconds, and gives way to other requests meanwhile.
+  router.with(http.Options { slow: :finish }, group => group.read("GET /animals/:id/plan", propose))
 }
 
 data Option is Json { home_id: Text, name: Text, fits: Bool, obstacles: List<Obstacle> }

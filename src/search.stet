@@ -163,21 +163,29 @@ fn Search.choose_home(self, edit chain: List<Step>, entered: [Size], moves: Int)
   }
 
   needed = @moves_needed(chain, moves) else return false
-  earliest = chain.size - 1
-  open_homes = @members[chain[earliest].animal].open_homes
-  for to in open_homes + entered {
-    chain[earliest].to = to
-    if @complete(edit chain, moves) { return true }
+  open_homes = @members[chain[chain.size - 1].animal].open_homes
+  for to in open_homes {
+    if @try_home(edit chain, to, moves) { return true }
   }
 
-  // Any other home has to be opened, and that takes a move that the rest of the chain can spare.
-  if needed == moves or open_homes.size == enough_open_homes { return false }
+  // Any other home has to be opened by an earlier move.
+  if moves == 0 or open_homes.size == enough_open_homes { return false }
+  for to in entered {
+    if @try_home(edit chain, to, moves) { return true }
+  }
+
+  // For a home that the chain doesn't enter yet, that has to be a move that it can spare.
+  if needed == moves { return false }
   for to in 0..@sites.size {
-    chain[earliest].to = to
-    if @complete(edit chain, moves) { return true }
+    if @try_home(edit chain, to, moves) { return true }
   }
 
   false
+}
+
+fn Search.try_home(self, edit chain: List<Step>, to: Size, moves: Int) -> Bool {
+  chain[chain.size - 1].to = to
+  @complete(edit chain, moves)
 }
 
 fn is_moved(animal: Size, steps: [Step]) -> Bool { steps.any(step => step.animal == animal) }
