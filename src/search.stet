@@ -148,6 +148,8 @@ fn Search.complete(self, edit chain: List<Step>, moves: Int) -> Bool {
     for animal in @sites[home].fosters {
       if @members[animal].waits_for >= moves or is_moved(animal, chain) { continue }
       chain.push(Step { animal, to: none })
+
+      // allow(may-not-terminate): `moves` goes down each time, and no step is added once it's 0
       if @choose_home(edit chain, entered, moves - 1) { return true }
       _ = chain.pop()
     }
