@@ -29,7 +29,7 @@ pub fn move(edit state: State, animal_id: Str, to: Str, now: Moment) {
 
   claim state.animals.differs_only_at(old state.animals, animal_id)
 
-  // The harm, stated of the stored rows, so that it doesn't depend on how a home's animals are
+  // The harms, stated of the stored rows, so that they don't depend on how a home's animals are
   // found.
   claim if succeeds {
     every other_id: Text {
@@ -40,6 +40,11 @@ pub fn move(edit state: State, animal_id: Str, to: Str, now: Moment) {
         safety.get_along(moved.profile, other.profile)
       }
     }
+  }
+
+  claim if succeeds {
+    state.homes.row(to)?.inspection?.outcome is some(:passed(grant))
+      and state.animals.count_by(it => it.home, to) <= grant.places
   }
 
   var animal = state.animals.get(animal_id) else fail Refusal.no_such_animal

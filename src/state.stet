@@ -29,6 +29,16 @@ pub AnimalIndexes is store.Indexes<Text, Animal> {
 
 // The shelter's animals in a home, each with its id.
 pub fn State.placed_in(self, home_id: Str) -> List<(Text, Animal)> {
+  claim every entry in result {
+    @animals.row(entry.0) == some(entry.1) and entry.1.home_id is some(id) and id == home_id
+  }
+
+  claim every id: Text {
+    if @animals.row(id) is some(row) and row.home_id is some(its_home) and its_home == home_id {
+      result.has((id, row))
+    }
+  }
+
   @animals.all_with_key(it => it.home, home_id).to_list()
 }
 
@@ -38,6 +48,16 @@ pub fn State.fosters_in(self, home_id: Str) -> List<Profile> {
 
 // The fostered animals that one of them shares its home with.
 pub fn State.fosters_beside(self, animal_id: Str, home_id: Str) -> List<Profile> {
+  claim every id: Text {
+    if id != animal_id and @animals.row(id) is some(row) and row.lives_in(home_id) {
+      result.has(row.profile)
+    }
+  }
+
+  claim every profile in result {
+    any entry in @placed_in(home_id) { entry.0 != animal_id and entry.1.profile == profile }
+  }
+
   @placed_in(home_id).filter(((id, _)) => id != animal_id).map(((_, animal)) => animal.profile)
 }
 
