@@ -164,7 +164,6 @@ fn Search.choose_home(self, edit chain: List<Step>, entered: [Size], moves: Int)
     return false
   }
 
-  needed = @moves_needed(chain, moves) else return false
   open_homes = @members[chain[chain.size - 1].animal].open_homes
   for to in open_homes {
     if @try_home(edit chain, to, moves) { return true }
@@ -172,6 +171,8 @@ fn Search.choose_home(self, edit chain: List<Step>, entered: [Size], moves: Int)
 
   // Any other home has to be opened by an earlier move.
   if moves == 0 or open_homes.size == enough_open_homes { return false }
+  chain[chain.size - 1].to = none
+  needed = @moves_needed(chain, moves) else return false
   for to in entered {
     if @try_home(edit chain, to, moves) { return true }
   }
@@ -186,7 +187,17 @@ fn Search.choose_home(self, edit chain: List<Step>, entered: [Size], moves: Int)
 }
 
 fn Search.try_home(self, edit chain: List<Step>, to: Size, moves: Int) -> Bool {
-  chain[chain.size - 1].to = to
+  earliest = chain.size - 1
+  chain[earliest].to = to
+
+  // Where places are scarce, most tries fail by taking one that a later step needs. Looking at
+  // those steps first saves going through the animals of every other home in the chain.
+  for index, later in chain[..earliest] {
+    if later.to == to and @departures_needed(later.animal, to, chain[index + 1..], moves) is none {
+      return false
+    }
+  }
+
   @complete(edit chain, moves)
 }
 
