@@ -9,7 +9,11 @@ import web
 
 const token: Literal = "a-long-token-for-this-script"
 
+const home_count = 300
+
 data Saved is Json { id: Text }
+data Placed is Json { home_id: Text? }
+data Proposal is Json { finding: Text, plan: json.RawJson }
 
 // Starts the server, and waits until it says that it's ready.
 fn start() -> exec.Child {
@@ -26,10 +30,88 @@ fn start() -> exec.Child {
   server
 }
 
+fn list_of(count: Size, item: Str) -> Text { "[" + List.filled(count, item).join(",") + "]" }
+
+// Has every list and text as long as it may be.
+fn largest_profile(species: Str) -> Text {
+  `{"name":"`
+    + "🐈".repeat(100)
+    + `","species":"`
+    + species
+    + `","size":"medium","needs":`
+    + list_of(20, `"bottle_feeding"`)
+    + `,"restrictions":{"not_with":`
+    + list_of(30, `{"species":"reptile","sizes":["small","medium","large"]}`)
+    + "}}"
+}
+
+fn add_home(
+  api: web.Client,
+  places: Int,
+  accepts: Str,
+  household: Str = `{"name":"Okafor"}`,
+) -> Text {
+  id = api.post_json<Saved>("/homes", household).id
+  outcome = json.object()
+    .put("result", "passed")
+    .put("lapses_at", "2999-01-01T00:00:00Z")
+    .put("places", places)
+    .put("accepts", json.decode<json.Tree>(accepts))
+    .put("needs", ["bottle_feeding"])
+  _ = api.post_json<Saved>(
+    "/homes/{id}/inspections",
+    json.object().object("outcome", outcome).finish(),
+  )
+  id
+}
+
+fn add_fosters(api: web.Client, home_id: Str, count: Int, profile: Str) {
+  for _ in 0..count {
+    id = api.post_json<Saved>("/animals", profile).id
+    _ = api.post("/animals/{id}/placement", :json(json.object().put("home_id", home_id).finish()))
+  }
+}
+
+fn fill_largest_home(api: web.Client) {
+  household = `{"name":"Okafor","separate_rooms":100,"pets":`
+    + list_of(50, largest_profile("rabbit"))
+    + `,"children":`
+    + list_of(50, `{"born":"2020-01-01"}`)
+    + "}"
+  id = add_home(api, 50, list_of(30, `{"species":"cat"}`), household)
+  add_fosters(api, id, 50, largest_profile("cat"))
+  _ = api.get("/homes/{id}")
+}
+
 fn main() {
   url = settings.url("URL") else panic("URL isn't set")
-  api = web.Client { site: web.site(url), auth: web.bearer_from_secret(token, url) }
+  api = web.Client { site: web.site(url), auth: web.bearer_from_secret(token, url), timeout: 30s }
+  var server = start()
+  fill_largest_home(api)
+
+  // This is a hard case for the search. The dog needs two cats to move, and each of
+  // them can, but they both need the only free place.
+  for _ in 0..home_count {
+    home_id = add_home(api, 2, `[{"species":"cat"},{"species":"dog"}]`)
+    add_fosters(api, home_id, 2, `{"name":"Miso","species":"cat","size":"small"}`)
+  }
+
+  _ = add_home(api, 1, `[{"species":"cat"}]`)
+  loner = `{"name":"Rex","species":"dog","size":"large","restrictions":{"only_animal":true}}`
+  dog = api.post_json<Saved>("/animals", loner).id
+  if api.get_json<Proposal>("/animals/{dog}/plan").finding != "no_chain" {
+    panic("there's no chain yet")
+  }
+
+  _ = add_home(api, 1, `[{"species":"cat"}]`)
+  proposal = api.get_json<Proposal>("/animals/{dog}/plan")
+  if proposal.finding != "fits_after_moves" { panic("a second free place makes a chain") }
+  _ = api.post("/animals/{dog}/placement", :json(json.encode(proposal.plan)))
+
+  // The placement is really on the disk.
+  _ = exec.stop(server, :kill, 0s)
   server = start()
-  _ = api.post_json<Saved>("/homes", `{"name":"Okafor"}`)
+  if api.get_json<Placed>("/animals/{dog}").home_id is none { panic("the placement is lost") }
+  for list in ["homes", "animals", "concerns"] { _ = api.get("/{list}?limit=200") }
   if exec.stop(server, :term, 10s) is not :exited(0) { panic("the server didn't stop cleanly") }
 }
