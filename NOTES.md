@@ -22,3 +22,23 @@
 5. An animal that's settling in is never moved merely to make room.
 6. Staff are told that there's no chain only if there is none.
 7. Only staff can see or change anything.
+
+## Other rules
+
+- Of a home's inspections, the one with the latest `inspected_at` counts, and on a tie the one that
+  was entered last. One that's dated in the future, or that lapses no later than it's made, is refused.
+- An inspection has lapsed from the instant `lapses_at`.
+- A resident pet takes none of the approved places, but does take a separate room if it needs one.
+  Its `needs` and `min_child_age` are recorded, and have no effect.
+- A child's age goes by the date in UTC. A date of birth in the future counts as age 0.
+- A change to a household, an inspection or a profile is never refused for what it does to the
+  animals that are already placed. A home with a concern can still take a newcomer that fits.
+- If a home has too few places or rooms, every animal that uses one is a concern, since staff
+  choose who goes. That shortage doesn't make the home unsafe for a settling animal.
+- The settling-in mark lasts until staff clear it, even through a move. It doesn't stop an animal's
+  placement from the shelter, or its removal from the shelter's care.
+- A plan reserves nothing. Its moves go from one foster home to another, and never by the shelter.
+- A plan for an animal that's already fostered looks for another home. The animal keeps its present
+  place until the last step.
+- A home may have up to 50 places, 50 pets, 50 children and 100 separate rooms. A list may have 30
+  groups or 20 needs, a name 100 characters, and an inspection's notes 4,000.
