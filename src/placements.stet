@@ -1,4 +1,5 @@
 // Moves animals. Nothing else changes where an animal lives.
+import ./animals { Animal }
 import ./fit { Obstacle }
 import ./safety
 import ./state { State }
@@ -23,11 +24,15 @@ pub spec fn may_move(state: State, animal_id: Str, to: Str, now: Moment) -> Bool
 pub fn move(edit state: State, animal_id: Str, to: Str, now: Moment) {
   claim succeeds == may_move(old state, animal_id, to, now)
   claim if fails { identical(state, old state) }
+
+  // The animal keeps its profile and its settling-in mark, and nothing else is touched.
   claim if succeeds {
-    state.animals.row(animal_id) is some(moved) and moved.home_id is some(id) and id == to
+    old state.animals.row(animal_id) is some(was)
+      and state.animals.row(animal_id) == some(Animal { ..was, home_id: to })
   }
 
   claim state.animals.differs_only_at(old state.animals, animal_id)
+  claim identical(state, State { ..old state, animals: state.animals })
 
   // The harms, stated of the stored rows, so that they don't depend on how a home's animals are
   // found.
@@ -61,6 +66,16 @@ pub fn move(edit state: State, animal_id: Str, to: Str, now: Moment) {
 pub fn bring_back(edit state: State, animal_id: Str, now: Moment) {
   claim succeeds
     == (old state.animals.row(animal_id) is not none and not (old state).must_stay(animal_id, now))
+  claim if fails { identical(state, old state) }
+
+  // The animal keeps its profile and its settling-in mark, and nothing else is touched.
+  claim if succeeds {
+    old state.animals.row(animal_id) is some(was)
+      and state.animals.row(animal_id) == some(Animal { ..was, home_id: none })
+  }
+
+  claim state.animals.differs_only_at(old state.animals, animal_id)
+  claim identical(state, State { ..old state, animals: state.animals })
 
   var animal = state.animals.get(animal_id) else fail Refusal.no_such_animal
   if state.must_stay(animal_id, now) { fail Refusal.settling_in }
