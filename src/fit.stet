@@ -26,6 +26,7 @@ pub Obstacle is Json { tag = :member("reason") }
 // `fosters`.
 pub fn obstacles(home: Home, fosters: [Profile], animal: Profile, now: Moment) -> List<Obstacle> {
   claim result.is_empty() == safety.fits(home, fosters, animal, now)
+  claim safety.are_the_obstacles(result, home, fosters, animal, now)
 
   hazards(home, fosters, animal, now) + shortages(home, fosters, animal)
 }
@@ -33,6 +34,11 @@ pub fn obstacles(home: Home, fosters: [Profile], animal: Profile, now: Moment) -
 // Returns the obstacles that aren't just a lack of room.
 pub fn hazards(home: Home, fosters: [Profile], animal: Profile, now: Moment) -> List<Obstacle> {
   claim result.is_empty() == safety.is_safe(home, fosters, animal, now)
+  claim every obstacle: Obstacle {
+    result.has(obstacle)
+      == (obstacle is not (:full | :no_separate_room)
+        and safety.stands_in_way(obstacle, home, fosters, animal, now))
+  }
 
   var found = gaps_in_inspection(home, animal, now)
   if home.household.youngest_age(time.date(now)) is some(age)
@@ -47,6 +53,15 @@ pub fn hazards(home: Home, fosters: [Profile], animal: Profile, now: Moment) -> 
 
 fn gaps_in_inspection(home: Home, animal: Profile, now: Moment) -> List<Obstacle> {
   claim result.is_empty() == safety.is_covered(home, animal, now)
+  claim every obstacle: Obstacle {
+    result.has(obstacle)
+      == (obstacle is :not_inspected
+          | :failed_inspection
+          | :lapsed
+          | :kind_not_approved
+          | :need_not_approved(_)
+        and safety.stands_in_way(obstacle, home, [], animal, now))
+  }
 
   inspection = home.inspection else return [:not_inspected]
   :passed(grant) = inspection.outcome else return [:failed_inspection]
@@ -62,6 +77,14 @@ fn gaps_in_inspection(home: Home, animal: Profile, now: Moment) -> List<Obstacle
 
 fn clashes(animal: Profile, others: [Profile], are_pets: Bool) -> List<Obstacle> {
   claim result.is_empty() == every other in others { safety.get_along(animal, other) }
+  claim every obstacle: Obstacle {
+    result.has(obstacle) == any other in others {
+      (obstacle == :cannot_live_with(Resident { name: other.name, is_pet: are_pets })
+          and safety.objects_to(animal, other))
+        or (obstacle == :not_tolerated_by(Resident { name: other.name, is_pet: are_pets })
+          and safety.objects_to(other, animal))
+    }
+  }
 
   var found = List<Obstacle>()
   for other in others {

@@ -20,9 +20,31 @@ pub spec fn may_move(state: State, animal_id: Str, to: Str, now: Moment) -> Bool
     and safety.fits(home, state.fosters_in(to), animal.profile, now)
 }
 
+// Whether this is a true reason to refuse the move.
+pub spec fn is_reason(
+  refusal: Refusal,
+  state: State,
+  animal_id: Str,
+  to: Str,
+  now: Moment,
+) -> Bool {
+  match refusal {
+    :no_such_animal => state.animals.row(animal_id) is none
+    :no_such_home => state.homes.row(to) is none
+    :already_there => state.animals.row(animal_id)?.home_id is some(from) and from == to
+    :not_there => false
+    :settling_in => state.must_stay(animal_id, now)
+    :does_not_fit(obstacles) => state.animals.row(animal_id) is some(animal)
+      and state.homes.row(to) is some(home)
+      and not obstacles.is_empty()
+      and safety.are_the_obstacles(obstacles, home, state.fosters_in(to), animal.profile, now)
+  }
+}
+
 // Moves an animal into a home, from the shelter or from another home. Fails with a Refusal.
 pub fn move(edit state: State, animal_id: Str, to: Str, now: Moment) {
   claim succeeds == may_move(old state, animal_id, to, now)
+  claim if fails refusal { is_reason(refusal, old state, animal_id, to, now) }
   claim if fails { identical(state, old state) }
 
   // The animal keeps its profile and its settling-in mark, and nothing else is touched.

@@ -2,6 +2,7 @@
 // that one slip can't change both.
 import time
 import ./animals { Group, Profile }
+import ./fit { Obstacle, Resident }
 import ./homes { Home, Household }
 
 pub spec fn is_listed(groups: [Group], animal: Profile) -> Bool {
@@ -46,15 +47,67 @@ pub spec fn is_safe(home: Home, fosters: [Profile], animal: Profile, now: Moment
     and every foster in fosters { get_along(animal, foster) }
 }
 
-pub spec fn has_room(home: Home, fosters: [Profile], animal: Profile) -> Bool {
-  rooms_in_use = home.household.pets.count(pet => pet.restrictions.separate_room)
-    + fosters.count(foster => foster.restrictions.separate_room)
+pub spec fn rooms_used_by(animals: [Profile]) -> Int {
+  animals.count(animal => animal.restrictions.separate_room)
+}
 
+pub spec fn has_spare_room(household: Household, fosters: [Profile]) -> Bool {
+  rooms_used_by(household.pets) + rooms_used_by(fosters) < household.separate_rooms
+}
+
+pub spec fn has_room(home: Home, fosters: [Profile], animal: Profile) -> Bool {
   home.inspection?.outcome is some(:passed(grant))
     and fosters.size < grant.places
-    and (not animal.restrictions.separate_room or rooms_in_use < home.household.separate_rooms)
+    and (not animal.restrictions.separate_room or has_spare_room(home.household, fosters))
 }
 
 pub spec fn fits(home: Home, fosters: [Profile], animal: Profile, now: Moment) -> Bool {
   is_safe(home, fosters, animal, now) and has_room(home, fosters, animal)
+}
+
+// Whether this is a true reason why the animal can't live in the home.
+pub spec fn stands_in_way(
+  obstacle: Obstacle,
+  home: Home,
+  fosters: [Profile],
+  animal: Profile,
+  now: Moment,
+) -> Bool {
+  outcome = home.inspection?.outcome
+  match obstacle {
+    :not_inspected => home.inspection is none
+    :failed_inspection => outcome is some(:failed)
+    :lapsed => outcome is some(:passed(grant)) and grant.lapses_at <= now
+    :kind_not_approved => outcome is some(:passed(grant)) and not is_listed(grant.accepts, animal)
+    :need_not_approved(unmet) => outcome is some(:passed(grant))
+      and animal.needs.has(unmet.need)
+      and not grant.needs.has(unmet.need)
+    :child_too_young => not suits_children(home.household, animal, time.date(now))
+    :cannot_live_with(resident) => any other in candidates(resident, home, fosters) {
+      other.name == resident.name and objects_to(animal, other)
+    }
+    :not_tolerated_by(resident) => any other in candidates(resident, home, fosters) {
+      other.name == resident.name and objects_to(other, animal)
+    }
+    :full => outcome is some(:passed(grant)) and fosters.size >= grant.places
+    :no_separate_room =>
+      animal.restrictions.separate_room and not has_spare_room(home.household, fosters)
+  }
+}
+
+spec fn candidates(resident: Resident, home: Home, fosters: [Profile]) -> [Profile] {
+  if resident.is_pet { home.household.pets } else { fosters }
+}
+
+// Every reason that's given is true, and no true one is left out.
+pub spec fn are_the_obstacles(
+  given: [Obstacle],
+  home: Home,
+  fosters: [Profile],
+  animal: Profile,
+  now: Moment,
+) -> Bool {
+  every obstacle: Obstacle {
+    given.has(obstacle) == stands_in_way(obstacle, home, fosters, animal, now)
+  }
 }

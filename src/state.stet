@@ -67,6 +67,15 @@ pub fn State.concerns(self, animal_id: Str, now: Moment) -> List<Obstacle> {
       and row.home_id is some(id)
       and @homes.row(id) is some(its_home) {
     result.is_empty() == safety.fits(its_home, @fosters_beside(animal_id, id), row.profile, now)
+      and safety.are_the_obstacles(
+        result,
+        its_home,
+        @fosters_beside(animal_id, id),
+        row.profile,
+        now,
+      )
+  } else {
+    result.is_empty()
   }
 
   animal = @animals.get(animal_id) else return []
