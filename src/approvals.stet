@@ -2,7 +2,8 @@
 import json { Json }
 import time
 import ./animals { BodySize, BodySizes, Group, Kind, Need, Profile, includes }
-import ./homes { Home, Status }
+import ./homes { Home, Household, Status }
+import ./inspections { Grant }
 import ./safety
 
 // `accepts` is what the inspection allows, less what anyone in the home can't live with. A newcomer
@@ -29,10 +30,64 @@ pub fn Approval.admits(self, animal: Profile) -> Bool {
     and not (@youngest_child_age is some(age) and age < animal.restrictions.min_child_age)
 }
 
+spec fn Approval.counts_what_is_left(
+  self,
+  grant: Grant,
+  household: Household,
+  fosters: [Profile],
+) -> Bool {
+  rooms_in_use = safety.rooms_used_by(household.pets) + safety.rooms_used_by(fosters)
+  @places_left + min(fosters.size, grant.places) == grant.places
+    and @separate_rooms_left + min(rooms_in_use, household.separate_rooms)
+      == household.separate_rooms
+}
+
+spec fn is_narrowed(accepts: [Group], granted: [Group], residents: [Profile]) -> Bool {
+  every animal: Profile {
+    safety.is_listed(accepts, animal)
+      == (safety.is_listed(granted, animal) and safety.all_accept(residents, animal))
+  }
+}
+
+spec fn are_kinds_of(kinds: [Kind], residents: [Profile]) -> Bool {
+  every resident in residents {
+    kinds.has(Kind { species: resident.species, size: resident.size })
+  }
+    and every kind in kinds {
+      any resident in residents {
+        resident.species == kind.species and resident.size == kind.size
+      }
+    }
+}
+
+spec fn is_youngest_age(age: Int?, household: Household, today: time.Date) -> Bool {
+  years = age else return household.children.is_empty()
+  safety.children_are_at_least(years, household, today)
+    and not safety.children_are_at_least(years + 1, household, today)
+}
+
 pub fn derive(home: Home, fosters: [Profile], now: Moment) -> Approval {
   // The approval admits just the animals that may be placed here.
   claim every animal: Profile {
     result.admits(animal) == safety.fits(home, fosters, animal, now)
+  }
+
+  // Each field is right too, even where it makes no difference to who's admitted.
+  claim safety.has_status(home, result.status, now)
+  claim if home.inspection?.outcome is some(:passed(grant)) {
+    result.lapses_at == some(grant.lapses_at)
+  } else {
+    result.lapses_at is none
+  }
+
+  claim if home.inspection?.outcome is some(:passed(grant)) and now < grant.lapses_at {
+    result.counts_what_is_left(grant, home.household, fosters)
+      and result.needs == grant.needs
+      and is_narrowed(result.accepts, grant.accepts, home.household.pets + fosters)
+      and are_kinds_of(result.lives_with, home.household.pets + fosters)
+      and is_youngest_age(result.youngest_child_age, home.household, time.date(now))
+  } else {
+    result == Approval { status: result.status, lapses_at: result.lapses_at }
   }
 
   status = home.status(now)
@@ -54,25 +109,29 @@ pub fn derive(home: Home, fosters: [Profile], now: Moment) -> Approval {
 
 // Returns what's left of `groups` once each resident has ruled out what it can't live with.
 fn narrowed(groups: [Group], residents: [Profile]) -> List<Group> {
+  claim is_narrowed(result, groups, residents)
+
+  groups.filter_map(group => narrowed_group(group, residents))
+}
+
+fn narrowed_group(group: Group, residents: [Profile]) -> Group? {
   claim every animal: Profile {
-    safety.is_listed(result, animal)
-      == (safety.is_listed(groups, animal)
-        and every resident in residents { not safety.objects_to(resident, animal) })
+    (result is some(left) and safety.is_in(left, animal))
+      == (safety.is_in(group, animal) and safety.all_accept(residents, animal))
   }
 
-  groups.filter_map(group => {
-    sizes = group.sizes.filter(size => {
-      residents.all(resident => resident.tolerates(Kind { species: group.species, size }))
-    })
-
-    if sizes.is_empty() { none } else { Group { species: group.species, sizes } }
+  sizes = group.sizes.filter(size => {
+    residents.all(resident => resident.tolerates(Kind { species: group.species, size }))
   })
+
+  if sizes.is_empty() { none } else { Group { species: group.species, sizes } }
 }
 
 fn kinds_of(residents: [Profile]) -> List<Kind> {
-  claim every resident in residents { result.has(resident.kind()) }
-  claim every kind in result {
-    any resident in residents { resident.kind() == kind }
+  claim are_kinds_of(result, residents)
+  claim every animal: Profile {
+    result.all(kind => animal.tolerates(kind))
+      == every resident in residents { not safety.objects_to(animal, resident) }
   }
 
   var kinds = List<Kind>()

@@ -3,16 +3,22 @@
 import time
 import ./animals { Group, Profile }
 import ./fit { Obstacle, Resident }
-import ./homes { Home, Household }
+import ./homes { Home, Household, Status }
+
+pub spec fn is_in(group: Group, animal: Profile) -> Bool {
+  group.species == animal.species and group.sizes.has(animal.size)
+}
 
 pub spec fn is_listed(groups: [Group], animal: Profile) -> Bool {
-  any group in groups {
-    group.species == animal.species and group.sizes.has(animal.size)
-  }
+  any group in groups { is_in(group, animal) }
 }
 
 pub spec fn objects_to(animal: Profile, other: Profile) -> Bool {
   animal.restrictions.only_animal or is_listed(animal.restrictions.not_with, other)
+}
+
+pub spec fn all_accept(residents: [Profile], animal: Profile) -> Bool {
+  every resident in residents { not objects_to(resident, animal) }
 }
 
 pub spec fn get_along(a: Profile, b: Profile) -> Bool {
@@ -33,10 +39,22 @@ pub spec fn is_covered(home: Home, animal: Profile, now: Moment) -> Bool {
     and every need in animal.needs { grant.needs.has(need) }
 }
 
-pub spec fn suits_children(household: Household, animal: Profile, today: time.Date) -> Bool {
-  every child in household.children {
-    is_at_least(animal.restrictions.min_child_age, child.born, today)
+pub spec fn has_status(home: Home, status: Status, now: Moment) -> Bool {
+  outcome = home.inspection?.outcome
+  match status {
+    :approved => outcome is some(:passed(grant)) and now < grant.lapses_at
+    :not_inspected => home.inspection is none
+    :failed_inspection => outcome is some(:failed)
+    :lapsed => outcome is some(:passed(grant)) and grant.lapses_at <= now
   }
+}
+
+pub spec fn children_are_at_least(years: Int, household: Household, today: time.Date) -> Bool {
+  every child in household.children { is_at_least(years, child.born, today) }
+}
+
+pub spec fn suits_children(household: Household, animal: Profile, today: time.Date) -> Bool {
+  children_are_at_least(animal.restrictions.min_child_age, household, today)
 }
 
 // `fosters` are the shelter's other animals in the home.
@@ -75,9 +93,9 @@ pub spec fn stands_in_way(
 ) -> Bool {
   outcome = home.inspection?.outcome
   match obstacle {
-    :not_inspected => home.inspection is none
-    :failed_inspection => outcome is some(:failed)
-    :lapsed => outcome is some(:passed(grant)) and grant.lapses_at <= now
+    :not_inspected => has_status(home, :not_inspected, now)
+    :failed_inspection => has_status(home, :failed_inspection, now)
+    :lapsed => has_status(home, :lapsed, now)
     :kind_not_approved => outcome is some(:passed(grant)) and not is_listed(grant.accepts, animal)
     :need_not_approved(unmet) => outcome is some(:passed(grant))
       and animal.needs.has(unmet.need)
