@@ -2,6 +2,7 @@
 import ./animals { Animal }
 import ./fit { Obstacle }
 import ./safety
+import ./shelter { Shelter, is_in }
 import ./state { State }
 
 pub type Refusal =
@@ -12,39 +13,34 @@ pub type Refusal =
   | settling_in
   | does_not_fit(List<Obstacle>)
 
-pub spec fn may_move(state: State, animal_id: Str, to: Str, now: Moment) -> Bool {
-  state.animals.row(animal_id) is some(animal)
-    and state.homes.row(to) is some(home)
-    and not (animal.home_id is some(from) and from == to)
-    and not state.must_stay(animal_id, now)
-    and safety.fits(home, state.fosters_in(to), animal.profile, now)
-}
-
 // Whether this is a true reason to refuse the move.
 pub spec fn is_reason(
   refusal: Refusal,
-  state: State,
+  shelter: Shelter,
   animal_id: Str,
   to: Str,
   now: Moment,
 ) -> Bool {
   match refusal {
-    :no_such_animal => state.animals.row(animal_id) is none
-    :no_such_home => state.homes.row(to) is none
-    :already_there => state.animals.row(animal_id)?.home_id is some(from) and from == to
+    :no_such_animal => shelter.animal(animal_id) is none
+    :no_such_home => shelter.homes.row(to) is none
+    :already_there => shelter.animal(animal_id) is some(animal) and is_in(animal, to)
     :not_there => false
-    :settling_in => state.must_stay(animal_id, now)
-    :does_not_fit(obstacles) => state.animals.row(animal_id) is some(animal)
-      and state.homes.row(to) is some(home)
+    :settling_in => shelter.must_stay(animal_id, now)
+    :does_not_fit(obstacles) => shelter.animal(animal_id) is some(animal)
+      and shelter.homes.row(to) is some(home)
       and not obstacles.is_empty()
-      and safety.are_the_obstacles(obstacles, home, state.fosters_in(to), animal.profile, now)
+      and safety.are_the_obstacles(obstacles, home, shelter.fosters_in(to), animal.profile, now)
   }
 }
 
 // Moves an animal into a home, from the shelter or from another home. Fails with a Refusal.
 pub fn move(edit state: State, animal_id: Str, to: Str, now: Moment) {
-  claim succeeds == may_move(old state, animal_id, to, now)
-  claim if fails refusal { is_reason(refusal, old state, animal_id, to, now) }
+  claim succeeds == (old state).shelter().may_move(animal_id, to, now)
+  claim if fails refusal {
+    is_reason(refusal, (old state).shelter(), animal_id, to, now)
+  }
+
   claim if fails { identical(state, old state) }
 
   // The animal keeps its profile and its settling-in mark, and nothing else is touched.
@@ -87,7 +83,8 @@ pub fn move(edit state: State, animal_id: Str, to: Str, now: Moment) {
 // Brings an animal back to the shelter, if it isn't there already. Fails with a Refusal.
 pub fn bring_back(edit state: State, animal_id: Str, now: Moment) {
   claim succeeds
-    == (old state.animals.row(animal_id) is not none and not (old state).must_stay(animal_id, now))
+    == (old state.animals.row(animal_id) is not none
+      and not (old state).shelter().must_stay(animal_id, now))
   claim if fails { identical(state, old state) }
 
   // The animal keeps its profile and its settling-in mark, and nothing else is touched.

@@ -6,6 +6,7 @@ import ./fit { Obstacle }
 import ./homes { Home }
 import ./inspections { Inspection }
 import ./safety
+import ./shelter { Shelter, is_in }
 
 pub type State {
   pub homes: store.Table<Text, Home> = store.Table(),
@@ -27,6 +28,12 @@ pub AnimalIndexes is store.Indexes<Text, Animal> {
   }
 }
 
+pub spec fn State.shelter(self) -> Shelter {
+  claim every id: Text { identical(result.animal(id), @animals.row(id)) }
+
+  Shelter { homes: @homes, animals: @animals.entries() }
+}
+
 // The shelter's animals in a home, each with its id.
 pub fn State.placed_in(self, home_id: Str) -> List<(Text, Animal)> {
   claim every entry in result {
@@ -39,15 +46,31 @@ pub fn State.placed_in(self, home_id: Str) -> List<(Text, Animal)> {
     }
   }
 
-  @animals.all_with_key(it => it.home, home_id).to_list()
+  claim identical(result, @animals.entries().filter(entry => is_in(entry.1, home_id)))
+
+  found = @animals.all_with_key(it => it.home, home_id).to_list()
+  spec wanted = @animals.entries().filter(entry => is_in(entry.1, home_id))
+  prove found.strictly_sorted((a, b) => a.0 < b.0)
+  prove wanted.strictly_sorted((a, b) => a.0 < b.0)
+  prove every entry in found { wanted.has(entry) }
+  prove every entry in wanted {
+    @animals.row(entry.0) == some(entry.1) and is_in(entry.1, home_id)
+  }
+
+  prove every entry in wanted { found.has(entry) }
+  proof same_members_sorted(found, wanted, (a, b) => a.0 < b.0)
+  found
 }
 
 pub fn State.fosters_in(self, home_id: Str) -> List<Profile> {
+  claim identical(result, @shelter().fosters_in(home_id))
+
   @placed_in(home_id).map(((_, animal)) => animal.profile)
 }
 
 // The fostered animals that one of them shares its home with.
 pub fn State.fosters_beside(self, animal_id: Str, home_id: Str) -> List<Profile> {
+  claim identical(result, @shelter().fosters_beside(animal_id, home_id))
   claim every id: Text {
     if id != animal_id and @animals.row(id) is some(row) and row.lives_in(home_id) {
       result.has(row.profile)
@@ -66,14 +89,9 @@ pub fn State.concerns(self, animal_id: Str, now: Moment) -> List<Obstacle> {
   claim if @animals.row(animal_id) is some(row)
       and row.home_id is some(id)
       and @homes.row(id) is some(its_home) {
-    result.is_empty() == safety.fits(its_home, @fosters_beside(animal_id, id), row.profile, now)
-      and safety.are_the_obstacles(
-        result,
-        its_home,
-        @fosters_beside(animal_id, id),
-        row.profile,
-        now,
-      )
+    others = @shelter().fosters_beside(animal_id, id)
+    result.is_empty() == safety.fits(its_home, others, row.profile, now)
+      and safety.are_the_obstacles(result, its_home, others, row.profile, now)
   } else {
     result.is_empty()
   }
@@ -87,12 +105,7 @@ pub fn State.concerns(self, animal_id: Str, now: Moment) -> List<Obstacle> {
 // An animal that's settling in has to stay where it is, unless that has become unsafe for it. A
 // home that's merely short of room doesn't count.
 pub fn State.must_stay(self, animal_id: Str, now: Moment) -> Bool {
-  claim result
-    == (@animals.row(animal_id) is some(row)
-      and row.is_settling_in
-      and row.home_id is some(id)
-      and @homes.row(id) is some(its_home)
-      and safety.is_safe(its_home, @fosters_beside(animal_id, id), row.profile, now))
+  claim result == @shelter().must_stay(animal_id, now)
 
   animal = @animals.get(animal_id) else return false
   home_id = animal.home_id else return false
