@@ -2,6 +2,7 @@
 import json { Json }
 import server/store
 import ./placements { Refusal }
+import ./shelter { Shelter, is_in }
 import ./state { State }
 
 pub const max_moves = 3
@@ -15,8 +16,72 @@ pub data Plan is Json { moves: Moves = [], home_id: Text }
 // Steps count from 1, and the last is the newcomer's.
 pub data Refused { step: Int, refusal: Refusal }
 
+// The shelter once these moves have been made, in order.
+spec fn after(start: Shelter, moves: [Move]) -> Shelter {
+  last = moves.last() else return start
+  after(start, moves[..moves.size - 1]).with_moved(last.animal_id, last.to)
+}
+
+spec fn may_make_room(shelter: Shelter, move: Move, now: Moment) -> Bool {
+  shelter.animal(move.animal_id) is some(animal)
+    and is_in(animal, move.from)
+    and not animal.is_settling_in
+    and shelter.may_move(move.animal_id, move.to, now)
+}
+
+// Whether each move is allowed in the shelter as those before it left it.
+spec fn are_allowed(start: Shelter, moves: [Move], now: Moment) -> Bool {
+  every at in 0..moves.size { may_make_room(after(start, moves[..at]), moves[at], now) }
+}
+
+pub spec fn may_carry_out(start: Shelter, newcomer_id: Str, plan: Plan, now: Moment) -> Bool {
+  are_allowed(start, plan.moves, now)
+    and after(start, plan.moves).may_move(newcomer_id, plan.home_id, now)
+}
+
+spec fn is_reason(refusal: Refusal, shelter: Shelter, move: Move, now: Moment) -> Bool {
+  match refusal {
+    :not_there => shelter.animal(move.animal_id) is some(animal) and not is_in(animal, move.from)
+    :settling_in => shelter.animal(move.animal_id)?.is_settling_in == true
+    else => placements.is_reason(refusal, shelter, move.animal_id, move.to, now)
+  }
+}
+
+// Whether this names the first step that isn't allowed, and a true reason.
+spec fn is_first_fault(
+  refused: Refused,
+  start: Shelter,
+  newcomer_id: Str,
+  plan: Plan,
+  now: Moment,
+) -> Bool {
+  done = refused.step - 1
+  if not (0 <= done <= plan.moves.size) { return false }
+  shelter = after(start, plan.moves[..done])
+  are_allowed(start, plan.moves[..done], now)
+    and if done < plan.moves.size {
+      is_reason(refused.refusal, shelter, plan.moves[done], now)
+    } else {
+      placements.is_reason(refused.refusal, shelter, newcomer_id, plan.home_id, now)
+    }
+}
+
 // A failure leaves the earlier steps done, so call this in a change, or on a copy of the State.
 pub fn carry_out(edit state: State, newcomer_id: Str, plan: Plan, now: Moment) {
+  claim succeeds == may_carry_out((old state).shelter(), newcomer_id, plan, now)
+  claim if fails refused {
+    is_first_fault(refused, (old state).shelter(), newcomer_id, plan, now)
+  }
+
+  claim if succeeds {
+    identical(
+      state.shelter(),
+      after((old state).shelter(), plan.moves).with_moved(newcomer_id, plan.home_id),
+    )
+  }
+
+  claim identical(state, State { ..old state, animals: state.animals })
+
   // Each step goes through `move`, which judges it by the State as the steps before it left it.
   claim never uses store.Table.put except [placements.move]
   claim never uses store.Table.update
@@ -34,6 +99,9 @@ pub fn carry_out(edit state: State, newcomer_id: Str, plan: Plan, now: Moment) {
   }
 
   for index, move in plan.moves {
+    invariant identical(state.shelter(), after((old state).shelter(), plan.moves[..index]))
+    invariant are_allowed((old state).shelter(), plan.moves[..index], now)
+
     make_room(edit state, move, now) catch refusal { fail Refused { step: index + 1, refusal } }
   }
 
@@ -44,6 +112,8 @@ pub fn carry_out(edit state: State, newcomer_id: Str, plan: Plan, now: Moment) {
 
 // Tries the plan on a copy of the State.
 pub fn is_allowed(state: State, newcomer_id: Str, plan: Plan, now: Moment) -> Bool {
+  claim result == may_carry_out(state.shelter(), newcomer_id, plan, now)
+
   var trial = copy state
 
   // allow(lost-edit): this is a dry run
@@ -53,6 +123,12 @@ pub fn is_allowed(state: State, newcomer_id: Str, plan: Plan, now: Moment) -> Bo
 
 // This move is only to make room, so a settling animal is refused even if its home is unsafe.
 fn make_room(edit state: State, move: Move, now: Moment) {
+  claim succeeds == may_make_room((old state).shelter(), move, now)
+  claim if fails refusal { is_reason(refusal, (old state).shelter(), move, now) }
+  claim if succeeds {
+    identical(state.shelter(), (old state).shelter().with_moved(move.animal_id, move.to))
+  }
+
   animal = state.animals.get(move.animal_id) else fail Refusal.no_such_animal
   if not animal.lives_in(move.from) { fail Refusal.not_there }
   if animal.is_settling_in { fail Refusal.settling_in }

@@ -51,6 +51,9 @@ pub fn move(edit state: State, animal_id: Str, to: Str, now: Moment) {
 
   claim state.animals.differs_only_at(old state.animals, animal_id)
   claim identical(state, State { ..old state, animals: state.animals })
+  claim if succeeds {
+    identical(state.shelter(), (old state).shelter().with_moved(animal_id, to))
+  }
 
   // The harms, stated of the stored rows, so that they don't depend on how a home's animals are
   // found.

@@ -13,7 +13,9 @@ import ./state { State }
 pub fn shortest_plan(state: State, newcomer_id: Str, now: Moment) -> Plan? {
   require state.animals.has(newcomer_id)
 
-  claim if result is some(plan) { chains.is_allowed(state, newcomer_id, plan, now) }
+  claim if result is some(plan) {
+    chains.may_carry_out(state.shelter(), newcomer_id, plan, now)
+  }
 
   if state.must_stay(newcomer_id, now) { return none }
   var search = Search(state, newcomer_id, now)

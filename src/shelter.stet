@@ -43,3 +43,13 @@ pub spec fn Shelter.may_move(self, animal_id: Str, to: Str, now: Moment) -> Bool
     and not @must_stay(animal_id, now)
     and safety.fits(home, @fosters_in(to), animal.profile, now)
 }
+
+// The shelter once this animal has gone to this home.
+pub spec fn Shelter.with_moved(self, animal_id: Str, to: Str) -> Shelter {
+  at = @animals.find_where(entry => entry.0 == animal_id) else return self
+  (id, animal) = @animals[at]
+  Shelter {
+    homes: @homes,
+    animals: @animals.with_item_at(at, (id, Animal { ..animal, home_id: to })),
+  }
+}
