@@ -82,6 +82,9 @@ pub fn carry_out(edit state: State, newcomer_id: Str, plan: Plan, now: Moment) {
 
   claim identical(state, State { ..old state, animals: state.animals })
 
+  // This holds of the steps that were done, even if a later one fails.
+  claim state.shelter().has_harmed_nobody((old state).shelter(), now)
+
   // Each step goes through `move`, which judges it by the State as the steps before it left it.
   claim never uses store.Table.put except [placements.move]
   claim never uses store.Table.update
@@ -101,6 +104,8 @@ pub fn carry_out(edit state: State, newcomer_id: Str, plan: Plan, now: Moment) {
   for index, move in plan.moves {
     invariant identical(state.shelter(), after((old state).shelter(), plan.moves[..index]))
     invariant are_allowed((old state).shelter(), plan.moves[..index], now)
+
+    invariant state.shelter().has_harmed_nobody((old state).shelter(), now)
 
     make_room(edit state, move, now) catch refusal { fail Refused { step: index + 1, refusal } }
   }

@@ -55,6 +55,8 @@ pub fn move(edit state: State, animal_id: Str, to: Str, now: Moment) {
     identical(state.shelter(), (old state).shelter().with_moved(animal_id, to))
   }
 
+  claim state.shelter().has_harmed_nobody((old state).shelter(), now)
+
   // The harms, stated of the stored rows, so that they don't depend on how a home's animals are
   // found.
   claim if succeeds {
@@ -79,6 +81,7 @@ pub fn move(edit state: State, animal_id: Str, to: Str, now: Moment) {
   if state.must_stay(animal_id, now) { fail Refusal.settling_in }
   obstacles = fit.obstacles(home, state.fosters_in(to), animal.profile, now)
   if not obstacles.is_empty() { fail Refusal.does_not_fit(obstacles) }
+  proof shelter.move_harms_nobody(state.shelter(), animal_id, to, now)
   animal.home_id = to
   state.animals.put(animal_id, animal)
 }

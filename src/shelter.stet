@@ -1,5 +1,7 @@
 // The shelter as a plain list of animals, for claims alone. It calls none of the code that it
 // judges, and uses no index.
+part proofs/shelter
+
 import server/store
 import ./animals { Animal, Profile }
 import ./homes { Home }
@@ -51,5 +53,44 @@ pub spec fn Shelter.with_moved(self, animal_id: Str, to: Str) -> Shelter {
   Shelter {
     homes: @homes,
     animals: @animals.with_item_at(at, (id, Animal { ..animal, home_id: to })),
+  }
+}
+
+// The animal is fostered, and would be placed in its own home now.
+pub spec fn Shelter.suits(self, animal_id: Str, now: Moment) -> Bool {
+  @animal(animal_id) is some(animal)
+    and animal.home_id is some(home_id)
+    and @homes.row(home_id) is some(home)
+    and safety.fits(home, @fosters_beside(animal_id, home_id), animal.profile, now)
+}
+
+pub spec fn Shelter.has_unique_ids(self) -> Bool {
+  every j in 0..@animals.size {
+    every i in 0..j { @animals[i].0 != @animals[j].0 }
+  }
+}
+
+// Since `earlier`, this animal has only moved if it was free to, and to a home that suits it.
+// Nobody else's move has stopped its home from suiting it, or given it a reason to leave while it
+// settles.
+spec fn Shelter.has_spared(self, id: Str, earlier: Shelter, now: Moment) -> Bool {
+  has_moved = @animal(id)?.home_id != earlier.animal(id)?.home_id
+  (if has_moved or earlier.suits(id, now) { @suits(id, now) } else { true })
+    and (if earlier.must_stay(id, now) { not has_moved and @must_stay(id, now) } else { true })
+}
+
+pub spec fn Shelter.has_harmed_nobody(self, earlier: Shelter, now: Moment) -> Bool {
+  every id: Text { @has_spared(id, earlier, now) }
+}
+
+pub proof fn move_harms_nobody(start: Shelter, animal_id: Str, to: Str, now: Moment) {
+  require start.has_unique_ids(), start.may_move(animal_id, to, now)
+  claim start.with_moved(animal_id, to).has_harmed_nobody(start, now)
+
+  mover_is_suited(start, animal_id, to, now)
+  prove every id: Text {
+    if id != animal_id { start.with_moved(animal_id, to).has_spared(id, start, now) }
+  } by {
+    other_is_unharmed(start, animal_id, to, id, now)
   }
 }

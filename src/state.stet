@@ -29,6 +29,7 @@ pub AnimalIndexes is store.Indexes<Text, Animal> {
 }
 
 pub spec fn State.shelter(self) -> Shelter {
+  claim result.has_unique_ids()
   claim every id: Text { identical(result.animal(id), @animals.row(id)) }
 
   Shelter { homes: @homes, animals: @animals.entries() }
