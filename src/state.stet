@@ -116,7 +116,8 @@ pub fn State.must_stay(self, animal_id: Str, now: Moment) -> Bool {
 }
 
 pub State is saved_state.Stored {
-  // This runs after every change, whichever route made it. If a rule is broken, nothing is saved.
+  // These are proved of every route, including any that is added later. They also run after every
+  // change, and if one is broken, nothing is saved.
   fn rules(before: State, after: State, edit tx: Tx) {
     // A new table won't compile until it's listed here. Give it a rule, or write `name: _`.
     State { homes, animals, inspections: _ } = after
@@ -130,18 +131,23 @@ pub State is saved_state.Stored {
       fit.obstacles(home, after.fosters_beside(id, home_id), animal.profile, tx.now).is_empty()
     })
 
-    tx.guard_rule("an animal arrives only where it fits", arrivals_fit)
+    kept_arrivals_fit = tx.keeps_rule("an animal arrives only where it fits", arrivals_fit)
+    proved require kept_arrivals_fit
 
     settling_stay = animals.all_changes(before.animals, (id, was, row) => {
       row is none or was?.home_id == row?.home_id or not before.must_stay(id, tx.now)
     })
 
-    tx.guard_rule("an animal that's settling in stays, unless that's unsafe", settling_stay)
+    kept_settling_stay =
+      tx.keeps_rule("an animal that's settling in stays, unless that's unsafe", settling_stay)
+    proved require kept_settling_stay
 
     none_stranded = homes.all_changes(before.homes, (id, _, home) => {
       home is not none or animals.count_by(it => it.home, id) == 0
     })
 
-    tx.guard_rule("a home isn't removed while it fosters an animal", none_stranded)
+    kept_none_stranded =
+      tx.keeps_rule("a home isn't removed while it fosters an animal", none_stranded)
+    proved require kept_none_stranded
   }
 }
