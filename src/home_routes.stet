@@ -113,7 +113,7 @@ data Report is Json { inspected_at: Moment? = none, outcome: Outcome, notes: Not
 
 fn add_inspection(staff: SignedIn<Text>, request: Request, id: Str, report: Report) -> Response {
   database.write(request, staff, (state, tx) => {
-    var home = error.found(state.homes.get(id))
+    if not state.homes.has(id) { fail error.not_found() }
     inspected_at = report.inspected_at else tx.now
 
     // A mistyped year would otherwise outrank every real inspection until it came.
@@ -132,9 +132,7 @@ fn add_inspection(staff: SignedIn<Text>, request: Request, id: Str, report: Repo
       notes: report.notes,
     }
 
-    state.inspections.insert((id, inspected_at, tx.new_id()), inspection)
-    home.record(inspection)
-    state.homes.put(id, home)
+    state.record_inspection(id, tx.new_id(), inspection)
     Created(view_of(state, id, tx.now)).respond()
   })
 }

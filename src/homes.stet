@@ -35,22 +35,8 @@ pub fn Household.spare_rooms(self, fosters: [Profile]) -> Int {
     - fosters.count(foster => foster.restrictions.separate_room)
 }
 
-// `inspection` is the latest one, and the only one that counts.
+// `inspection` is the only one that counts. A rule in state.stet keeps it a copy of the latest.
 pub data Home { household: Household, inspection: Inspection? = none }
-
-// An old report that's entered late doesn't displace a newer one. Of two with the same time, the
-// one that's entered second is a correction.
-pub fn Home.record(edit self, inspection: Inspection) {
-  claim @household == old @household
-  claim if old @inspection is some(newer) and newer.inspected_at > inspection.inspected_at {
-    @inspection == some(newer)
-  } else {
-    @inspection == some(inspection)
-  }
-
-  if @inspection is some(latest) and latest.inspected_at > inspection.inspected_at { return }
-  @inspection = inspection
-}
 
 pub type Status = approved | not_inspected | failed_inspection | lapsed
 

@@ -155,6 +155,25 @@ test "the latest inspection counts, in whatever order they're entered" {
   })
 }
 
+test "of inspections with the same time, the last one entered counts, even after a restart" {
+  with_server(() => {
+    (home, other) = (add_home(`{"name":"Okafor"}`), add_home(`{"name":"Lindqvist"}`))
+    _ = inspect(other, failed, "2027-02-20T10:00:00Z")
+    for places in [3, 1, 5, 2, 4] {
+      recorded = inspect(home, passed(places), "2027-02-01T10:00:00Z")
+      expect recorded.int_at("approval.places_left") == places
+      expect staff().get("/homes/{home}/inspections").int_at("items.0.outcome.places") == places
+      if places == 5 {
+        kill()
+        start([])
+      }
+    }
+
+    _ = staff().delete("/homes/{home}")
+    expect staff().get("/homes/{other}/inspections").int_at("items.size") == 1
+  })
+}
+
 test "an inspection with impossible times is refused" {
   with_server(() => {
     home = add_home(`{"name":"Okafor"}`)

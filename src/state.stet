@@ -115,12 +115,52 @@ pub fn State.must_stay(self, animal_id: Str, now: Moment) -> Bool {
     and fit.hazards(home, @fosters_beside(animal_id, home_id), animal.profile, now).is_empty()
 }
 
+// Whether this is the key of the home's latest inspection. Of two with the same time, the one with
+// the later id is a correction.
+spec fn State.is_latest(self, key: (Text, Moment, Text), home_id: Str) -> Bool {
+  key.0 == home_id and @inspections.row(key) is not none and every other: (Text, Moment, Text) {
+    if other.0 == home_id and @inspections.row(other) is not none {
+      other.1 < key.1 or (other.1 == key.1 and other.2 <= key.2)
+    }
+  }
+}
+
+fn State.latest_inspection(self, home_id: Str) -> Inspection? {
+  claim if result is none {
+    every key: (Text, Moment, Text) { key.0 != home_id or @inspections.row(key) is none }
+  } else {
+    any key: (Text, Moment, Text) { @is_latest(key, home_id) and @inspections.row(key) == result }
+  }
+
+  for row in @inspections.all().under(home_id).reversed() { return row.value() }
+  none
+}
+
+// `id` comes from `tx.new_id()`, and so sorts after those of the inspections that were entered
+// earlier. An old report that's entered late doesn't displace a newer one.
+pub fn State.record_inspection(edit self, home_id: Str, id: Str, inspection: Inspection) {
+  require @homes.has(home_id)
+
+  // The inspection is filed, and nothing else changes but which one counts for this home.
+  claim @inspections.row((home_id, inspection.inspected_at, id)) == some(inspection)
+  claim @inspections.differs_only_at(old @inspections, (home_id, inspection.inspected_at, id))
+  claim @homes.differs_only_at(old @homes, home_id) and identical(@animals, old @animals)
+  claim @homes.row(home_id)?.household == (old @homes).row(home_id)?.household
+  claim every key: (Text, Moment, Text) {
+    if @is_latest(key, home_id) { @homes.row(home_id)?.inspection == @inspections.row(key) }
+  }
+
+  @inspections.insert((home_id, inspection.inspected_at, id), inspection)
+  latest = @latest_inspection(home_id)
+  _ = @homes.update(home_id, home => { home.inspection = latest })
+}
+
 pub State is saved_state.Stored {
   // These are proved of every route, including any that is added later. They also run after every
   // change, and if one is broken, nothing is saved.
   fn rules(before: State, after: State, edit tx: Tx) {
     // A new table won't compile until it's listed here. Give it a rule, or write `name: _`.
-    State { homes, animals, inspections: _ } = after
+    State { homes, animals, inspections } = after
 
     // Only an arrival is judged. A home may stop suiting an animal that's already there.
     arrivals_fit = animals.all_changes(before.animals, (id, was, row) => {
@@ -149,5 +189,24 @@ pub State is saved_state.Stored {
     kept_none_stranded =
       tx.keeps_rule("a home isn't removed while it fosters an animal", none_stranded)
     proved require kept_none_stranded
+
+    // This can be broken from either table. It also leaves no inspection without a home.
+    latest_counts = homes.all_changes(before.homes, (id, was, home) => {
+      was?.inspection == home?.inspection or home?.inspection == after.latest_inspection(id)
+    })
+      and inspections.all_changes(before.inspections, ((home_id, _, _), _, _) => {
+        homes.get(home_id)?.inspection == after.latest_inspection(home_id)
+      })
+
+    kept_latest_counts = tx.keeps_rule("a home goes by its latest inspection", latest_counts)
+    proved require kept_latest_counts
+
+    filed_by_time = inspections.all_changes(before.inspections, ((_, time, _), _, row) => {
+      inspection = row else return true
+      inspection.inspected_at == time
+    })
+
+    kept_filed_by_time = tx.keeps_rule("an inspection is filed under its own time", filed_by_time)
+    proved require kept_filed_by_time
   }
 }

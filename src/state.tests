@@ -1,11 +1,16 @@
 // These tests break each rule in `State.rules` on purpose. The routes never do, so nothing else
 // would notice if a rule were weakened or removed.
+import ./inspections { Outcome }
 import ./samples { animal, avoiding, home, now }
 
 // Starts with a cat that avoids dogs in the home "a", an empty home "b", and a dog at the shelter.
 fn is_allowed(is_cat_settling: Bool = false, make_edit: fn(edit State)) -> Bool {
   var before = State {}
-  for id in ["a", "b"] { before.homes.put(id, home(places: 2)) }
+  for id in ["a", "b"] {
+    before.homes.put(id, home(places: 2))
+    before.record_inspection(id, "1", home(places: 2).inspection else panic("it has one"))
+  }
+
   before.animals.put("cat", Animal {
     profile: animal(:cat, restrictions: avoiding(:dog)),
     home_id: "a",
@@ -37,9 +42,14 @@ test "an animal arrives only where it fits" {
   expect not is_allowed(state => add_cats(edit state, 3, "b"))
 }
 
+fn remove_home(edit state: State, id: Str) {
+  state.homes.remove(id)
+  state.inspections.remove((id, now, "1"))
+}
+
 test "a home isn't removed while it fosters an animal" {
-  expect is_allowed(state => state.homes.remove("b"))
-  expect not is_allowed(state => state.homes.remove("a"))
+  expect is_allowed(state => remove_home(edit state, "b"))
+  expect not is_allowed(state => remove_home(edit state, "a"))
 }
 
 test "an animal that's settling in stays, even if the same change clears its mark" {
@@ -47,5 +57,37 @@ test "an animal that's settling in stays, even if the same change clears its mar
   expect not is_allowed(is_cat_settling: true, state => send(edit state, "cat", "b"))
   expect not is_allowed(is_cat_settling: true, state => {
     _ = state.animals.update("cat", cat => { cat = Animal { profile: cat.profile } })
+  })
+}
+
+fn report(outcome: Outcome, inspected_at: Moment) -> Inspection {
+  Inspection { inspected_at, recorded_by: "ann", outcome }
+}
+
+fn keep(edit state: State, home_id: Str, take inspection: Inspection?) {
+  expect state.homes.update(home_id, row => { row.inspection = inspection })
+}
+
+test "a home goes by its latest inspection, whichever table is changed" {
+  (older, newer) = (report(:failed, now - 1h), report(:failed, now + 1h))
+  expect is_allowed(state => state.record_inspection("b", "2", older))
+  expect is_allowed(state => state.record_inspection("b", "2", newer))
+  expect not is_allowed(state => keep(edit state, "b", newer))
+  expect not is_allowed(state => keep(edit state, "b", none))
+  expect not is_allowed(state => state.inspections.put(("b", now + 1h, "2"), newer))
+  expect not is_allowed(state => state.inspections.put(("b", now, "2"), report(:failed, now)))
+  expect not is_allowed(state => state.inspections.remove(("b", now, "1")))
+  expect not is_allowed(state => state.homes.put("c", home()))
+  expect not is_allowed(state => {
+    state.inspections.put(("b", now - 1h, "2"), older)
+    keep(edit state, "b", older)
+  })
+}
+
+test "no inspection is left without a home, or filed under another time" {
+  expect not is_allowed(state => state.homes.remove("b"))
+  expect not is_allowed(state => state.inspections.put(("c", now, "2"), report(:failed, now)))
+  expect not is_allowed(state => {
+    state.inspections.put(("b", now - 1h, "2"), report(:failed, now + 1h))
   })
 }
