@@ -1,18 +1,33 @@
 // Compares the search with a model that tries every sequence of moves, in small, crowded shelters.
 // The model is written from the rules, and calls none of the program's code.
 import random
-import ./animals { Animal, Group, Profile, Restrictions, Species }
-import ./homes { Household }
-import ./samples { animal, home, now }
+import time
+import ./animals { Animal, BodySize, Group, Kind, Need, Profile, Restrictions, Species }
+import ./homes { Child, Home, Household }
+import ./inspections { Grant, Inspection, Outcome }
+import ./samples { now }
 import ./search
 import ./state { State }
 
-data ModelHome { accepts: List<Species>, places: Int, rooms: Int, pet: ModelAnimal? }
+type Standing = approved | about_to_lapse | just_lapsed | failed | never_inspected
+
+data ModelHome {
+  accepts: List<Kind>,
+  places: Int,
+  rooms: Int,
+  pets: List<ModelAnimal>,
+  meets: List<Need> = [],
+  child_ages: List<Int> = [],
+  standing: Standing = :approved,
+}
 
 data ModelAnimal {
-  species: Species,
-  avoids: List<Species>,
+  kind: Kind,
+  avoids: List<Kind>,
   needs_room: Bool,
+  needs: List<Need> = [],
+  min_child_age: Int = 0,
+  is_loner: Bool = false,
   is_settling_in: Bool = false,
   home: Size? = none,
 }
@@ -20,9 +35,10 @@ data ModelAnimal {
 // The first animal is the newcomer.
 data Model { homes: List<ModelHome>, animals: List<ModelAnimal> }
 
+fn ModelAnimal.minds(self, other: ModelAnimal) -> Bool { @is_loner or @avoids.has(other.kind) }
+
 fn Model.housemates(self, who: Size, at: Size) -> List<ModelAnimal> {
-  var others = List<ModelAnimal>()
-  if @homes[at].pet is some(pet) { others.push(pet) }
+  var others = copy @homes[at].pets
   for index, other in @animals {
     if index != who and other.home == at { others.push(other) }
   }
@@ -31,10 +47,12 @@ fn Model.housemates(self, who: Size, at: Size) -> List<ModelAnimal> {
 }
 
 fn Model.is_safe(self, who: Size, at: Size) -> Bool {
-  me = @animals[who]
-  @homes[at].accepts.has(me.species)
-    and @housemates(who, at)
-      .all(other => not me.avoids.has(other.species) and not other.avoids.has(me.species))
+  (me, site) = (@animals[who], @homes[at])
+  site.standing is :approved | :about_to_lapse
+    and site.accepts.has(me.kind)
+    and me.needs.all(need => site.meets.has(need))
+    and site.child_ages.all(age => age >= me.min_child_age)
+    and @housemates(who, at).all(other => not me.minds(other) and not other.minds(me))
 }
 
 fn Model.may_enter(self, who: Size, to: Size) -> Bool {
@@ -57,6 +75,7 @@ fn Model.can_place(edit self, moves: Int) -> Bool {
 
   if moves == 0 { return false }
   for who in 1..@animals.size {
+    if @animals[who].home is none { continue }
     for to in 0..@homes.size {
       if not @may_enter(who, to) { continue }
       from = replace(edit @animals[who].home, to)
@@ -79,18 +98,24 @@ fn Model.fewest_moves(edit self) -> Int? {
 
 const species: List<Species> = [:dog, :cat, :rabbit, :bird]
 
-fn some_species(edit rng: random.Rng, percent: Int) -> List<Species> {
-  var chosen = List<Species>()
-  for one in species {
+fn some_of<T: Copy + Owned>(edit rng: random.Rng, choices: [T], percent: Int) -> List<T> {
+  var chosen = List<T>()
+  for one in choices {
     if rng.below(100) < percent { chosen.push(one) }
   }
 
   chosen
 }
 
+// Returns every size of some species.
+fn some_species(edit rng: random.Rng, percent: Int) -> List<Kind> {
+  some_of(edit rng, species, percent)
+    .flat_map(one => BodySize.all.map(size => Kind { species: one, size }))
+}
+
 fn random_animal(edit rng: random.Rng, percent_avoided: Int) -> ModelAnimal {
   ModelAnimal {
-    species: species[rng.below(species.size)],
+    kind: Kind { species: species[rng.below(species.size)], size: :small },
     avoids: some_species(edit rng, percent_avoided),
     needs_room: rng.below(4) == 0,
     is_settling_in: rng.below(8) == 0,
@@ -102,12 +127,12 @@ fn random_model(edit rng: random.Rng) -> Model {
   var model = Model { homes: [], animals: [random_animal(edit rng, 50)] }
   for at in 0..2 + rng.below(7) {
     places = 1 + rng.below(3)
-    pet = if rng.below(5) == 0 { some(random_animal(edit rng, 15)) } else { none }
+    pets: List<ModelAnimal> = if rng.below(5) == 0 { [random_animal(edit rng, 15)] } else { [] }
     model.homes.push(ModelHome {
       accepts: some_species(edit rng, 60),
       places,
       rooms: rng.below(3),
-      pet,
+      pets,
     })
 
     for _ in 0..max(places + [-2, -1, -1, 0, 0, 0, 0, 1][rng.below(8)], 0) {
@@ -123,19 +148,112 @@ fn random_model(edit rng: random.Rng) -> Model {
   model
 }
 
+// What `random_model` leaves out. With all of these at once few chains are long, so they're also
+// tried one at a time.
+type Twist = others_waiting | more_pets | sizes | needs | children | loners | standings
+
+const needs: List<Need> = [:medication, :recovery]
+
+fn ModelAnimal.add_twist(edit self, twist: Twist, edit rng: random.Rng) {
+  match twist {
+    :sizes => {
+      @kind.size = BodySize.all[rng.below(3)]
+      @avoids = some_of(edit rng, @avoids, 70)
+    }
+    :needs => @needs = some_of(edit rng, needs, 25)
+    :children => @min_child_age = [0, 0, 0, 5, 6, 18][rng.below(6)]
+    :loners => @is_loner = rng.below(7) == 0
+    :standings | :more_pets | :others_waiting => {}
+  }
+}
+
+fn ModelHome.add_twist(edit self, twist: Twist, edit rng: random.Rng) {
+  match twist {
+    :sizes => @accepts = some_of(edit rng, @accepts, 80)
+    :needs => @meets = some_of(edit rng, needs, 65)
+    :children => @child_ages = some_of(edit rng, [17, 0, 6, 5], 15)
+    :standings => if rng.below(3) == 0 { @standing = Standing.all[rng.below(Standing.all.size)] }
+    :more_pets => while rng.below(3) == 0 and @pets.size < 3 {
+      @pets.push(random_animal(edit rng, 15))
+    }
+    :loners | :others_waiting => {}
+  }
+
+  for edit pet in @pets { pet.add_twist(twist, edit rng) }
+}
+
+fn Model.add_twist(edit self, twist: Twist, edit rng: random.Rng) {
+  if twist == :others_waiting { @animals.push(random_animal(edit rng, 50)) }
+  for edit site in @homes { site.add_twist(twist, edit rng) }
+  for edit one in @animals { one.add_twist(twist, edit rng) }
+}
+
+fn twisted_model(edit rng: random.Rng, twists: [Twist]) -> Model {
+  var model = random_model(edit rng)
+  for twist in twists { model.add_twist(twist, edit rng) }
+  model
+}
+
+fn groups_of(kinds: [Kind]) -> List<Group> {
+  species.filter_map(one => {
+    sizes = kinds.filter(kind => kind.species == one).map(kind => kind.size)
+    if sizes.is_empty() { none } else { Group { species: one, sizes } }
+  })
+}
+
 fn ModelAnimal.profile(self) -> Profile {
-  not_with = @avoids.map(avoided => Group { species: avoided })
-  animal(@species, restrictions: Restrictions { not_with, separate_room: @needs_room })
+  Profile {
+    name: @kind.species.name,
+    species: @kind.species,
+    size: @kind.size,
+    needs: @needs,
+    restrictions: Restrictions {
+      not_with: groups_of(@avoids),
+      only_animal: @is_loner,
+      separate_room: @needs_room,
+      min_child_age: @min_child_age,
+    },
+  }
+}
+
+// `now` is on 2027-01-15. A child of an even age has a birthday today, and the others tomorrow.
+fn child_aged(age: Int) -> Child {
+  born = if age % 2 == 0 { "{2027 - age}-01-15" } else { "{2026 - age}-01-16" }
+  Child { born: time.Date.read(born) else panic("that's a date") }
+}
+
+fn ModelHome.home(self) -> Home {
+  household = Household {
+    name: "Okafor",
+    separate_rooms: @rooms,
+    children: @child_ages.map(age => child_aged(age)),
+    pets: @pets.map(pet => pet.profile()),
+  }
+
+  grant = Grant {
+    lapses_at: now + 24h,
+    places: @places,
+    accepts: groups_of(@accepts),
+    needs: @meets,
+  }
+
+  outcome: Outcome = match @standing {
+    :approved => :passed(grant)
+    :about_to_lapse => :passed(Grant { ..grant, lapses_at: now + 1ms })
+    :just_lapsed => :passed(Grant { ..grant, lapses_at: now })
+    :failed => :failed
+    :never_inspected => return Home { household }
+  }
+
+  Home {
+    household,
+    inspection: Inspection { inspected_at: now - 24h, recorded_by: "ann", outcome },
+  }
 }
 
 fn Model.state(self) -> State {
   var state = State {}
-  for at, site in @homes {
-    var household = Household { name: "Okafor", separate_rooms: site.rooms }
-    if site.pet is some(pet) { household.pets = [pet.profile()] }
-    state.homes.put("{at}", home(site.places, site.accepts, household))
-  }
-
+  for at, site in @homes { state.homes.put("{at}", site.home()) }
   for who, one in @animals {
     home_id = one.home.map(at => "{at}")
     state.animals.put("{who}", Animal {
@@ -165,11 +283,10 @@ fn compare_with_model(take model: Model) -> Int? {
   found.moves.size
 }
 
-test "the search finds a shortest allowed chain whenever there is one" {
-  set_time_limit(120s)
+fn compare_in_shelters(count: Int, twists: [Twist], at_least: Int) {
   var rng = random.new(1), by_length = [0; 4], impossible = 0
-  for _ in 0..40_000 {
-    if compare_with_model(random_model(edit rng)) is some(moves) {
+  for _ in 0..count {
+    if compare_with_model(twisted_model(edit rng, twists)) is some(moves) {
       by_length[moves] += 1
     } else {
       impossible += 1
@@ -177,5 +294,28 @@ test "the search finds a shortest allowed chain whenever there is one" {
   }
 
   // The comparison only means something if every kind of answer came up often.
-  expect by_length.all(count => count > 300) and impossible > 300
+  expect by_length.all(found => found > at_least) and impossible > at_least
+}
+
+test "the search finds a shortest allowed chain whenever there is one" {
+  set_time_limit(120s)
+  compare_in_shelters(40_000, [], at_least: 300)
+}
+
+test "it does so whichever one thing more keeps animals out of homes" {
+  set_time_limit(120s)
+  compare_in_shelters(10_000, [each(Twist.all)], at_least: 40)
+}
+
+test "it does so when all of those do" {
+  set_time_limit(120s)
+  compare_in_shelters(40_000, Twist.all, at_least: 40)
+}
+
+// Unlike the tests above, this one tries new shelters under `stet test --for`.
+test "it does so with any mix of them" (seed: u64, twists: Set<Twist>) {
+  var rng = random.new(seed)
+  for _ in 0..10 {
+    _ = compare_with_model(twisted_model(edit rng, twists.keys()))
+  }
 }
