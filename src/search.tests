@@ -1,4 +1,6 @@
+import time
 import ./animals { Animal, Restrictions, Species }
+import ./homes { Child }
 import ./samples { animal, avoiding, home, now }
 
 fn put(edit state: State, id: Str, take profile: Profile, take home_id: Text? = none) {
@@ -76,4 +78,32 @@ test "a chain doesn't take away a settling newcomer's only reason to leave" {
   expect plan_in(state) == "cat>c rabbit>a new>b"
   settle(edit state, "new")
   expect plan_in(state) == "none"
+}
+
+type OtherReason = second_cat | pet | child | kind
+
+test "a chain may take away one of a settling newcomer's reasons to leave, if another is left" {
+  var state = State {}, profile = animal(:dog, restrictions: avoiding(:cat))
+  var own_home = home(places: 3, accepts: [:dog, :cat, :rabbit])
+  match each(OtherReason.all) {
+    :second_cat => {
+      put(edit state, "other cat", animal(:cat), "a")
+      settle(edit state, "other cat")
+    }
+    :pet => own_home.household.pets = [animal(:cat)]
+    :child => {
+      own_home.household.children = [Child { born: time.date(now) }]
+      profile.restrictions.min_child_age = 1
+    }
+    :kind => own_home = home(places: 3, accepts: [:cat, :rabbit])
+  }
+
+  state.homes.put("a", own_home)
+  state.homes.put("b", home(places: 1, accepts: [:dog, :rabbit]))
+  state.homes.put("c", home(places: 1, accepts: [:cat]))
+  put(edit state, "new", profile, "a")
+  settle(edit state, "new")
+  put(edit state, "cat", animal(:cat, restrictions: avoiding(:rabbit)), "a")
+  put(edit state, "rabbit", animal(:rabbit), "b")
+  expect plan_in(state) == "cat>c rabbit>a new>b"
 }
