@@ -1,276 +1,14 @@
-// Compares the search with a model that tries every sequence of moves, in small, crowded shelters.
-// The model is written from the rules, and calls none of the program's code.
+// Compares the search with a model that tries every sequence of moves.
 import random
-import time
-import ./animals { Animal, BodySize, Group, Kind, Need, Profile, Restrictions, Species }
-import ./homes { Child, Home, Household }
-import ./inspections { Grant, Inspection, Outcome }
+import ./model { Model, Twist, twisted_model }
 import ./samples { now }
 import ./search
-import ./state { State }
-
-type Standing = approved | about_to_lapse | just_lapsed | failed | never_inspected
-
-data ModelHome {
-  accepts: List<Kind>,
-  places: Int,
-  rooms: Int,
-  pets: List<ModelAnimal>,
-  meets: List<Need> = [],
-  child_ages: List<Int> = [],
-  standing: Standing = :approved,
-}
-
-data ModelAnimal {
-  kind: Kind,
-  avoids: List<Kind>,
-  needs_room: Bool,
-  needs: List<Need> = [],
-  min_child_age: Int = 0,
-  is_loner: Bool = false,
-  is_settling_in: Bool = false,
-  home: Size? = none,
-}
-
-// The first animal is the newcomer.
-data Model { homes: List<ModelHome>, animals: List<ModelAnimal> }
-
-fn ModelAnimal.minds(self, other: ModelAnimal) -> Bool { @is_loner or @avoids.has(other.kind) }
-
-fn Model.housemates(self, who: Size, at: Size) -> List<ModelAnimal> {
-  var others = copy @homes[at].pets
-  for index, other in @animals {
-    if index != who and other.home == at { others.push(other) }
-  }
-
-  others
-}
-
-fn Model.is_safe(self, who: Size, at: Size) -> Bool {
-  (me, site) = (@animals[who], @homes[at])
-  site.standing is :approved | :about_to_lapse
-    and site.accepts.has(me.kind)
-    and me.needs.all(need => site.meets.has(need))
-    and site.child_ages.all(age => age >= me.min_child_age)
-    and @housemates(who, at).all(other => not me.minds(other) and not other.minds(me))
-}
-
-fn Model.may_enter(self, who: Size, to: Size) -> Bool {
-  me = @animals[who]
-  if me.home is some(from)
-      and (from == to or (me.is_settling_in and (who != 0 or @is_safe(who, from)))) {
-    return false
-  }
-
-  @animals.count(other => other.home == to) < @homes[to].places
-    and @is_safe(who, to)
-    and (not me.needs_room
-      or @housemates(who, to).count(other => other.needs_room) < @homes[to].rooms)
-}
-
-fn Model.can_place(edit self, moves: Int) -> Bool {
-  for to in 0..@homes.size {
-    if @may_enter(0, to) { return true }
-  }
-
-  if moves == 0 { return false }
-  for who in 1..@animals.size {
-    if @animals[who].home is none { continue }
-    for to in 0..@homes.size {
-      if not @may_enter(who, to) { continue }
-      from = replace(edit @animals[who].home, to)
-      works = @can_place(moves - 1)
-      @animals[who].home = from
-      if works { return true }
-    }
-  }
-
-  false
-}
-
-fn Model.fewest_moves(edit self) -> Int? {
-  for moves in 0..=3 {
-    if @can_place(moves) { return moves }
-  }
-
-  none
-}
-
-const species: List<Species> = [:dog, :cat, :rabbit, :bird]
-
-fn some_of<T: Copy + Owned>(edit rng: random.Rng, choices: [T], percent: Int) -> List<T> {
-  var chosen = List<T>()
-  for one in choices {
-    if rng.below(100) < percent { chosen.push(one) }
-  }
-
-  chosen
-}
-
-// Returns every size of some species.
-fn some_species(edit rng: random.Rng, percent: Int) -> List<Kind> {
-  some_of(edit rng, species, percent)
-    .flat_map(one => BodySize.all.map(size => Kind { species: one, size }))
-}
-
-fn random_animal(edit rng: random.Rng, percent_avoided: Int) -> ModelAnimal {
-  ModelAnimal {
-    kind: Kind { species: species[rng.below(species.size)], size: :small },
-    avoids: some_species(edit rng, percent_avoided),
-    needs_room: rng.below(4) == 0,
-    is_settling_in: rng.below(8) == 0,
-  }
-}
-
-// Animals are put in homes without regard to the rules, as if the households had changed since.
-fn random_model(edit rng: random.Rng) -> Model {
-  var model = Model { homes: [], animals: [random_animal(edit rng, 50)] }
-  for at in 0..2 + rng.below(7) {
-    places = 1 + rng.below(3)
-    pets: List<ModelAnimal> = if rng.below(5) == 0 { [random_animal(edit rng, 15)] } else { [] }
-    model.homes.push(ModelHome {
-      accepts: some_species(edit rng, 60),
-      places,
-      rooms: rng.below(3),
-      pets,
-    })
-
-    for _ in 0..max(places + [-2, -1, -1, 0, 0, 0, 0, 1][rng.below(8)], 0) {
-      model.animals.push(ModelAnimal { ..random_animal(edit rng, 15), home: at })
-    }
-  }
-
-  if rng.below(3) == 0 {
-    model.animals[0].home = rng.below(model.homes.size)
-    model.animals[0].is_settling_in = rng.below(2) == 0
-  }
-
-  model
-}
-
-// What `random_model` leaves out. With all of these at once few chains are long, so they're also
-// tried one at a time.
-type Twist = others_waiting | more_pets | sizes | needs | children | loners | standings
-
-const needs: List<Need> = [:medication, :recovery]
-
-fn ModelAnimal.add_twist(edit self, twist: Twist, edit rng: random.Rng) {
-  match twist {
-    :sizes => {
-      @kind.size = BodySize.all[rng.below(3)]
-      @avoids = some_of(edit rng, @avoids, 70)
-    }
-    :needs => @needs = some_of(edit rng, needs, 25)
-    :children => @min_child_age = [0, 0, 0, 5, 6, 18][rng.below(6)]
-    :loners => @is_loner = rng.below(7) == 0
-    :standings | :more_pets | :others_waiting => {}
-  }
-}
-
-fn ModelHome.add_twist(edit self, twist: Twist, edit rng: random.Rng) {
-  match twist {
-    :sizes => @accepts = some_of(edit rng, @accepts, 80)
-    :needs => @meets = some_of(edit rng, needs, 65)
-    :children => @child_ages = some_of(edit rng, [17, 0, 6, 5], 15)
-    :standings => if rng.below(3) == 0 { @standing = Standing.all[rng.below(Standing.all.size)] }
-    :more_pets => while rng.below(3) == 0 and @pets.size < 3 {
-      @pets.push(random_animal(edit rng, 15))
-    }
-    :loners | :others_waiting => {}
-  }
-
-  for edit pet in @pets { pet.add_twist(twist, edit rng) }
-}
-
-fn Model.add_twist(edit self, twist: Twist, edit rng: random.Rng) {
-  if twist == :others_waiting { @animals.push(random_animal(edit rng, 50)) }
-  for edit site in @homes { site.add_twist(twist, edit rng) }
-  for edit one in @animals { one.add_twist(twist, edit rng) }
-}
-
-fn twisted_model(edit rng: random.Rng, twists: [Twist]) -> Model {
-  var model = random_model(edit rng)
-  for twist in twists { model.add_twist(twist, edit rng) }
-  model
-}
-
-fn groups_of(kinds: [Kind]) -> List<Group> {
-  species.filter_map(one => {
-    sizes = kinds.filter(kind => kind.species == one).map(kind => kind.size)
-    if sizes.is_empty() { none } else { Group { species: one, sizes } }
-  })
-}
-
-fn ModelAnimal.profile(self) -> Profile {
-  Profile {
-    name: @kind.species.name,
-    species: @kind.species,
-    size: @kind.size,
-    needs: @needs,
-    restrictions: Restrictions {
-      not_with: groups_of(@avoids),
-      only_animal: @is_loner,
-      separate_room: @needs_room,
-      min_child_age: @min_child_age,
-    },
-  }
-}
-
-// `now` is on 2027-01-15. A child of an even age has a birthday today, and the others tomorrow.
-fn child_aged(age: Int) -> Child {
-  born = if age % 2 == 0 { "{2027 - age}-01-15" } else { "{2026 - age}-01-16" }
-  Child { born: time.Date.read(born) else panic("that's a date") }
-}
-
-fn ModelHome.home(self) -> Home {
-  household = Household {
-    name: "Okafor",
-    separate_rooms: @rooms,
-    children: @child_ages.map(age => child_aged(age)),
-    pets: @pets.map(pet => pet.profile()),
-  }
-
-  grant = Grant {
-    lapses_at: now + 24h,
-    places: @places,
-    accepts: groups_of(@accepts),
-    needs: @meets,
-  }
-
-  outcome: Outcome = match @standing {
-    :approved => :passed(grant)
-    :about_to_lapse => :passed(Grant { ..grant, lapses_at: now + 1ms })
-    :just_lapsed => :passed(Grant { ..grant, lapses_at: now })
-    :failed => :failed
-    :never_inspected => return Home { household }
-  }
-
-  Home {
-    household,
-    inspection: Inspection { inspected_at: now - 24h, recorded_by: "ann", outcome },
-  }
-}
-
-fn Model.state(self) -> State {
-  var state = State {}
-  for at, site in @homes { state.homes.put("{at}", site.home()) }
-  for who, one in @animals {
-    home_id = one.home.map(at => "{at}")
-    state.animals.put("{who}", Animal {
-      profile: one.profile(),
-      home_id,
-      is_settling_in: one.is_settling_in,
-    })
-  }
-
-  state
-}
 
 fn index_of(id: Str) -> Size { id.to_int() else panic("the model's ids are numbers") }
 
 // Returns how many moves the search's plan has.
 fn compare_with_model(take model: Model) -> Int? {
-  plan = search.shortest_plan(model.state(), "0", now)
+  plan = search.shortest_plan(model.state(now), "0", now)
   expect plan.map(found => Int(found.moves.size)) == model.fewest_moves()
   found = try plan
   for move in found.moves {
