@@ -8,6 +8,7 @@ import server/scenarios {
   Reply, TestClient, anonymous, as_user, kill, served_routes, start, stored_rows, wait,
 }
 import ./chains { Move, Plan }
+import ./routes_model
 
 with scenarios
 
@@ -426,6 +427,10 @@ test "staff are offered a chain for an animal that fits nowhere, and can carry i
     expect home_of(cat) == spare and home_of(dog) == home
     expect proposal_for("nobody").status() == 404
   })
+}
+
+test "whatever staff do, the routes agree with a plain model" (seed: u64) {
+  with_server(() => routes_model.compare(staff(), seed))
 }
 
 test "every route but the health check turns away a stranger" {

@@ -53,17 +53,27 @@ fn Model.is_safe(self, who: Size, at: Size) -> Bool {
     and @housemates(who, at).all(other => not me.minds(other) and not other.minds(me))
 }
 
-pub fn Model.may_enter(self, who: Size, to: Size) -> Bool {
-  me = @animals[who]
-  if me.home is some(from)
-      and (from == to or (me.is_settling_in and (who != 0 or @is_safe(who, from)))) {
-    return false
-  }
+pub fn Model.fosters_in(self, at: Size) -> Int { @animals.count(one => one.home == at) }
 
-  @animals.count(other => other.home == to) < @homes[to].places
-    and @is_safe(who, to)
+// The home may be the animal's own.
+pub fn Model.fits(self, who: Size, at: Size) -> Bool {
+  me = @animals[who]
+  @fosters_in(at) + Int(me.home != at) <= @homes[at].places
+    and @is_safe(who, at)
     and (not me.needs_room
-      or @housemates(who, to).count(other => other.needs_room) < @homes[to].rooms)
+      or @housemates(who, at).count(other => other.needs_room) < @homes[at].rooms)
+}
+
+pub fn Model.must_stay(self, who: Size) -> Bool {
+  @animals[who].is_settling_in and @animals[who].home is some(at) and @is_safe(who, at)
+}
+
+pub fn Model.may_enter(self, who: Size, to: Size) -> Bool {
+  @animals[who].home != to and not @must_stay(who) and @fits(who, to)
+}
+
+pub fn Model.may_make_room(self, who: Size, to: Size) -> Bool {
+  @animals[who].home is not none and not @animals[who].is_settling_in and @may_enter(who, to)
 }
 
 fn Model.can_place(edit self, moves: Int) -> Bool {
@@ -73,9 +83,8 @@ fn Model.can_place(edit self, moves: Int) -> Bool {
 
   if moves == 0 { return false }
   for who in 1..@animals.size {
-    if @animals[who].home is none { continue }
     for to in 0..@homes.size {
-      if not @may_enter(who, to) { continue }
+      if not @may_make_room(who, to) { continue }
       from = replace(edit @animals[who].home, to)
       works = @can_place(moves - 1)
       @animals[who].home = from
@@ -199,7 +208,7 @@ fn groups_of(kinds: [Kind]) -> List<Group> {
   })
 }
 
-fn ModelAnimal.profile(self) -> Profile {
+pub fn ModelAnimal.profile(self) -> Profile {
   Profile {
     name: @kind.species.name,
     species: @kind.species,
@@ -225,7 +234,7 @@ fn child_aged(age: Int, today: time.Date) -> Child {
   Child { born: born else panic("that's a date") }
 }
 
-fn ModelHome.home(self, now: Moment) -> Home {
+pub fn ModelHome.home(self, now: Moment, soon: Duration = 1ms) -> Home {
   household = Household {
     name: "Okafor",
     separate_rooms: @rooms,
@@ -242,7 +251,7 @@ fn ModelHome.home(self, now: Moment) -> Home {
 
   outcome: Outcome = match @standing {
     :approved => :passed(grant)
-    :about_to_lapse => :passed(Grant { ..grant, lapses_at: now + 1ms })
+    :about_to_lapse => :passed(Grant { ..grant, lapses_at: now + soon })
     :just_lapsed => :passed(Grant { ..grant, lapses_at: now })
     :failed => :failed
     :never_inspected => return Home { household }

@@ -13,7 +13,7 @@ fn compare_with_model(take model: Model) -> Int? {
   found = try plan
   for move in found.moves {
     (who, to) = (index_of(move.animal_id), index_of(move.to))
-    expect model.animals[who].home == index_of(move.from) and model.may_enter(who, to)
+    expect model.animals[who].home == index_of(move.from) and model.may_make_room(who, to)
     model.animals[who].home = to
   }
 

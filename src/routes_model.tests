@@ -1,0 +1,279 @@
+// Takes random steps on both the running server and the model, and compares what staff see after
+// each. The proofs stop at the functions that the routes call, so this checks that the routes pass
+// them the right home, animal and time, and save and show what they should.
+import json { Json }
+import random
+import server/scenarios { TestClient, kill, start, wait }
+import ./animals { Profile }
+import ./chains { Plan }
+import ./homes { Household, Status }
+import ./model { Model, ModelAnimal, ModelHome, Standing, Twist, twisted_model }
+
+// The server's ids are in the order of the model's lists, which is the order that it lists them in.
+type Trial {
+  staff: TestClient,
+  model: Model,
+  home_ids: List<Text> = [],
+  animal_ids: List<Text> = [],
+}
+
+type Action =
+  | place
+  | bring_back
+  | mark
+  | change_animal
+  | change_household
+  | inspect
+  | lapse
+  | follow_plan
+  | crash
+
+const steps = 16
+
+pub fn compare(staff: TestClient, seed: u64) {
+  var rng = random.new(seed)
+  var trial = Trial { staff, model: Model { homes: [], animals: [] } }
+  for _ in 0..3 { trial.add_home(draw_home(edit rng)) }
+  for who in 0..5 {
+    trial.add_animal(draw_animal(edit rng))
+    trial.follow_plan(who)
+  }
+
+  for _ in 0..steps {
+    (who, at) = (rng.below(trial.animal_ids.size), rng.below(trial.home_ids.size))
+    match Action.all[rng.below(Action.all.size)] {
+      :place => trial.place(who, at)
+      :bring_back => trial.bring_back(who)
+      :mark => trial.mark(who, not trial.model.animals[who].is_settling_in)
+      :change_animal => trial.change_animal(who, draw_animal(edit rng))
+      :change_household => trial.change_household(at, draw_home(edit rng))
+      :inspect => trial.inspect(at, ModelHome {
+        ..draw_home(edit rng),
+        standing: [Standing.approved, :about_to_lapse, :failed][rng.below(3)],
+      })
+      :lapse => trial.wait_for_lapses()
+      :follow_plan => trial.follow_plan(who)
+      :crash => {
+        kill()
+        start([])
+      }
+    }
+
+    trial.check_animals()
+    trial.check_homes()
+    trial.check_options(who)
+    _ = trial.checked_plan(who)
+  }
+}
+
+fn draw(edit rng: random.Rng) -> Model {
+  twisted_model(edit rng, [Twist.all[rng.below(Twist.all.size)]])
+}
+
+fn draw_home(edit rng: random.Rng) -> ModelHome {
+  ModelHome {
+    ..draw(edit rng).homes[0],
+    standing: if rng.below(2) == 0 { :approved } else { :about_to_lapse },
+  }
+}
+
+fn draw_animal(edit rng: random.Rng) -> ModelAnimal {
+  ModelAnimal {
+    ..draw(edit rng).animals.last() else panic("there's a newcomer"),
+    home: none,
+    is_settling_in: rng.below(3) == 0,
+  }
+}
+
+// ## Steps
+
+fn Trial.add_home(edit self, site: ModelHome) {
+  @home_ids.push(@staff.post("/homes", json.encode(site.home(Clock.now()).household)).text_at("id"))
+  @model.homes.push(site)
+  @inspect(@home_ids.size - 1, site)
+}
+
+fn Trial.change_household(edit self, at: Size, like: ModelHome) {
+  site = ModelHome {
+    ..@model.homes[at],
+    rooms: like.rooms,
+    pets: like.pets,
+    child_ages: like.child_ages,
+  }
+
+  household = json.encode(site.home(Clock.now()).household)
+  expect @staff.patch("/homes/{@home_ids[at]}", household).status() == 200
+  @model.homes[at] = site
+}
+
+fn Trial.inspect(edit self, at: Size, like: ModelHome) {
+  site = ModelHome {
+    ..@model.homes[at],
+    standing: like.standing,
+    accepts: like.accepts,
+    meets: like.meets,
+    places: like.places,
+  }
+
+  inspection =
+    site.home(Clock.now(), soon: 30m).inspection else panic("this one has been inspected")
+  report = json.object().put("outcome", inspection.outcome).finish()
+  expect @staff.post("/homes/{@home_ids[at]}/inspections", report).status() == 201
+  @model.homes[at] = site
+}
+
+// All the steps together end on the day that they began, so no child has a birthday meanwhile.
+fn Trial.wait_for_lapses(edit self) {
+  wait(31m)
+  for edit site in @model.homes {
+    if site.standing == :about_to_lapse { site.standing = :just_lapsed }
+  }
+}
+
+fn Trial.add_animal(edit self, animal: ModelAnimal) {
+  @animal_ids.push(@staff.post("/animals", json.encode(animal.profile())).text_at("id"))
+  @model.animals.push(animal)
+  if animal.is_settling_in { @mark(@animal_ids.size - 1, true) }
+}
+
+fn Trial.path_of(self, who: Size) -> Text { "/animals/{@animal_ids[who]}" }
+
+fn Trial.change_animal(edit self, who: Size, like: ModelAnimal) {
+  expect @staff.patch(@path_of(who), json.encode(like.profile())).status() == 200
+  was = @model.animals[who]
+  @model.animals[who] = ModelAnimal { ..like, home: was.home, is_settling_in: was.is_settling_in }
+}
+
+fn Trial.mark(edit self, who: Size, is_settling_in: Bool) {
+  body = json.object().put("is_settling_in", is_settling_in).finish()
+  expect @staff.put("{@path_of(who)}/settling-in", body).status() == 200
+  @model.animals[who].is_settling_in = is_settling_in
+}
+
+fn Trial.place(edit self, who: Size, to: Size) {
+  is_allowed = @model.may_enter(who, to)
+  reply = @staff.post("{@path_of(who)}/placement", json.encode(Plan { home_id: @home_ids[to] }))
+  expect reply.status() == if is_allowed { 204 } else { 409 }
+  if is_allowed { @model.animals[who].home = to }
+}
+
+fn Trial.bring_back(edit self, who: Size) {
+  is_allowed = not @model.must_stay(who)
+  expect @staff.delete("{@path_of(who)}/placement").status() == if is_allowed { 204 } else { 409 }
+  if is_allowed { @model.animals[who].home = none }
+}
+
+fn position(ids: [Text], id: Str) -> Size {
+  ids.find_where(each => each == id) else panic("the server made up an id")
+}
+
+fn Trial.follow_plan(edit self, who: Size) {
+  plan = @checked_plan(who) else return
+  expect @staff.post("{@path_of(who)}/placement", json.encode(plan)).status() == 204
+  for move in plan.moves {
+    (mover, to) = (position(@animal_ids, move.animal_id), position(@home_ids, move.to))
+    expect @model.may_make_room(mover, to)
+    @model.animals[mover].home = to
+  }
+
+  home = position(@home_ids, plan.home_id)
+  expect @model.may_enter(who, home)
+  @model.animals[who].home = home
+}
+
+// ## What staff see
+
+data Listed<T: Owned> { items: List<T> }
+Listed<T: Json> is Json
+
+fn Trial.list<T: Json + Owned>(self, path: Str) -> List<T> {
+  json.decode<Listed<T>>(@staff.get(path).body).items
+}
+
+fn Trial.has_concern(self, who: Size) -> Bool {
+  @model.animals[who].home is some(at) and not @model.fits(who, at)
+}
+
+data SeenAnimal is Json {
+  id: Text,
+  profile: Profile,
+  home_id: Text?,
+  is_settling_in: Bool,
+  concerns: List<json.Tree>,
+}
+
+fn Trial.check_animals(self) {
+  seen = @list<SeenAnimal>("/animals")
+  expect seen.map(one => one.id) == @animal_ids
+  for who, animal in @model.animals {
+    expect seen[who].profile == animal.profile()
+    expect seen[who].home_id.map(id => position(@home_ids, id)) == animal.home
+    expect seen[who].is_settling_in == animal.is_settling_in
+    expect seen[who].concerns.is_empty() == not @has_concern(who)
+  }
+
+  expect @list<SeenAnimal>("/concerns") == seen.filter(one => not one.concerns.is_empty())
+}
+
+data SeenFoster is Json { id: Text, concerns: List<json.Tree> }
+data SeenApproval is Json { status: Status, places_left: Int }
+
+data SeenHome is Json {
+  id: Text,
+  household: Household,
+  fosters: List<SeenFoster>,
+  approval: SeenApproval,
+}
+
+table status_for(standing: Standing) -> Status {
+  :approved or :about_to_lapse => :approved
+  :just_lapsed                 => :lapsed
+  :failed                      => :failed_inspection
+  :never_inspected             => :not_inspected
+}
+
+fn Trial.check_homes(self) {
+  seen = @list<SeenHome>("/homes")
+  expect seen.map(home => home.id) == @home_ids
+  for at, site in @model.homes {
+    status = status_for(site.standing)
+    places_left = if status == :approved { max(site.places - @model.fosters_in(at), 0) } else { 0 }
+    expect seen[at].approval == SeenApproval { status, places_left }
+    expect seen[at].household == site.home(Clock.now()).household
+    expect seen[at].fosters.size == @model.fosters_in(at)
+    for foster in seen[at].fosters {
+      who = position(@animal_ids, foster.id)
+      expect @model.animals[who].home == at and foster.concerns.is_empty() == not @has_concern(who)
+    }
+  }
+}
+
+data SeenOption is Json { home_id: Text, fits: Bool }
+
+fn Trial.check_options(self, who: Size) {
+  var expected = List<SeenOption>()
+  for at, home_id in @home_ids {
+    if @model.animals[who].home != at {
+      expected.push(SeenOption { home_id, fits: @model.fits(who, at) })
+    }
+  }
+
+  expect @list<SeenOption>("{@path_of(who)}/homes") == expected
+}
+
+data SeenProposal is Json { finding: Text, plan: Plan? }
+
+fn Trial.checked_plan(self, who: Size) -> Plan? {
+  var for_this_one = copy @model
+  for_this_one.animals.swap(0, who)
+  moves = for_this_one.fewest_moves()
+  finding = match moves {
+    none => if @model.must_stay(who) { "settling_in" } else { "no_chain" }
+    some(0) => "fits_now"
+    some(_) => "fits_after_moves"
+  }
+
+  seen = json.decode<SeenProposal>(@staff.get("{@path_of(who)}/plan").body)
+  expect seen.finding == finding and seen.plan.map(plan => Int(plan.moves.size)) == moves
+  seen.plan
+}
