@@ -59,8 +59,8 @@ pub fn compare(staff: TestClient, seed: u64) {
       }
     }
 
-    trial.check_animals()
-    trial.check_homes()
+    trial.check_animals(who)
+    trial.check_homes(at)
     trial.check_options(who)
     _ = trial.checked_plan(who)
   }
@@ -202,9 +202,10 @@ data SeenAnimal is Json {
   concerns: List<json.Tree>,
 }
 
-fn Trial.check_animals(self) {
+fn Trial.check_animals(self, shown: Size) {
   seen = @list<SeenAnimal>("/animals")
   expect seen.map(one => one.id) == @animal_ids
+  expect json.decode<SeenAnimal>(@staff.get(@path_of(shown)).body) == seen[shown]
   for who, animal in @model.animals {
     expect seen[who].profile == animal.profile()
     expect seen[who].home_id.map(id => position(@home_ids, id)) == animal.home
@@ -232,9 +233,10 @@ table status_for(standing: Standing) -> Status {
   :never_inspected             => :not_inspected
 }
 
-fn Trial.check_homes(self) {
+fn Trial.check_homes(self, shown: Size) {
   seen = @list<SeenHome>("/homes")
   expect seen.map(home => home.id) == @home_ids
+  expect json.decode<SeenHome>(@staff.get("/homes/{@home_ids[shown]}").body) == seen[shown]
   for at, site in @model.homes {
     status = status_for(site.standing)
     places_left = if status == :approved { max(site.places - @model.fosters_in(at), 0) } else { 0 }
