@@ -66,10 +66,6 @@ proof fn count_after_move(
   rows_after_move(start, mover_id, to, mover_id)
   count_in_list(start, home_id, test)
   count_in_list(end, home_id, test)
-  prove end.fosters_in(home_id).count(test)
-    == start.fosters_in(home_id).count(test)
-      + share(end.animal(mover_id), home_id, test)
-      - share(start.animal(mover_id), home_id, test)
   count_beside(start, id, home_id, test)
   count_beside(end, id, home_id, test)
 }
@@ -91,8 +87,6 @@ proof fn mover_is_suited(start: Shelter, mover_id: Str, to: Str, now: Moment) {
   if start.animal(mover_id) is some(mover) {
     prove now_there.size == was.size by {
       count_after_move(start, mover_id, to, mover_id, to, _ => true)
-      prove was.count(_ => true) == was.size
-      prove now_there.count(_ => true) == now_there.size
     }
 
     prove safety.rooms_used_by(now_there) == safety.rooms_used_by(was) by {
