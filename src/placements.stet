@@ -91,6 +91,14 @@ pub fn bring_back(edit state: State, animal_id: Str, now: Moment) {
   claim succeeds
     == (old state.animals.row(animal_id) is not none
       and not (old state).shelter().must_stay(animal_id, now))
+  claim if fails refusal {
+    if old state.animals.row(animal_id) is none {
+      refusal is :no_such_animal
+    } else {
+      refusal is :settling_in
+    }
+  }
+
   claim if fails { identical(state, old state) }
 
   // The animal keeps its profile and its settling-in mark, and nothing else is touched.
