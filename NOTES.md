@@ -22,6 +22,7 @@
 5. An animal that's settling in is never moved merely to make room.
 6. Staff are told that there's no chain only if there is none.
 7. Only staff can see or change anything.
+8. No fostered animal or inspection is left with a home that has been removed.
 
 ## Other rules
 
