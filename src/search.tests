@@ -1,3 +1,4 @@
+import tasks
 import time
 import ./animals { Animal, Restrictions, Species }
 import ./homes { Child }
@@ -106,4 +107,21 @@ test "a chain may take away one of a settling newcomer's reasons to leave, if an
   put(edit state, "cat", animal(:cat, restrictions: avoiding(:rabbit)), "a")
   put(edit state, "rabbit", animal(:rabbit), "b")
   expect plan_in(state) == "cat>c rabbit>a new>b"
+}
+
+// The dog has the only free place to go to, and then any cat could take its old one. But the
+// newcomer would have no reason to leave, so none of those chains is allowed.
+test "a settling newcomer with one reason to leave gets a quick answer in a large, full shelter" {
+  var state = State {}
+  state.homes.put("own", home(places: 2))
+  state.homes.put("spare", home(places: 1, accepts: [:dog]))
+  put(edit state, "new", animal(:cat, restrictions: avoiding(:dog)), "own")
+  settle(edit state, "new")
+  put(edit state, "dog", animal(:dog), "own")
+  for i in 0..300 {
+    state.homes.put("{i}", home(places: 2, accepts: [:cat]))
+    for name in ["x", "y"] { put(edit state, "{name}{i}", animal(:cat), "{i}") }
+  }
+
+  expect tasks.isolated(limits: tasks.Limits { cpu: :total(1s) }, () => plan_in(state)) == "none"
 }
