@@ -1,0 +1,44 @@
+// Checks that the search's work keeps to the square of the shelter's size. A test measures CPU time
+// by counting steps, so the limit here is the same on every machine.
+import tasks
+import ./animals { Animal, Restrictions, Species }
+import ./samples { animal, avoiding, home, now }
+import ./search
+import ./state { State }
+
+const full_homes = 200
+const limit_per_pair_of_homes = 60us  // The hardest case below takes 30 to 40.
+
+fn add_home(edit state: State, id: Str, accepts: [Species], fosters: [Species], free_places: Int) {
+  state.homes.put(id, home(places: fosters.size + free_places, accepts))
+  for index, species in fosters {
+    state.animals.put("{id}/{index}", Animal { profile: animal(species), home_id: id })
+  }
+}
+
+const pairs: List<List<Species>> = [[:cat, :cat], [:cat, :dog], [:dog, :dog]]
+
+// The search works hardest when many homes are alike and full, and hardly any place is free.
+test "the search's work keeps to the square, whoever the newcomer is and wherever a place is free" {
+  set_time_limit(120s)
+  var state = State {}
+  fosters = each(pairs)
+  accepts = fosters + [:cat]
+  for i in 0..full_homes {
+    add_home(edit state, "{i}", accepts, fosters, free_places: 0)
+  }
+
+  add_home(edit state, "spare", [each(Species.cat, :dog)], [], free_places: each(1, 2))
+
+  housemates = each(pairs)[each(0, 1)..]
+  add_home(edit state, "own", [:cat, :dog], housemates, free_places: 1)
+  restrictions = each(avoiding(:cat), avoiding(:dog), Restrictions { only_animal: true })
+  state.animals.put("new", Animal {
+    profile: animal(:cat, restrictions: restrictions),
+    home_id: each(some("own"), none),
+    is_settling_in: each(false, true),
+  })
+
+  limits = tasks.Limits { cpu: :total(limit_per_pair_of_homes * full_homes * full_homes) }
+  expect tasks.isolated(limits, () => search.shortest_plan(state, "new", now)) succeeds
+}
