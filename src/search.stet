@@ -31,7 +31,8 @@ type Member {
   home: Size?,
   is_movable: Bool,
 
-  // At least this many other moves have to come before it has anywhere to go.
+  // At least this many other moves have to come before it has anywhere to go. If this says 0 or 1
+  // of many animals that can't really go, the search tries every three homes, and not every two.
   waits_for: Int = max_moves,
 
   // Homes that it fits in before anything moves, up to `enough_open_homes`.
@@ -93,6 +94,8 @@ fn Search.new(state: State, newcomer_id: Str, now: Moment) -> Search {
     sites.push(Site { id: home_id, when_empty: approvals.derive(home, [], now), fosters })
   }
 
+  // No chain can move the only reason, so nobody's `waits_for` may count on it.
+  if reasons_to_leave is [only] { members[only].is_movable = false }
   Search { members, sites, reasons_to_leave }
 }
 
