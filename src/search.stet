@@ -31,8 +31,8 @@ type Member {
   home: Size?,
   is_movable: Bool,
 
-  // At least this many other moves have to come before it has anywhere to go. If this says 0 or 1
-  // of many animals that can't really go, the search tries every three homes, and not every two.
+  // At least this many other moves have to come before it has anywhere to go. 0 and 1 have to be
+  // exact, or the search's work grows with the cube of the shelter's size.
   waits_for: Int = max_moves,
 
   // Homes that it fits in before anything moves, up to `enough_open_homes`.
