@@ -10,6 +10,20 @@
   the home has become unsafe for that animal. For any other reason, staff clear the mark first.
 - **What happens to the animals in a home whose approval shrinks or lapses?** They stay, and are
   listed as concerns for staff to act on. The service moves nobody by itself, and notifies nobody.
+- **Should a plan be refused if its newcomer has been placed since it was made?** Here it isn't. If
+  Ann places Rex and Bob then sends an older plan, its moves are made, Rex is taken from the home
+  that Ann chose, and both are told that it worked. To refuse it, a plan would have to say where the
+  newcomer starts, as its moves do.
+- **Is a home unsafe for a settling animal that needs a separate room and has none?** Here that's
+  only a shortage. The animal is a concern, but it gets no plan and can't leave until staff clear
+  the mark, even if the home has no such room at all. It could count as unsafe instead.
+- **Should a failed inspection count even if it's dated before a pass?** Here it doesn't. A pass
+  that's entered without a time is dated now, so a failure that's then entered for that morning is
+  filed, and the home stays approved. The alternatives are to require `inspected_at`, or to warn.
+- **May a home with a concern take another animal?** Here it may, if the newcomer itself fits, even
+  while two residents clash or a pet lacks its room. It could be closed until that's put right.
+- **May a chain go by the shelter?** Here it can't. So if two animals in full homes could trade
+  places by one waiting at the shelter, staff are told `no_chain`, and have to do that by hand.
 
 ## Rules that must always hold
 
