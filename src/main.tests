@@ -7,7 +7,7 @@ import server/request_search
 import server/scenarios {
   Reply, TestClient, anonymous, as_user, kill, served_routes, start, stored_rows, wait,
 }
-import ./chains { Move, Plan }
+import ./chains { Move, Moves, Plan }
 import ./routes_model
 
 with scenarios
@@ -108,14 +108,18 @@ test "a restriction that's misspelled or means nothing is refused, and not ignor
 
 const failed = `{"result":"failed"}`
 
-// An outcome that approves cats and dogs.
-fn passed(places: Int = 2, lapses_at: Str = "2028-03-01T00:00:00Z") -> Text {
-  accepts = tree_of(`[{"species":"cat"},{"species":"dog"}]`)
+const cats_alone = `[{"species":"cat"}]`
+
+fn passed(
+  places: Int = 2,
+  lapses_at: Str = "2028-03-01T00:00:00Z",
+  accepts: Str = `[{"species":"cat"},{"species":"dog"}]`,
+) -> Text {
   json.object()
     .put("result", "passed")
     .put("lapses_at", lapses_at)
     .put("places", places)
-    .put("accepts", accepts)
+    .put("accepts", tree_of(accepts))
     .finish()
 }
 
@@ -426,6 +430,77 @@ test "staff are offered a chain for an animal that fits nowhere, and can carry i
     expect staff().post("/animals/{dog}/placement", plan).status() == 204
     expect home_of(cat) == spare and home_of(dog) == home
     expect proposal_for("nobody").status() == 404
+  })
+}
+
+fn send(animal: Str, plan: Str, by: TestClient = staff()) -> Reply {
+  by.post("/animals/{animal}/placement", plan)
+}
+
+// Describes a 409, as in "not_there at step 2".
+fn refusal(reply: Reply) -> Text {
+  expect reply.status() == 409
+  "{reply.text_at("error")} at step {reply.int_at("step")}"
+}
+
+fn offers(proposal: Reply, finding: Str, from: Str, home: Str) -> Bool {
+  proposal.text_at("finding") == finding
+    and proposal.text_at("plan.from") == from
+    and proposal.text_at("plan.home_id") == home
+}
+
+test "an old plan doesn't take an animal from the home that a colleague chose" {
+  with_server(() => {
+    (a, b, rex) = (approved_home(), approved_home(), add_animal("dog"))
+    first = proposal_for(rex)
+    expect place(rex, b, staff("bob")).status() == 204
+    expect refusal(send(rex, first.json_at("plan"))) == "not_there at step 1" and home_of(rex) == b
+    expect offers(first, "fits_now", from: "shelter", home: a)
+      and first.json_at("plan.moves") == "[]"
+
+    second = proposal_for(rex)
+    expect offers(second, "fits_now", from: b, home: a)
+    expect send(rex, second.json_at("plan")).status() == 204 and home_of(rex) == a
+    expect refusal(send(rex, second.json_at("plan"))) == "not_there at step 1"
+  })
+}
+
+// Rex's plan moves Miso from `a` to `b`, and he has since been placed in `c`.
+data Overtaken { a: Text, b: Text, c: Text, miso: Text, rex: Text, proposal: Reply }
+
+fn Overtaken.new() -> Overtaken {
+  (a, b) = (approved_home(places: 1), approved_home())
+  expect inspect(b, passed(accepts: cats_alone)).status() == 201
+  (miso, rex) = (add_animal("cat"), add_animal("dog"))
+  expect place(miso, a).status() == 204
+  proposal = proposal_for(rex)
+  c = approved_home()
+  expect place(rex, c, staff("bob")).status() == 204
+  Overtaken { a, b, c, miso, rex, proposal }
+}
+
+test "an old plan makes none of its moves, unless it's sent without `from`" {
+  with_server(() => {
+    Overtaken { a, b, c, miso, rex, proposal } = Overtaken()
+    expect refusal(send(rex, proposal.json_at("plan"))) == "not_there at step 2"
+    expect home_of(miso) == a and home_of(rex) == c
+    kill()
+    start([])
+    expect home_of(miso) == a and home_of(rex) == c
+
+    moves: Moves = [Move { animal_id: miso, from: a, to: b }]
+    expect offers(proposal, "fits_after_moves", from: "shelter", home: a)
+    expect proposal.json_at("plan.moves") == json.encode(moves)
+    expect send(rex, json.encode(Plan { moves, home_id: a })).status() == 204
+    expect home_of(miso) == b and home_of(rex) == a
+  })
+}
+
+test "an old plan is refused at the first of its steps that fails" {
+  with_server(() => {
+    Overtaken { miso, rex, proposal, .. } = Overtaken()
+    expect staff().delete("/animals/{miso}/placement").status() == 204
+    expect refusal(send(rex, proposal.json_at("plan"))) == "not_there at step 1"
   })
 }
 
