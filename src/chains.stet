@@ -39,6 +39,17 @@ pub spec fn may_carry_out(start: Shelter, newcomer_id: Str, plan: Plan, now: Mom
     and after(start, plan.moves).may_move(newcomer_id, plan.home_id, now)
 }
 
+// Whether the plan can only be carried out while each animal that it moves is where it is in
+// `start`.
+pub spec fn is_tied_to(start: Shelter, newcomer_id: Str, plan: Plan) -> Bool {
+  every later: Shelter, now: Moment, id: Text {
+    if may_carry_out(later, newcomer_id, plan, now)
+        and (id == newcomer_id or any move in plan.moves { move.animal_id == id }) {
+      later.animal(id)?.home_id == start.animal(id)?.home_id
+    }
+  }
+}
+
 spec fn is_reason(refusal: Refusal, shelter: Shelter, move: Move, now: Moment) -> Bool {
   match refusal {
     :not_there => shelter.animal(move.animal_id) is some(animal) and not is_in(animal, move.from)

@@ -15,7 +15,11 @@ type Trial {
   model: Model,
   home_ids: List<Text> = [],
   animal_ids: List<Text> = [],
+  offers: List<Offer> = [],
 }
+
+// A plan that was offered for `who`, and where every animal lived at the time.
+type Offer { who: Size, plan: Plan, found_in: List<Size?> }
 
 type Action =
   | place
@@ -64,6 +68,12 @@ pub fn compare(staff: TestClient, seed: u64) {
     trial.check_options(who)
     _ = trial.checked_plan(who)
   }
+
+  // Much has changed since most of these were offered, and some have been carried out already.
+  var old_offers = copy trial.offers
+  rng.shuffle(edit old_offers)
+  for offer in old_offers { trial.send_old_plan(offer) }
+  trial.check_animals(0)
 }
 
 fn draw(edit rng: random.Rng) -> Model {
@@ -181,6 +191,29 @@ fn Trial.follow_plan(edit self, who: Size) {
   @model.animals[who].home = home
 }
 
+fn Trial.send_old_plan(edit self, offer: Offer) {
+  reply = @staff.post("{@path_of(offer.who)}/placement", json.encode(offer.plan))
+  legs = offer.plan.moves.map(move => (position(@animal_ids, move.animal_id), copy move.to))
+    + [(offer.who, offer.plan.home_id)]
+
+  var after = copy @model
+  for index, (who, home_id) in legs {
+    to = position(@home_ids, home_id)
+    is_there = after.animals[who].home == offer.found_in[who]
+    may_go = if who == offer.who { after.may_enter(who, to) } else { after.may_make_room(who, to) }
+    if not (is_there and may_go) {
+      expect reply.status() == 409 and reply.int_at("step") == index + 1
+      expect (reply.text_at("error") == "not_there") == not is_there
+      return
+    }
+
+    after.animals[who].home = to
+  }
+
+  expect reply.status() == 204
+  @model = after
+}
+
 // ## What staff see
 
 data Listed<T: Owned> { items: List<T> }
@@ -265,7 +298,7 @@ fn Trial.check_options(self, who: Size) {
 
 data SeenProposal is Json { finding: Text, plan: Plan? }
 
-fn Trial.checked_plan(self, who: Size) -> Plan? {
+fn Trial.checked_plan(edit self, who: Size) -> Plan? {
   var for_this_one = copy @model
   for_this_one.animals.swap(0, who)
   moves = for_this_one.fewest_moves()
@@ -277,5 +310,7 @@ fn Trial.checked_plan(self, who: Size) -> Plan? {
 
   seen = json.decode<SeenProposal>(@staff.get("{@path_of(who)}/plan").body)
   expect seen.finding == finding and seen.plan.map(plan => Int(plan.moves.size)) == moves
-  seen.plan
+  plan = try seen.plan
+  @offers.push(Offer { who, plan, found_in: @model.animals.map(animal => animal.home) })
+  plan
 }

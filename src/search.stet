@@ -17,6 +17,9 @@ pub fn shortest_plan(state: State, newcomer_id: Str, now: Moment) -> Plan? {
     chains.may_carry_out(state.shelter(), newcomer_id, plan, now)
   }
 
+  // However late the plan is sent, it takes no animal from anywhere but where it is now.
+  claim if result is some(plan) { chains.is_tied_to(state.shelter(), newcomer_id, plan) }
+
   if state.must_stay(newcomer_id, now) { return none }
   var search = Search(state, newcomer_id, now)
   plan = try search.run()
