@@ -10,10 +10,6 @@
   the home has become unsafe for that animal. For any other reason, staff clear the mark first.
 - **What happens to the animals in a home whose approval shrinks or lapses?** They stay, and are
   listed as concerns for staff to act on. The service moves nobody by itself, and notifies nobody.
-- **Should a plan be refused if its newcomer has been placed since it was made?** Here it isn't. If
-  Ann places Rex and Bob then sends an older plan, its moves are made, Rex is taken from the home
-  that Ann chose, and both are told that it worked. To refuse it, a plan would have to say where the
-  newcomer starts, as its moves do.
 - **Is a home unsafe for a settling animal that needs a separate room and has none?** Here that's
   only a shortage. The animal is a concern, but it gets no plan and can't leave until staff clear
   the mark, even if the home has no such room at all. It could count as unsafe instead.
@@ -37,6 +33,7 @@
 6. Staff are told that there's no chain only if there is none.
 7. Only staff can see or change anything.
 8. No fostered animal or inspection is left with a home that has been removed.
+9. A plan that's sent as it was offered never takes an animal from anywhere but where the plan found it.
 
 ## Other rules
 
@@ -55,5 +52,7 @@
 - A plan reserves nothing. Its moves go from one foster home to another, and never by the shelter.
 - A plan for an animal that's already fostered looks for another home. The animal keeps its present
   place until the last step.
+- At the newcomer's step, `not_there` comes before any other 409, and is also the answer to a `from`
+  that names no home. A `from` that's null gets a 400.
 - A home may have up to 50 places, 50 pets, 50 children and 100 separate rooms. A list may have 30
   groups or 20 needs, a name 100 characters, and an inspection's notes 4,000.

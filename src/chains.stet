@@ -1,6 +1,9 @@
 // Carries out a chain of moves that opens a place, and the placement that it's for.
+part proofs/chains
+
 import json { Json }
 import server/store
+import ./animals { Animal }
 import ./placements { Refusal }
 import ./shelter { Shelter, is_in }
 import ./state { State }
@@ -10,8 +13,29 @@ pub const max_moves = 3
 pub data Move is Json { animal_id: Text, from: Text, to: Text }
 pub type Moves = List<Move> where it.size <= max_moves, "must list at most 3 moves"
 
-// The moves happen in order, and then the newcomer goes to `home_id`.
-pub data Plan is Json { moves: Moves = [], home_id: Text }
+// Where a newcomer lives. It's written as "shelter", or as the home's id, which is never a word.
+pub type Origin = shelter | home(Text)
+
+pub Origin is Shown, FromText {
+  fn text(self) -> Text {
+    if self is :home(id) { id } else { "shelter" }
+  }
+
+  fn read(text: Str) -> Origin? {
+    if text == "shelter" { :shelter } else { :home(text) }
+  }
+}
+
+pub fn Origin.of(animal: Animal) -> Origin {
+  if animal.home_id is some(id) { :home(id) } else { :shelter }
+}
+
+// The moves happen in order, and then the newcomer goes to `home_id`. Without `from`, it's taken
+// from wherever it is.
+pub data Plan { moves: Moves = [], from: Origin? = none, home_id: Text }
+
+// A null might be meant as the shelter, so it's refused and not taken as "from anywhere".
+pub Plan is Json { null_is_none = false }
 
 // Steps count from 1, and the last is the newcomer's.
 pub data Refused { step: Int, refusal: Refusal }
@@ -34,8 +58,19 @@ spec fn are_allowed(start: Shelter, moves: [Move], now: Moment) -> Bool {
   every at in 0..moves.size { may_make_room(after(start, moves[..at]), moves[at], now) }
 }
 
+// Whether the newcomer is somewhere other than where the plan says.
+spec fn is_elsewhere(shelter: Shelter, newcomer_id: Str, plan: Plan) -> Bool {
+  newcomer = shelter.animal(newcomer_id) else return false
+  match plan.from {
+    none => false
+    some(:shelter) => newcomer.home_id is not none
+    some(:home(id)) => not is_in(newcomer, id)
+  }
+}
+
 pub spec fn may_carry_out(start: Shelter, newcomer_id: Str, plan: Plan, now: Moment) -> Bool {
   are_allowed(start, plan.moves, now)
+    and not is_elsewhere(after(start, plan.moves), newcomer_id, plan)
     and after(start, plan.moves).may_move(newcomer_id, plan.home_id, now)
 }
 
@@ -72,6 +107,8 @@ spec fn is_first_fault(
   are_allowed(start, plan.moves[..done], now)
     and if done < plan.moves.size {
       is_reason(refused.refusal, shelter, plan.moves[done], now)
+    } else if is_elsewhere(shelter, newcomer_id, plan) {
+      refused.refusal is :not_there
     } else {
       placements.is_reason(refused.refusal, shelter, newcomer_id, plan.home_id, now)
     }
@@ -121,8 +158,15 @@ pub fn carry_out(edit state: State, newcomer_id: Str, plan: Plan, now: Moment) {
     make_room(edit state, move, now) catch refusal { fail Refused { step: index + 1, refusal } }
   }
 
+  step = plan.moves.size + 1
+  if plan.from is some(from)
+      and state.animals.get(newcomer_id) is some(newcomer)
+      and Origin.of(newcomer) != from {
+    fail Refused { step, refusal: :not_there }
+  }
+
   placements.move(edit state, newcomer_id, plan.home_id, now) catch refusal {
-    fail Refused { step: plan.moves.size + 1, refusal }
+    fail Refused { step, refusal }
   }
 }
 

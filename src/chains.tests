@@ -32,6 +32,13 @@ test "an animal has to be where the chain expects it" {
   expect refusal_of(shelter(), [b_to_c, b_to_c]) == Refused { step: 2, refusal: :not_there }
 }
 
+test "a newcomer has to be at `from` when its own step comes, and not before" {
+  state = shelter()
+  plan = Plan { moves: [b_to_c], from: :home("b"), home_id: "b" }
+  expect not is_allowed(state, "cat b", plan, now)
+  expect is_allowed(state, "cat b", Plan { ..plan, from: :home("c") }, now)
+}
+
 test "a chain doesn't move a settling animal, even from a home that has become unsafe" {
   var state = shelter()
   _ = state.animals.update("cat a", cat => { cat.is_settling_in = true })

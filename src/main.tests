@@ -416,8 +416,12 @@ test "staff are offered a chain for an animal that fits nowhere, and can carry i
     proposal = proposal_for(dog)
     expect proposal.text_at("finding") == "fits_after_moves"
     plan = proposal.json_at("plan")
-    expect json.decode<Plan>(plan)
-      == Plan { moves: [Move { animal_id: cat, from: home, to: spare }], home_id: home }
+    expect json.decode<Plan>(plan) == Plan {
+      moves: [Move { animal_id: cat, from: home, to: spare }],
+      from: :shelter,
+      home_id: home,
+    }
+
     expect home_of(cat) == home
 
     // The mark also stops a plan that was made before it.
@@ -501,6 +505,35 @@ test "an old plan is refused at the first of its steps that fails" {
     Overtaken { miso, rex, proposal, .. } = Overtaken()
     expect staff().delete("/animals/{miso}/placement").status() == 204
     expect refusal(send(rex, proposal.json_at("plan"))) == "not_there at step 1"
+  })
+}
+
+test "`from` is judged before anything else about the newcomer's step, and may not be null" {
+  with_server(() => {
+    (a, b, cat) = (approved_home(), add_home(`{"name":"Lindqvist"}`), add_animal("cat"))
+    expect place(cat, a).status() == 204
+    mark(cat, each(true, false))
+    to = json.object().put("home_id", each(a, b, "nowhere"))
+    plan = to.put("from", each(b, "shelter", "nowhere", "")).finish()
+    expect refusal(send(cat, plan)) == "not_there at step 1"
+    expect send("nobody", plan).status() == 404
+    expect send(cat, `{"from":null,"home_id":"nowhere"}`).status() == 400
+  })
+}
+
+test "when a plan and a colleague both place an animal from the shelter, only one does" {
+  with_server(() => {
+    (homes, rex) = ([approved_home(), approved_home()], add_animal("dog"))
+    plans = [
+      proposal_for(rex).json_at("plan"),
+      json.encode(Plan { from: :shelter, home_id: homes[1] }),
+    ]
+    statuses = simulate(only: [], () => {
+      tasks.map_index(2, i => send(rex, plans[i], staff(["ann", "bob"][i])).status())
+    })
+
+    winner = statuses.find(204) else panic("neither was placed")
+    expect statuses.has(409) and home_of(rex) == homes[winner]
   })
 }
 

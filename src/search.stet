@@ -5,7 +5,7 @@
 // out of homes that a later step enters. With at most three moves, it also moves nobody twice.
 import ./animals { Profile }
 import ./approvals { Approval }
-import ./chains { Move, Plan, max_moves }
+import ./chains { Move, Origin, Plan, max_moves }
 import ./fit
 import ./state { State }
 
@@ -24,6 +24,7 @@ pub fn shortest_plan(state: State, newcomer_id: Str, now: Moment) -> Plan? {
   var search = Search(state, newcomer_id, now)
   plan = try search.run()
   if not chains.is_allowed(state, newcomer_id, plan, now) { panic("the search broke a rule") }
+  proof chains.from_ties_plan(state.shelter(), newcomer_id, plan, now)
   plan
 }
 
@@ -55,6 +56,7 @@ const enough_open_homes = max_moves + 1
 const newcomer = 0
 
 type Search {
+  from: Origin,
   members: List<Member>,
   sites: List<Site>,
 
@@ -99,12 +101,14 @@ fn Search.new(state: State, newcomer_id: Str, now: Moment) -> Search {
 
   // No chain can move the only reason, so nobody's `waits_for` may count on it.
   if reasons_to_leave is [only] { members[only].is_movable = false }
-  Search { members, sites, reasons_to_leave }
+  Search { from: Origin.of(subject), members, sites, reasons_to_leave }
 }
 
 fn get_along(a: Profile, b: Profile) -> Bool { a.tolerates(b.kind()) and b.tolerates(a.kind()) }
 
 fn Search.run(edit self) -> Plan? {
+  claim if result is some(plan) { plan.from is not none }
+
   for moves in 0..=max_moves {
     // If this finds nobody, every animal still has to wait for another, so none can go first.
     if moves == 1 and not @find_open_homes() { return none }
@@ -282,7 +286,7 @@ fn Search.plan_of(self, chain: [Step]) -> Plan {
     Move { animal_id: member.id, from: @id_of(member.home), to: @id_of(step.to) }
   })
 
-  Plan { moves, home_id: @id_of(chain[0].to) }
+  Plan { moves, from: @from, home_id: @id_of(chain[0].to) }
 }
 
 fn Search.id_of(self, home: Size?) -> Text {
