@@ -537,6 +537,84 @@ test "when a plan and a colleague both place an animal from the shelter, only on
   })
 }
 
+const needs_room = `{"separate_room":true}`
+
+fn set_rooms(home: Str, count: Int) {
+  body = json.object().put("separate_rooms", count).finish()
+  expect staff().patch("/homes/{home}", body).status() == 200
+}
+
+fn home_with_rooms(count: Int, places: Int = 2) -> Text {
+  home = approved_home(places)
+  set_rooms(home, count)
+  home
+}
+
+fn settling_cat_with_room_in(home: Str) -> Text {
+  cat = add_animal("cat", restrictions: needs_room)
+  expect place(cat, home).status() == 204
+  mark(cat, true)
+  cat
+}
+
+fn concerns_of(animal: Str) -> Text { staff().get("/animals/{animal}").json_at("concerns") }
+
+const lacks_room = `[{"reason":"no_separate_room"}]`
+
+test "a settling animal can leave a home that has lost its only separate room" {
+  with_server(() => {
+    (a, b) = (home_with_rooms(1), home_with_rooms(1))
+    miso = settling_cat_with_room_in(a)
+    expect proposal_for(miso).text_at("finding") == "settling_in"
+    set_rooms(a, 0)
+    expect concerns_of(miso) == lacks_room
+    proposal = proposal_for(miso)
+    expect offers(proposal, "fits_now", from: a, home: b)
+
+    expect send(miso, proposal.json_at("plan")).status() == 204
+    expect home_of(miso) == b and concerns_of(miso) == "[]"
+    expect staff().get("/animals/{miso}").json_at("is_settling_in") == "true"
+    expect proposal_for(miso).text_at("finding") == "settling_in"
+  })
+}
+
+test "a settling animal can be brought back from a home whose pets take every separate room" {
+  with_server(() => {
+    a = home_with_rooms(1)
+    miso = settling_cat_with_room_in(a)
+    rabbit = `{"name":"Bun","species":"rabbit","size":"small","restrictions":` + needs_room + "}"
+    expect staff().patch("/homes/{a}", `{"pets":[` + rabbit + "]}").status() == 200
+    expect proposal_for(miso).text_at("finding") == "no_chain"
+    expect staff().delete("/animals/{miso}/placement").status() == 204 and home_of(miso) is none
+  })
+}
+
+test "a settling animal stays if its home has a separate room that another foster needs too" {
+  with_server(() => {
+    (a, b) = (home_with_rooms(2), home_with_rooms(1))
+    (miso, tofu) = (settling_cat_with_room_in(a), add_animal("cat", restrictions: needs_room))
+    expect place(tofu, a).status() == 204
+    set_rooms(a, 1)
+    expect concerns_of(miso) == lacks_room and concerns_of(tofu) == lacks_room
+    expect proposal_for(miso).text_at("finding") == "settling_in"
+    refused = staff().delete("/animals/{miso}/placement")
+    expect refused.status() == 409 and refused.text_at("error") == "settling_in"
+    expect offers(proposal_for(tofu), "fits_now", from: a, home: b)
+  })
+}
+
+test "a settling animal that has lost its room is still never one of a chain's moves" {
+  with_server(() => {
+    (a, b) = (home_with_rooms(1, places: 1), home_with_rooms(1))
+    expect inspect(b, passed(accepts: cats_alone)).status() == 201
+    (miso, rex) = (settling_cat_with_room_in(a), add_animal("dog"))
+    set_rooms(a, 0)
+    expect proposal_for(rex).text_at("finding") == "no_chain"
+    plan = Plan { moves: [Move { animal_id: miso, from: a, to: b }], home_id: a }
+    expect refusal(send(rex, json.encode(plan))) == "settling_in at step 1"
+  })
+}
+
 test "whatever staff do, the routes agree with a plain model" (seed: u64) {
   with_server(() => routes_model.compare(staff(), seed))
 }
