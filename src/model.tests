@@ -51,6 +51,7 @@ fn Model.is_safe(self, who: Size, at: Size) -> Bool {
     and me.needs.all(need => site.meets.has(need))
     and site.child_ages.all(age => age >= me.min_child_age)
     and @housemates(who, at).all(other => not me.minds(other) and not other.minds(me))
+    and (not me.needs_room or site.pets.count(pet => pet.needs_room) < site.rooms)
 }
 
 pub fn Model.fosters_in(self, at: Size) -> Int { @animals.count(one => one.home == at) }

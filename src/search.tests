@@ -1,7 +1,7 @@
 import tasks
 import time
 import ./animals { Animal, Restrictions, Species }
-import ./homes { Child }
+import ./homes { Child, Household }
 import ./samples { animal, avoiding, home, now }
 
 fn put(edit state: State, id: Str, take profile: Profile, take home_id: Text? = none) {
@@ -81,7 +81,7 @@ test "a chain doesn't take away a settling newcomer's only reason to leave" {
   expect plan_in(state) == "none"
 }
 
-type OtherReason = second_cat | pet | child | kind
+type OtherReason = second_cat | pet | child | kind | no_room
 
 test "a chain may take away one of a settling newcomer's reasons to leave, if another is left" {
   var state = State {}, profile = animal(:dog, restrictions: avoiding(:cat))
@@ -97,10 +97,12 @@ test "a chain may take away one of a settling newcomer's reasons to leave, if an
       profile.restrictions.min_child_age = 1
     }
     :kind => own_home = home(places: 3, accepts: [:cat, :rabbit])
+    :no_room => profile.restrictions.separate_room = true
   }
 
   state.homes.put("a", own_home)
-  state.homes.put("b", home(places: 1, accepts: [:dog, :rabbit]))
+  with_room = Household { name: "Lindqvist", separate_rooms: 1 }
+  state.homes.put("b", home(places: 1, accepts: [:dog, :rabbit], household: with_room))
   state.homes.put("c", home(places: 1, accepts: [:cat]))
   put(edit state, "new", profile, "a")
   settle(edit state, "new")

@@ -106,6 +106,14 @@ pub fn State.concerns(self, animal_id: Str, now: Moment) -> List<Obstacle> {
 pub fn State.must_stay(self, animal_id: Str, now: Moment) -> Bool {
   claim result == @shelter().must_stay(animal_id, now)
 
+  // The harm: no animal is held in a home that wouldn't take it even as its only fostered animal.
+  claim if result {
+    @animals.row(animal_id) is some(row)
+      and row.home_id is some(id)
+      and @homes.row(id) is some(its_home)
+      and safety.fits(its_home, [], row.profile, now)
+  }
+
   animal = @animals.get(animal_id) else return false
   home_id = animal.home_id else return false
   animal.is_settling_in
