@@ -10,9 +10,6 @@
   the home has become unsafe for that animal. For any other reason, staff clear the mark first.
 - **What happens to the animals in a home whose approval shrinks or lapses?** They stay, and are
   listed as concerns for staff to act on. The service moves nobody by itself, and notifies nobody.
-- **Is a home unsafe for a settling animal that needs a separate room and has none?** Here that's
-  only a shortage. The animal is a concern, but it gets no plan and can't leave until staff clear
-  the mark, even if the home has no such room at all. It could count as unsafe instead.
 - **Should a failed inspection count even if it's dated before a pass?** Here it doesn't. A pass
   that's entered without a time is dated now, so a failure that's then entered for that morning is
   filed, and the home stays approved. The alternatives are to require `inspected_at`, or to warn.
@@ -29,7 +26,8 @@
 3. The approval that staff see is true right now, whatever has changed or lapsed.
 4. A chain has at most three moves, each is allowed at the moment it happens, and it's recorded
    whole or not at all.
-5. An animal that's settling in is never moved merely to make room.
+5. A settling animal may leave exactly when its home is unsafe for it, and is never moved merely to
+   make room.
 6. Staff are told that there's no chain only if there is none.
 7. Only staff can see or change anything.
 8. No fostered animal or inspection is left with a home that has been removed.
@@ -47,6 +45,10 @@
   animals that are already placed. A home with a concern can still take a newcomer that fits.
 - If a home has too few places or rooms, every animal that uses one is a concern, since staff
   choose who goes. That shortage doesn't make the home unsafe for a settling animal.
+- A home is unsafe for an animal that needs a separate room if it has no such room, or its pets take
+  them all. The concern is still `no_separate_room`.
+- A settling animal whose home is unsafe gets a plan, and can be moved or brought back. While it's
+  marked, it's never one of a chain's moves.
 - The settling-in mark lasts until staff clear it, even through a move. It doesn't stop an animal's
   placement from the shelter, or its removal from the shelter's care.
 - A plan reserves nothing. Its moves go from one foster home to another, and never by the shelter.

@@ -28,12 +28,19 @@ pub fn obstacles(home: Home, fosters: [Profile], animal: Profile, now: Moment) -
   claim result.is_empty() == safety.fits(home, fosters, animal, now)
   claim safety.are_the_obstacles(result, home, fosters, animal, now)
 
-  hazards(home, fosters, animal, now) + shortages(home, fosters, animal)
+  mismatches(home, fosters, animal, now) + shortages(home, fosters, animal)
 }
 
-// Returns the obstacles that aren't just a lack of room.
-pub fn hazards(home: Home, fosters: [Profile], animal: Profile, now: Moment) -> List<Obstacle> {
-  claim result.is_empty() == safety.is_safe(home, fosters, animal, now)
+// A home is still safe if it's only short of places or rooms that other fostered animals use.
+pub fn is_safe(home: Home, fosters: [Profile], animal: Profile, now: Moment) -> Bool {
+  claim result == safety.is_safe(home, fosters, animal, now)
+
+  mismatches(home, fosters, animal, now).is_empty() and shortages(home, [], animal).is_empty()
+}
+
+// Returns the obstacles that aren't a lack of room.
+fn mismatches(home: Home, fosters: [Profile], animal: Profile, now: Moment) -> List<Obstacle> {
+  claim result.is_empty() == safety.is_match(home, fosters, animal, now)
   claim every obstacle: Obstacle {
     result.has(obstacle)
       == (obstacle is not (:full | :no_separate_room)

@@ -57,8 +57,8 @@ pub spec fn suits_children(household: Household, animal: Profile, today: time.Da
   children_are_at_least(animal.restrictions.min_child_age, household, today)
 }
 
-// `fosters` are the shelter's other animals in the home.
-pub spec fn is_safe(home: Home, fosters: [Profile], animal: Profile, now: Moment) -> Bool {
+// Everything but room. `fosters` are the shelter's other animals in the home.
+pub spec fn is_match(home: Home, fosters: [Profile], animal: Profile, now: Moment) -> Bool {
   is_covered(home, animal, now)
     and suits_children(home.household, animal, time.date(now))
     and every pet in home.household.pets { get_along(animal, pet) }
@@ -73,6 +73,13 @@ pub spec fn has_spare_room(household: Household, fosters: [Profile]) -> Bool {
   rooms_used_by(household.pets) + rooms_used_by(fosters) < household.separate_rooms
 }
 
+// An animal that needs a separate room is only unsafe for lack of one if there would be none even
+// with every other fostered animal gone.
+pub spec fn is_safe(home: Home, fosters: [Profile], animal: Profile, now: Moment) -> Bool {
+  is_match(home, fosters, animal, now)
+    and (not animal.restrictions.separate_room or has_spare_room(home.household, []))
+}
+
 pub spec fn has_room(home: Home, fosters: [Profile], animal: Profile) -> Bool {
   home.inspection?.outcome is some(:passed(grant))
     and fosters.size < grant.places
@@ -80,7 +87,7 @@ pub spec fn has_room(home: Home, fosters: [Profile], animal: Profile) -> Bool {
 }
 
 pub spec fn fits(home: Home, fosters: [Profile], animal: Profile, now: Moment) -> Bool {
-  is_safe(home, fosters, animal, now) and has_room(home, fosters, animal)
+  is_match(home, fosters, animal, now) and has_room(home, fosters, animal)
 }
 
 // Whether this is a true reason why the animal can't live in the home.

@@ -102,7 +102,7 @@ pub fn State.concerns(self, animal_id: Str, now: Moment) -> List<Obstacle> {
 }
 
 // An animal that's settling in has to stay where it is, unless that has become unsafe for it. A
-// home that's merely short of room doesn't count.
+// home that's merely short of room for all its fostered animals doesn't count.
 pub fn State.must_stay(self, animal_id: Str, now: Moment) -> Bool {
   claim result == @shelter().must_stay(animal_id, now)
 
@@ -118,7 +118,7 @@ pub fn State.must_stay(self, animal_id: Str, now: Moment) -> Bool {
   home_id = animal.home_id else return false
   animal.is_settling_in
     and @homes.get(home_id) is some(home)
-    and fit.hazards(home, @fosters_beside(animal_id, home_id), animal.profile, now).is_empty()
+    and fit.is_safe(home, @fosters_beside(animal_id, home_id), animal.profile, now)
 }
 
 // Whether this is the key of the home's latest inspection. Of two with the same time, the one with
