@@ -179,6 +179,24 @@ test "of inspections with the same time, the last one entered counts, even after
   })
 }
 
+fn counts(recorded: Reply) -> Bool {
+  expect recorded.status() == 201
+  json.decode<Bool>(recorded.json_at("counts"))
+}
+
+test "staff are told that a failure doesn't count, and can enter it again so that it does" {
+  with_server(() => {
+    (home, other) = (add_home(`{"name":"Okafor"}`), add_home(`{"name":"Lindqvist"}`))
+    expect counts(inspect(home, passed()))
+    expect not counts(inspect(home, failed, "{Clock.now() - 3h}")) and status_of(home) == "approved"
+    expect counts(inspect(home, failed)) and status_of(home) == "failed_inspection"
+
+    for outcome in [passed(), failed] {
+      expect counts(inspect(other, outcome, "2027-02-01T10:00:00Z"))
+    }
+  })
+}
+
 test "an inspection with impossible times is refused" {
   with_server(() => {
     home = add_home(`{"name":"Okafor"}`)
