@@ -197,6 +197,34 @@ test "staff are told that a failure doesn't count, and can enter it again so tha
   })
 }
 
+// There are few values, so that ties and exact repeats are common.
+type Day = Int where 1 <= it <= 3
+data Visit { is_to_first_home: Bool, has_passed: Bool, day: Day? }
+
+test "each inspection's reply says whether the home now goes by it" (visits: List<Visit>) {
+  with_server(() => {
+    homes = List.filled_by(2, _ => add_home(`{"name":"Okafor"}`))
+    var latest_days = [0; 2]
+    for visit in visits {
+      at = Int(visit.is_to_first_home)
+      status_before = status_of(homes[at])
+      time = visit.day.map(day => "2027-02-0{day}T10:00:00Z")
+      recorded = inspect(homes[at], if visit.has_passed { passed() } else { copy failed }, time)
+
+      // One without a time is dated now, which is after all of those days.
+      day: Int = visit.day else 4
+      expect counts(recorded) == (day >= latest_days[at])
+      latest_days[at] = max(latest_days[at], day)
+      its_status = if visit.has_passed { "approved" } else { "failed_inspection" }
+      expect status_of(homes[at]) == if counts(recorded) { its_status } else { status_before }
+
+      // The rest of the reply is the home as it's shown elsewhere.
+      shown = staff().get("/homes/{homes[at]}").body
+      expect recorded.body == shown.trim_suffix("}") + `,"counts":` + "{counts(recorded)}}"
+    }
+  })
+}
+
 test "an inspection with impossible times is refused" {
   with_server(() => {
     home = add_home(`{"name":"Okafor"}`)
