@@ -10,9 +10,6 @@
   the home has become unsafe for that animal. For any other reason, staff clear the mark first.
 - **What happens to the animals in a home whose approval shrinks or lapses?** They stay, and are
   listed as concerns for staff to act on. The service moves nobody by itself, and notifies nobody.
-- **Should a failed inspection count even if it's dated before a pass?** Here it doesn't. A pass
-  that's entered without a time is dated now, so a failure that's then entered for that morning is
-  filed, and the home stays approved. The alternatives are to require `inspected_at`, or to warn.
 - **May a home with a concern take another animal?** Here it may, if the newcomer itself fits, even
   while two residents clash or a pet lacks its room. It could be closed until that's put right.
 - **May a chain go by the shelter?** Here it can't. So if two animals in full homes could trade

@@ -1,5 +1,6 @@
 // The routes for homes.
 import error
+import format { Flat }
 import json { Json }
 import server/http { Created, Reply, Request, Response, SignedIn }
 import server/verbs { Verbs }
@@ -111,6 +112,9 @@ fn list_inspections(
 
 data Report is Json { inspected_at: Moment? = none, outcome: Outcome, notes: Notes = "" }
 
+// `counts` says whether the home now goes by the inspection that was just recorded.
+data Recorded is Json { home: Flat<HomeView>, counts: Bool }
+
 fn add_inspection(staff: SignedIn<Text>, request: Request, id: Str, report: Report) -> Response {
   database.write(request, staff, (state, tx) => {
     if not state.homes.has(id) { fail error.not_found() }
@@ -133,6 +137,7 @@ fn add_inspection(staff: SignedIn<Text>, request: Request, id: Str, report: Repo
     }
 
     state.record_inspection(id, tx.new_id(), inspection)
-    Created(view_of(state, id, tx.now)).respond()
+    counts = state.homes.get(id)?.inspection == some(inspection)
+    Created(Recorded { home: Flat(view_of(state, id, tx.now)), counts }).respond()
   })
 }
