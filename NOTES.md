@@ -1,20 +1,5 @@
 # Notes
 
-## Open questions for the owner
-
-- **Can a separate room excuse a clash?** The spec says that compatibility holds with *every* animal
-  already there, so here it can't. A room only serves an animal that has to be kept by itself.
-- **Is the newcomer's own placement one of the three moves?** Here it isn't: up to three fostered
-  animals move, and then the newcomer takes the place that they opened.
-- **May staff move a settling animal by hand?** The service can't see a motive, so it refuses unless
-  the home has become unsafe for that animal. For any other reason, staff clear the mark first.
-- **What happens to the animals in a home whose approval shrinks or lapses?** They stay, and are
-  listed as concerns for staff to act on. The service moves nobody by itself, and notifies nobody.
-- **May a home with a concern take another animal?** Here it may, if the newcomer itself fits, even
-  while two residents clash or a pet lacks its room. It could be closed until that's put right.
-- **May a chain go by the shelter?** Here it can't. So if two animals in full homes could trade
-  places by one waiting at the shelter, staff are told `no_chain`, and have to do that by hand.
-
 ## Rules that must always hold
 
 1. No animal is sent to live with one that it can't live with, or one that can't live with it.
@@ -28,10 +13,12 @@
 6. Staff are told that there's no chain only if there is none.
 7. Only staff can see or change anything.
 8. No fostered animal or inspection is left with a home that has been removed.
-9. A plan that's sent as it was offered never takes an animal from anywhere but where the plan found it.
+9. A plan that's sent as it was offered never takes an animal from anywhere but where the plan
+   found it.
 
 ## Other rules
 
+- A separate room excuses no clash. It only serves an animal that has to be kept by itself.
 - Of a home's inspections, the one with the latest `inspected_at` counts, and on a tie the one that
   was entered last. One that's dated in the future, or that lapses no later than it's made, is refused.
 - An inspection has lapsed from the instant `lapses_at`.
@@ -39,16 +26,20 @@
   Its `needs` and `min_child_age` are recorded, and have no effect.
 - A child's age goes by the date in UTC. A date of birth in the future counts as age 0.
 - A change to a household, an inspection or a profile is never refused for what it does to the
-  animals that are already placed. A home with a concern can still take a newcomer that fits.
+  animals that are already placed. A lapse or a change lists concerns, and moves nobody.
+- A home with a concern may take a newcomer that fits.
 - If a home has too few places or rooms, every animal that uses one is a concern, since staff
   choose who goes. That shortage doesn't make the home unsafe for a settling animal.
 - A home is unsafe for an animal that needs a separate room if it has no such room, or its pets take
   them all. The concern is still `no_separate_room`.
 - A settling animal whose home is unsafe gets a plan, and can be moved or brought back. While it's
   marked, it's never one of a chain's moves.
+- To move a settling animal from a safe home, staff clear the mark first.
 - The settling-in mark lasts until staff clear it, even through a move. It doesn't stop an animal's
   placement from the shelter, or its removal from the shelter's care.
-- A plan reserves nothing. Its moves go from one foster home to another, and never by the shelter.
+- A plan reserves nothing.
+- The newcomer's placement isn't one of the three moves.
+- A chain never goes by the shelter. Its moves go from one foster home to another.
 - A plan for an animal that's already fostered looks for another home. The animal keeps its present
   place until the last step.
 - At the newcomer's step, `not_there` comes before any other 409, and is also the answer to a `from`
