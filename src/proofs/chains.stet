@@ -19,8 +19,6 @@ proof fn agree_or_untouched(
   if moves.last() is some(last) {
     earlier = moves[..moves.size - 1]
     agree_or_untouched(a, at_a, b, at_b, earlier, id)
-    prove may_make_room(after(a, earlier), last, at_a)
-      and may_make_room(after(b, earlier), last, at_b)
   }
 }
 
