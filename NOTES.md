@@ -2,23 +2,27 @@
 
 ## Rules that must always hold
 
-1. No animal is sent to live with one that it can't live with, or one that can't live with it.
+1. No animal is sent to live with one that it can't live with, or one that can't live with it,
+   unless the two are bonded.
 2. A home only gets an animal that its latest inspection covers, while that's in force, that's safe
    with its children, and that it has a place for, and a separate room if it needs one.
 3. The approval that staff see is true right now, whatever has changed or lapsed.
 4. A chain has at most three moves, each is allowed at the moment it happens, and it's recorded
    whole or not at all.
-5. A settling animal may leave exactly when its home is unsafe for it, and is never moved merely to
-   make room.
-6. Staff are told that there's no chain only if there is none.
+5. A settling animal may leave exactly when its home is unsafe for it, or for its bond if it has one.
+   Neither it nor its bond is ever moved merely to make room.
+6. Staff are told that there's no chain only if there is none, with bonds too.
 7. Only staff can see or change anything.
 8. No fostered animal or inspection is left with a home that has been removed.
 9. A plan that's sent as it was offered never takes an animal from anywhere but where the plan
    found it.
+10. Bonded animals are always in the same place: one home, or the shelter.
+11. A bond excuses nothing but its members' clashes with each other, and their sharing a room.
 
 ## Other rules
 
-- A separate room excuses no clash. It only serves an animal that has to be kept by itself.
+- A separate room excuses no clash. It only serves an animal that has to be kept by itself, or the
+  members of one bond that do.
 - Of a home's inspections, the one with the latest `inspected_at` counts, and on a tie the one that
   was entered last. One that's dated in the future, or that lapses no later than it's made, is refused.
 - An inspection has lapsed from the instant `lapses_at`.
@@ -32,6 +36,10 @@
   choose who goes. That shortage doesn't make the home unsafe for a settling animal.
 - A home is unsafe for an animal that needs a separate room if it has no such room, or its pets take
   them all. The concern is still `no_separate_room`.
+- A home is unsafe for a bond if it's unsafe for any member, marked or not, or is approved for fewer
+  places than the bond has members.
+- Marks are set for each animal. One marked member holds its whole bond, and every member then gets
+  `settling_in`.
 - A settling animal whose home is unsafe gets a plan, and can be moved or brought back. While it's
   marked, it's never one of a chain's moves.
 - To move a settling animal from a safe home, staff clear the mark first.
@@ -44,5 +52,10 @@
   place until the last step.
 - At the newcomer's step, `not_there` comes before any other 409, and is also the answer to a `from`
   that names no home. A `from` that's null gets a 400.
+- At any step, `bond_changed` comes just after `not_there`. A `with` that repeats an id, or lists the
+  step's own animal, doesn't match. One that's null gets a 400.
+- Making or ending a bond moves nobody, and isn't refused for a mark or a concern.
+- A member's concerns are its own, with no `animal_id`. It has `no_separate_room` only if it needs a
+  room itself.
 - A home may have up to 50 places, 50 pets, 50 children and 100 separate rooms. A list may have 30
   groups or 20 needs, a name 100 characters, and an inspection's notes 4,000.
