@@ -4,6 +4,7 @@ import json { Json }
 import server/http { Created, Reply, Request, Response, SignedIn }
 import server/verbs { Verbs }
 import ./animals { Animal, Profile }
+import ./bonds
 import ./fit { Obstacle }
 import ./paging { Page, Wanted }
 import ./state { State, database }
@@ -22,6 +23,7 @@ data AnimalView {
   id: Text,
   profile: Profile,
   home_id: Text?,
+  bond_id: Text?,
   is_settling_in: Bool,
   concerns: List<Obstacle>,
 }
@@ -34,6 +36,7 @@ fn view_of(state: State, id: Str, now: Moment) -> AnimalView {
     id,
     profile: animal.profile,
     home_id: animal.home_id,
+    bond_id: animal.bond_id,
     is_settling_in: animal.is_settling_in,
     concerns: state.concerns(id, now),
   }
@@ -100,6 +103,7 @@ fn mark(staff: SignedIn<Text>, request: Request, id: Str, wanted: Mark) -> Respo
 fn remove(staff: SignedIn<Text>, request: Request, id: Str) -> Response {
   database.write(request, staff, (state, _) => {
     if not state.animals.has(id) { fail error.not_found() }
+    bonds.leave(edit state, id)
     state.animals.remove(id)
     http.empty(204)
   })

@@ -39,7 +39,19 @@ pub data Profile is Json {
 }
 
 // One of the shelter's animals. It's at the shelter if it has no `home_id`.
-pub data Animal { profile: Profile, home_id: Text? = none, is_settling_in: Bool = false }
+pub data Animal {
+  profile: Profile,
+  home_id: Text? = none,
+  is_settling_in: Bool = false,
+  bond_id: Text? = none,
+}
+
+pub type MemberIds = List<Text>
+  where 2 <= it.size <= 12 and Set.of(it).size == it.size, "must list 2 to 12 different ids"
+
+// Animals that stay together, in the order that staff gave. A rule in state.stet keeps them the
+// same as those that have its `bond_id`.
+pub data Bond { animal_ids: MemberIds }
 
 pub fn Animal.lives_in(self, home_id: Str) -> Bool { @home_id is some(id) and id == home_id }
 

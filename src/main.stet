@@ -9,6 +9,7 @@ import server/config
 import server/http
 import server/saved_state
 import ./animal_routes
+import ./bond_routes
 import ./home_routes
 import ./placement_routes
 import ./state { database }
@@ -16,6 +17,7 @@ import ./state { database }
 fn add_routes(edit router: http.Router<Text>) {
   home_routes.add_routes(edit router)
   animal_routes.add_routes(edit router)
+  bond_routes.add_routes(edit router)
   placement_routes.add_routes(edit router)
   router.health("/healthz", () => true)
 }

@@ -661,6 +661,88 @@ test "a settling animal that has lost its room is still never one of a chain's m
   })
 }
 
+fn try_to_bond(ids: [Text], by: TestClient = staff()) -> Reply {
+  by.post("/bonds", json.object().put("animal_ids", ids).finish())
+}
+
+fn bond(ids: [Text]) -> Text {
+  made = try_to_bond(ids)
+  expect made.status() == 201 and made.json_at("animal_ids") == json.encode(ids)
+  made.text_at("id")
+}
+
+fn bond_of(animal: Str) -> Text? {
+  json.decode<Text?>(staff().get("/animals/{animal}").json_at("bond_id"))
+}
+
+fn conflict(reply: Reply) -> Text {
+  expect reply.status() == 409
+  reply.text_at("error")
+}
+
+fn add_cats(count: Size) -> List<Text> { List.filled_by(count, _ => add_animal("cat")) }
+
+fn foster_in(home: Str, species: Str = "cat") -> Text {
+  animal = add_animal(species)
+  expect place(animal, home).status() == 204
+  animal
+}
+
+test "animals that are together can be bonded, until only one of them is left" {
+  with_server(() => {
+    (miso, tofu, pip) = (add_animal("cat"), add_animal("cat"), foster_in(approved_home()))
+    expect try_to_bond([miso]).status() == 400 and try_to_bond([miso, miso]).status() == 400
+    expect conflict(try_to_bond([miso, "nobody"])) == "no_such_animal"
+    expect conflict(try_to_bond([miso, pip])) == "not_together"
+    pair = bond([miso, tofu])
+    expect bond_of(miso) == pair and bond_of(tofu) == pair and bond_of(pip) is none
+    expect conflict(try_to_bond([tofu, pip])) == "already_bonded"
+    expect conflict(try_to_bond([tofu, pip, "nobody"])) == "no_such_animal"
+
+    kill()
+    start([])
+    listed = staff().get("/bonds")
+    expect listed.int_at("items.size") == 1 and listed.text_at("items.0.id") == pair
+    expect listed.json_at("items.0") == staff().get("/bonds/{pair}").body
+    expect staff().delete("/animals/{tofu}").status() == 204
+    expect bond_of(miso) is none and staff().get("/bonds/{pair}").status() == 404
+  })
+}
+
+test "a bond has up to twelve members, and keeps their order when one leaves" {
+  with_server(() => {
+    cats = add_cats(13).reversed()
+    expect try_to_bond(cats).status() == 400
+    litter = bond(cats[..12])
+    expect staff().delete("/animals/{cats[0]}").status() == 204
+    expect staff().get("/bonds/{litter}").json_at("animal_ids") == json.encode(cats[1..12])
+    expect staff().patch("/animals/{cats[1]}", `{"name":"Miso"}`).text_at("bond_id") == litter
+  })
+}
+
+test "bonds are listed in pages, and can be ended" {
+  with_server(() => {
+    cats = add_cats(4)
+    (first, second) = (bond(cats[..2]), bond(cats[2..]))
+    next = staff().get("/bonds?limit=1").text_at("next")
+    expect staff().get("/bonds?from={next}").text_at("items.0.id") == second
+    expect staff().delete("/bonds/{first}").status() == 204
+    expect staff().delete("/bonds/{first}").status() == 404
+    expect cats.map(cat => bond_of(cat)) == [none, none, some(second), some(second)]
+  })
+}
+
+test "when two bonds want the same animal at once, only one gets it" {
+  with_server(() => {
+    cats = add_cats(3)
+    statuses = simulate(only: [], () => {
+      tasks.map_index(2, i => try_to_bond(cats[i..i + 2], staff(["ann", "bob"][i])).status())
+    })
+
+    expect statuses.has(201) and statuses.has(409)
+  })
+}
+
 test "whatever staff do, the routes agree with a plain model" (seed: u64) {
   with_server(() => routes_model.compare(staff(), seed))
 }

@@ -1,7 +1,7 @@
 // The stored data, and the rules that every change to it follows.
 import server/saved_state { Tx }
 import server/store
-import ./animals { Animal, Profile }
+import ./animals { Animal, Bond, Profile }
 import ./fit { Obstacle }
 import ./homes { Home }
 import ./inspections { Inspection }
@@ -11,6 +11,7 @@ import ./shelter { Shelter, is_in }
 pub type State {
   pub homes: store.Table<Text, Home> = store.Table(),
   pub animals: store.Table<Text, Animal, store.InMemory, AnimalIndexes> = store.Table(),
+  pub bonds: store.Table<Text, Bond> = store.Table(),
 
   // Every inspection, by its home, its time and an id of its own.
   pub inspections: store.Table<(Text, Moment, Text), Inspection> = store.Table(),
@@ -20,11 +21,12 @@ pub State is store.Tables
 
 pub const database = saved_state.Database<State>.new()
 
-pub data AnimalIndexes { pub home: store.Index<Text> }
+pub data AnimalIndexes { pub home: store.Index<Text>, pub bond: store.Index<Text> }
 
 pub AnimalIndexes is store.Indexes<Text, Animal> {
   fn add_keys(edit self, _id: Text, animal: Animal) {
     if animal.home_id is some(home_id) { @home.add(home_id) }
+    if animal.bond_id is some(bond_id) { @bond.add(bond_id) }
   }
 }
 
@@ -161,12 +163,18 @@ pub fn State.record_inspection(edit self, home_id: Str, id: Str, inspection: Ins
   _ = @homes.update(home_id, home => { home.inspection = latest })
 }
 
+// Whether the bond lists the animal if, and only if, the animal has the bond's id.
+fn State.agrees_on(self, bond_id: Str, animal_id: Str) -> Bool {
+  (@bonds.get(bond_id) is some(bond) and bond.animal_ids.has(animal_id))
+    == (@animals.get(animal_id)?.bond_id is some(id) and id == bond_id)
+}
+
 pub State is saved_state.Stored {
   // These are proved of every route, including any that is added later. They also run after every
   // change, and if one is broken, nothing is saved.
   fn rules(before: State, after: State, edit tx: Tx) {
     // A new table won't compile until it's listed here. Give it a rule, or write `name: _`.
-    State { homes, animals, inspections } = after
+    State { homes, animals, bonds, inspections } = after
 
     // Only an arrival is judged. A home may stop suiting an animal that's already there.
     arrivals_fit = animals.all_changes(before.animals, (id, was, row) => {
@@ -187,6 +195,22 @@ pub State is saved_state.Stored {
     kept_settling_stay =
       tx.keeps_rule("an animal that's settling in stays, unless that's unsafe", settling_stay)
     proved require kept_settling_stay
+
+    // This can be broken from either table.
+    members_listed = animals.all_changes(before.animals, (id, was, row) => {
+      was?.bond_id == row?.bond_id
+        or ((was?.bond_id is not some(left) or after.agrees_on(left, id))
+          and (row?.bond_id is not some(joined) or after.agrees_on(joined, id)))
+    })
+      and bonds.all_changes(before.bonds, (id, was, row) => {
+        listed: List<Text> = was?.animal_ids else []
+        lists: List<Text> = row?.animal_ids else []
+        listed.all(member => lists.has(member) or after.agrees_on(id, member))
+          and lists.all(member => listed.has(member) or after.agrees_on(id, member))
+      })
+
+    kept_members_listed = tx.keeps_rule("a bond lists just its members", members_listed)
+    proved require kept_members_listed
 
     none_stranded = homes.all_changes(before.homes, (id, _, home) => {
       home is not none or animals.count_by(it => it.home, id) == 0

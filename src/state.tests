@@ -1,9 +1,11 @@
 // These tests break each rule in `State.rules` on purpose. The routes never do, so nothing else
 // would notice if a rule were weakened or removed.
+import ./bonds
 import ./inspections { Outcome }
 import ./samples { animal, avoiding, home, now }
 
-// Starts with a cat that avoids dogs in the home "a", an empty home "b", and a dog at the shelter.
+// Starts with a cat that avoids dogs in the home "a", and an empty home "b". A dog is at the
+// shelter, and so are the cats "x" and "y", whose bond is "pair".
 fn is_allowed(is_cat_settling: Bool = false, make_edit: fn(edit State)) -> Bool {
   var before = State {}
   for id in ["a", "b"] {
@@ -18,6 +20,11 @@ fn is_allowed(is_cat_settling: Bool = false, make_edit: fn(edit State)) -> Bool 
   })
 
   before.animals.put("dog", Animal { profile: animal(:dog) })
+  for id in ["x", "y"] {
+    before.animals.put(id, Animal { profile: animal(:cat), bond_id: "pair" })
+  }
+
+  before.bonds.put("pair", Bond { animal_ids: ["x", "y"] })
   var after = copy before, tx = saved_state.fake_tx("ann", now)
   make_edit(edit after)
   saved_state.run_rules(before, after, edit tx)
@@ -58,6 +65,25 @@ test "an animal that's settling in stays, even if the same change clears its mar
   expect not is_allowed(is_cat_settling: true, state => {
     _ = state.animals.update("cat", cat => { cat = Animal { profile: cat.profile } })
   })
+}
+
+fn set_bond(edit state: State, id: Str, take bond_id: Text?) {
+  expect state.animals.update(id, row => { row.bond_id = bond_id })
+}
+
+test "a bond lists just its members, whichever table is changed" {
+  trio = Bond { animal_ids: ["x", "y", "dog"] }
+  expect is_allowed(state => bonds.end(edit state, "pair"))
+  expect is_allowed(state => {
+    state.bonds.put("pair", trio)
+    set_bond(edit state, "dog", "pair")
+  })
+
+  expect not is_allowed(state => state.bonds.put("pair", trio))
+  expect not is_allowed(state => set_bond(edit state, "dog", "pair"))
+  expect not is_allowed(state => set_bond(edit state, "x", none))
+  expect not is_allowed(state => state.animals.remove("x"))
+  expect not is_allowed(state => state.bonds.remove("pair"))
 }
 
 fn report(outcome: Outcome, inspected_at: Moment) -> Inspection {

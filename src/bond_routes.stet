@@ -1,0 +1,59 @@
+// The routes for bonds.
+import error
+import json { Json }
+import server/http { Created, Reply, Request, Response, SignedIn }
+import server/verbs { Verbs }
+import ./animals { Bond, MemberIds }
+import ./bonds
+import ./paging { Page, Wanted }
+import ./state { database }
+
+pub fn add_routes(edit router: http.Router<Text>) {
+  router.read("GET /bonds", list)
+  router.read("GET /bonds/:id", show)
+  router.write("POST /bonds", add)
+  router.write("DELETE /bonds/:id", remove)
+}
+
+data BondView is Json { id: Text, animal_ids: List<Text> }
+
+fn view_of(id: Str, bond: Bond) -> BondView { BondView { id, animal_ids: bond.animal_ids } }
+
+fn list(_: SignedIn<Text>, request: Request, wanted: Wanted) -> Page<BondView> {
+  database.read(request, state => {
+    Page.of(
+      state.bonds.all().page(wanted.from, wanted.limit, (id, bond) => some(view_of(id, bond)))
+    )
+  })
+}
+
+fn show(_: SignedIn<Text>, request: Request, id: Str) -> BondView {
+  database.read(request, state => view_of(id, error.found(state.bonds.get(id))))
+}
+
+data NewBond is Json { animal_ids: MemberIds }
+
+fn add(staff: SignedIn<Text>, request: Request, new: NewBond) -> Response {
+  bond = Bond { animal_ids: new.animal_ids }
+  database.write(request, staff, (state, tx) => {
+    id = tx.new_id()
+    bonds.form(edit state, id, bond) catch refusal { fail conflict(refusal) }
+    Created(view_of(id, bond)).respond()
+  })
+}
+
+fn conflict(refusal: bonds.Refusal) -> error.Error {
+  match refusal {
+    :no_such_animal => error.conflict("There's no such animal.", code: "no_such_animal")
+    :already_bonded => error.conflict("An animal is already in a bond.", code: "already_bonded")
+    :not_together => error.conflict("The animals aren't all in one place.", code: "not_together")
+  }
+}
+
+fn remove(staff: SignedIn<Text>, request: Request, id: Str) -> Response {
+  database.write(request, staff, (state, _) => {
+    if not state.bonds.has(id) { fail error.not_found() }
+    bonds.end(edit state, id)
+    http.empty(204)
+  })
+}
