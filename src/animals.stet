@@ -53,6 +53,25 @@ pub type MemberIds = List<Text>
 // same as those that have its `bond_id`.
 pub data Bond { animal_ids: MemberIds }
 
+// Those that move as one: a bond, or an animal that has none. Each case holds the id.
+pub type Party = bond(Text) | alone(Text)
+
+pub fn Animal.party(self, id: Str) -> Party {
+  if @bond_id is some(bond_id) { :bond(bond_id) } else { :alone(id) }
+}
+
+// One of the shelter's animals, apart from where it lives.
+pub data Foster { id: Text, profile: Profile, party: Party, is_settling_in: Bool = false }
+
+pub fn Foster.of(id: Str, animal: Animal) -> Foster {
+  Foster {
+    id,
+    profile: animal.profile,
+    party: animal.party(id),
+    is_settling_in: animal.is_settling_in,
+  }
+}
+
 pub fn Animal.lives_in(self, home_id: Str) -> Bool { @home_id is some(id) and id == home_id }
 
 pub fn Profile.kind(self) -> Kind { Kind { species: @species, size: @size } }

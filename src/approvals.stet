@@ -1,7 +1,7 @@
 // Derives what a home may take now. An approval is never stored, so it can't go out of date.
 import json { Json }
 import time
-import ./animals { BodySize, BodySizes, Group, Kind, Need, Profile, includes }
+import ./animals { BodySize, BodySizes, Foster, Group, Kind, Need, Profile, includes }
 import ./homes { Home, Household, Status }
 import ./inspections { Grant }
 import ./safety
@@ -34,9 +34,9 @@ spec fn Approval.counts_what_is_left(
   self,
   grant: Grant,
   household: Household,
-  fosters: [Profile],
+  fosters: [Foster],
 ) -> Bool {
-  rooms_in_use = safety.rooms_used_by(household.pets) + safety.rooms_used_by(fosters)
+  rooms_in_use = safety.rooms_used_by(household.pets) + safety.parties_with_room(fosters).size()
   @places_left + min(fosters.size, grant.places) == grant.places
     and @separate_rooms_left + min(rooms_in_use, household.separate_rooms)
       == household.separate_rooms
@@ -66,10 +66,10 @@ spec fn is_youngest_age(age: Int?, household: Household, today: time.Date) -> Bo
     and not safety.children_are_at_least(years + 1, household, today)
 }
 
-pub fn derive(home: Home, fosters: [Profile], now: Moment) -> Approval {
-  // The approval admits just the animals that may be placed here.
+pub fn derive(home: Home, fosters: [Foster], now: Moment) -> Approval {
+  // The approval admits just the animals that may be placed here on their own.
   claim every animal: Profile {
-    result.admits(animal) == safety.fits(home, fosters, animal, now)
+    result.admits(animal) == safety.fits(home, fosters, animal, now, party_size: 1)
   }
 
   // Each field is right too, even where it makes no difference to who's admitted.
@@ -83,8 +83,15 @@ pub fn derive(home: Home, fosters: [Profile], now: Moment) -> Approval {
   claim if home.inspection?.outcome is some(:passed(grant)) and now < grant.lapses_at {
     result.counts_what_is_left(grant, home.household, fosters)
       and result.needs == grant.needs
-      and is_narrowed(result.accepts, grant.accepts, home.household.pets + fosters)
-      and are_kinds_of(result.lives_with, home.household.pets + fosters)
+      and is_narrowed(
+        result.accepts,
+        grant.accepts,
+        home.household.pets + fosters.map(foster => foster.profile),
+      )
+      and are_kinds_of(
+        result.lives_with,
+        home.household.pets + fosters.map(foster => foster.profile),
+      )
       and is_youngest_age(result.youngest_child_age, home.household, time.date(now))
   } else {
     result == Approval { status: result.status, lapses_at: result.lapses_at }
@@ -94,7 +101,7 @@ pub fn derive(home: Home, fosters: [Profile], now: Moment) -> Approval {
   some(:passed(grant)) = home.inspection?.outcome else return Approval { status }
   if status != :approved { return Approval { status, lapses_at: grant.lapses_at } }
 
-  residents = home.household.pets + fosters
+  residents = home.household.pets + fosters.map(foster => foster.profile)
   Approval {
     status,
     lapses_at: grant.lapses_at,

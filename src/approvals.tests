@@ -1,6 +1,6 @@
 import ./animals { Restrictions }
 import ./homes { Household }
-import ./samples { animal, avoiding, home, now }
+import ./samples { animal, avoiding, foster, home, now }
 
 test "each resident narrows the approval" {
   terrier = animal(:dog, restrictions: Restrictions {
@@ -11,7 +11,7 @@ test "each resident narrows the approval" {
   smaller_dogs = Group { species: :dog, sizes: [:small, :medium] }
   expect derive(house, [], now).accepts == [smaller_dogs, Group { species: :cat }]
 
-  approval = derive(house, [animal(:dog, restrictions: avoiding(:cat))], now)
+  approval = derive(house, [foster(animal(:dog, restrictions: avoiding(:cat)))], now)
   expect approval.accepts == [smaller_dogs] and approval.places_left == 2
   expect approval.lives_with == [Kind { species: :dog, size: :small }]
   expect approval.admits(animal(:dog))

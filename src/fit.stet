@@ -1,7 +1,7 @@
 // Decides whether an animal fits in a home, and says why not.
 import json { Json }
 import time
-import ./animals { Need, Profile, includes }
+import ./animals { Foster, Need, Profile, includes }
 import ./homes { Home }
 import ./safety
 
@@ -22,29 +22,42 @@ pub type Obstacle =
 
 pub Obstacle is Json { tag = :member("reason") }
 
-// Returns everything that keeps the animal out of a home whose other fostered animals are
-// `fosters`.
-pub fn obstacles(home: Home, fosters: [Profile], animal: Profile, now: Moment) -> List<Obstacle> {
-  claim result.is_empty() == safety.fits(home, fosters, animal, now)
-  claim safety.are_the_obstacles(result, home, fosters, animal, now)
+// Returns everything that keeps the animal out of a home. `party_size` counts it and any that it's
+// bonded to, and `fosters` are the home's other fostered animals.
+pub fn obstacles(
+  home: Home,
+  fosters: [Foster],
+  animal: Profile,
+  now: Moment,
+  party_size: Size = 1,
+) -> List<Obstacle> {
+  claim result.is_empty() == safety.fits(home, fosters, animal, now, party_size)
+  claim safety.are_the_obstacles(result, home, fosters, animal, now, party_size)
 
-  mismatches(home, fosters, animal, now) + shortages(home, fosters, animal)
+  mismatches(home, fosters, animal, now) + shortages(home, fosters, animal, party_size)
 }
 
 // A home is still safe if it's only short of places or rooms that other fostered animals use.
-pub fn is_safe(home: Home, fosters: [Profile], animal: Profile, now: Moment) -> Bool {
-  claim result == safety.is_safe(home, fosters, animal, now)
+pub fn is_safe(
+  home: Home,
+  fosters: [Foster],
+  animal: Profile,
+  now: Moment,
+  party_size: Size,
+) -> Bool {
+  claim result == safety.is_safe(home, fosters, animal, now, party_size)
 
-  mismatches(home, fosters, animal, now).is_empty() and shortages(home, [], animal).is_empty()
+  mismatches(home, fosters, animal, now).is_empty()
+    and shortages(home, [], animal, party_size).is_empty()
 }
 
 // Returns the obstacles that aren't a lack of room.
-fn mismatches(home: Home, fosters: [Profile], animal: Profile, now: Moment) -> List<Obstacle> {
+fn mismatches(home: Home, fosters: [Foster], animal: Profile, now: Moment) -> List<Obstacle> {
   claim result.is_empty() == safety.is_match(home, fosters, animal, now)
   claim every obstacle: Obstacle {
     result.has(obstacle)
       == (obstacle is not (:full | :no_separate_room)
-        and safety.stands_in_way(obstacle, home, fosters, animal, now))
+        and safety.stands_in_way(obstacle, home, fosters, animal, now, party_size: 1))
   }
 
   var found = gaps_in_inspection(home, animal, now)
@@ -55,7 +68,7 @@ fn mismatches(home: Home, fosters: [Profile], animal: Profile, now: Moment) -> L
 
   found
     + clashes(animal, home.household.pets, are_pets: true)
-    + clashes(animal, fosters, are_pets: false)
+    + clashes(animal, fosters.map(foster => foster.profile), are_pets: false)
 }
 
 fn gaps_in_inspection(home: Home, animal: Profile, now: Moment) -> List<Obstacle> {
@@ -67,7 +80,7 @@ fn gaps_in_inspection(home: Home, animal: Profile, now: Moment) -> List<Obstacle
           | :lapsed
           | :kind_not_approved
           | :need_not_approved(_)
-        and safety.stands_in_way(obstacle, home, [], animal, now))
+        and safety.stands_in_way(obstacle, home, [], animal, now, party_size: 1))
   }
 
   inspection = home.inspection else return [:not_inspected]
@@ -103,9 +116,9 @@ fn clashes(animal: Profile, others: [Profile], are_pets: Bool) -> List<Obstacle>
   found
 }
 
-fn shortages(home: Home, fosters: [Profile], animal: Profile) -> List<Obstacle> {
+fn shortages(home: Home, fosters: [Foster], animal: Profile, party_size: Size) -> List<Obstacle> {
   var found = List<Obstacle>()
-  if home.inspection?.outcome is some(:passed(grant)) and fosters.size >= grant.places {
+  if home.inspection?.outcome is some(:passed(grant)) and fosters.size + party_size > grant.places {
     found.push(:full)
   }
 

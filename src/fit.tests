@@ -1,12 +1,12 @@
 import ./animals { ChildAge, Restrictions }
 import ./homes { Child, Household }
-import ./samples { animal, avoiding, home, now }
+import ./samples { animal, avoiding, foster, home, now }
 
 test "a clash counts whichever of the two objects, and whether it's with a pet or a foster" {
   wary_cat = animal(:cat, restrictions: avoiding(:dog))
-  expect obstacles(home(), [animal(:dog)], wary_cat, now)
+  expect obstacles(home(), [foster(animal(:dog))], wary_cat, now)
     == [:cannot_live_with(Resident { name: "dog", is_pet: false })]
-  expect obstacles(home(), [wary_cat], animal(:dog), now)
+  expect obstacles(home(), [foster(wary_cat)], animal(:dog), now)
     == [:not_tolerated_by(Resident { name: "cat", is_pet: false })]
 
   with_pet = home(household: Household { name: "Okafor", pets: [wary_cat], separate_rooms: 2 })
@@ -30,7 +30,17 @@ test "a pet takes no place, but can take a separate room" {
   house = home(places: 1, household: Household { name: "Okafor", pets: [apart], separate_rooms: 1 })
   expect obstacles(house, [], animal(:cat), now).is_empty()
   expect obstacles(house, [], apart, now) == [:no_separate_room]
-  expect obstacles(house, [animal(:cat)], animal(:cat), now) == [:full]
+  expect obstacles(house, [foster(animal(:cat))], animal(:cat), now) == [:full]
+}
+
+test "each member of a bond takes a place, and a bond's room serves nobody else" {
+  apart = animal(:cat, restrictions: Restrictions { separate_room: true })
+  house = home(places: 5, household: Household { name: "Okafor", separate_rooms: 2 })
+  pair = [foster(apart, "pair"), foster(apart, "pair")]
+  expect obstacles(house, pair, apart, now, party_size: 3).is_empty()
+  expect obstacles(house, pair, apart, now, party_size: 4) == [:full]
+  expect obstacles(house, pair + [foster(apart, "other")], apart, now) == [:no_separate_room]
+  expect obstacles(house, pair + [foster(apart)], apart, now) == [:no_separate_room]
 }
 
 fn suits_children(min_child_age: ChildAge, births: [Str]) -> Bool {

@@ -1,7 +1,7 @@
 // What staff record about a foster home.
 import json { Json }
 import time
-import ./animals { Name, Profile }
+import ./animals { Foster, Name, Party, Profile }
 import ./inspections { Inspection }
 
 pub type RoomCount = Int where 0 <= it <= 100
@@ -28,11 +28,14 @@ pub fn Household.youngest_age(self, today: time.Date) -> Int? {
   @children.map(child => child.age(today)).min()
 }
 
-// This is negative if the household has lost a room that was in use.
-pub fn Household.spare_rooms(self, fosters: [Profile]) -> Int {
-  @separate_rooms
-    - @pets.count(pet => pet.restrictions.separate_room)
-    - fosters.count(foster => foster.restrictions.separate_room)
+// This is negative if the household has lost a room that was in use. A bond takes one at most.
+pub fn Household.spare_rooms(self, fosters: [Foster]) -> Int {
+  var with_room = Set<Party>()
+  for foster in fosters {
+    if foster.profile.restrictions.separate_room { with_room.add(foster.party) }
+  }
+
+  @separate_rooms - @pets.count(pet => pet.restrictions.separate_room) - with_room.size
 }
 
 // `inspection` is the only one that counts. A rule in state.stet keeps it a copy of the latest.

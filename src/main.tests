@@ -743,6 +743,47 @@ test "when two bonds want the same animal at once, only one gets it" {
   })
 }
 
+const only_animal = `{"only_animal":true}`
+
+fn restrict(animal: Str, restrictions: Str) {
+  body = json.object().put("restrictions", tree_of(restrictions)).finish()
+  expect staff().patch("/animals/{animal}", body).status() == 200
+}
+
+fn bring_back(animal: Str) -> Reply { staff().delete("/animals/{animal}/placement") }
+
+test "a bond excuses its members' clashes and lets them share a room, but not with a third" {
+  with_server(() => {
+    a = home_with_rooms(1, places: 3)
+    (miso, tofu, pip) = (foster_in(a), foster_in(a), foster_in(a))
+    for cat in [miso, tofu] { restrict(cat, `{"only_animal":true,"separate_room":true}`) }
+    _ = bond([miso, tofu])
+    expect concerns_of(miso) == `[{"reason":"cannot_live_with","name":"a cat","is_pet":false}]`
+    expect staff().get("/animals/{pip}").int_at("concerns.size") == 2
+
+    expect bring_back(pip).status() == 204 and staff().get("/concerns").int_at("items.size") == 0
+    set_rooms(a, 2)
+    expect staff().get("/homes/{a}").int_at("approval.separate_rooms_left") == 1
+    set_rooms(a, 0)
+    restrict(tofu, `{"separate_room":false}`)
+    expect concerns_of(miso) == lacks_room and concerns_of(tofu) == "[]"
+  })
+}
+
+test "one settling member holds its bond, until the home is unsafe for any of them" {
+  with_server(() => {
+    a = approved_home()
+    (miso, tofu) = (foster_in(a), foster_in(a))
+    _ = bond([miso, tofu])
+    mark(miso, true)
+    restrict(miso, only_animal)
+    expect conflict(bring_back(miso)) == "settling_in"
+      and conflict(bring_back(tofu)) == "settling_in"
+    restrict(tofu, needs_room)
+    expect bring_back(miso).status() == 204
+  })
+}
+
 test "whatever staff do, the routes agree with a plain model" (seed: u64) {
   with_server(() => routes_model.compare(staff(), seed))
 }

@@ -30,7 +30,14 @@ pub spec fn is_reason(
     :does_not_fit(obstacles) => shelter.animal(animal_id) is some(animal)
       and shelter.homes.row(to) is some(home)
       and not obstacles.is_empty()
-      and safety.are_the_obstacles(obstacles, home, shelter.fosters_in(to), animal.profile, now)
+      and safety.are_the_obstacles(
+        obstacles,
+        home,
+        shelter.fosters_in(to),
+        animal.profile,
+        now,
+        party_size: 1,
+      )
   }
 }
 

@@ -1,7 +1,7 @@
 // When an animal may live in a home, for claims alone. It calls none of the code that it judges, so
 // that one slip can't change both.
 import time
-import ./animals { Group, Profile }
+import ./animals { Foster, Group, Party, Profile }
 import ./fit { Obstacle, Resident }
 import ./homes { Home, Household, Status }
 
@@ -57,46 +57,66 @@ pub spec fn suits_children(household: Household, animal: Profile, today: time.Da
   children_are_at_least(animal.restrictions.min_child_age, household, today)
 }
 
-// Everything but room. `fosters` are the shelter's other animals in the home.
-pub spec fn is_match(home: Home, fosters: [Profile], animal: Profile, now: Moment) -> Bool {
+// Everything but room. From here on, `fosters` are the shelter's animals in the home that aren't of
+// the animal's own party, and `party_size` counts that party, including the animal.
+pub spec fn is_match(home: Home, fosters: [Foster], animal: Profile, now: Moment) -> Bool {
   is_covered(home, animal, now)
     and suits_children(home.household, animal, time.date(now))
     and every pet in home.household.pets { get_along(animal, pet) }
-    and every foster in fosters { get_along(animal, foster) }
+    and every foster in fosters { get_along(animal, foster.profile) }
 }
 
-pub spec fn rooms_used_by(animals: [Profile]) -> Int {
-  animals.count(animal => animal.restrictions.separate_room)
+pub spec fn rooms_used_by(pets: [Profile]) -> Int {
+  pets.count(pet => pet.restrictions.separate_room)
 }
 
-pub spec fn has_spare_room(household: Household, fosters: [Profile]) -> Bool {
-  rooms_used_by(household.pets) + rooms_used_by(fosters) < household.separate_rooms
+// Each of these takes one room, however many of its members need it.
+pub spec fn parties_with_room(fosters: [Foster]) -> SpecSet<Party> {
+  SpecSet.of(
+    fosters.filter(foster => foster.profile.restrictions.separate_room).map(foster => foster.party)
+  )
 }
 
-// An animal that needs a separate room is only unsafe for lack of one if there would be none even
-// with every other fostered animal gone.
-pub spec fn is_safe(home: Home, fosters: [Profile], animal: Profile, now: Moment) -> Bool {
-  is_match(home, fosters, animal, now)
-    and (not animal.restrictions.separate_room or has_spare_room(home.household, []))
+pub spec fn has_spare_room(household: Household, fosters: [Foster]) -> Bool {
+  rooms_used_by(household.pets) + parties_with_room(fosters).size() < household.separate_rooms
 }
 
-pub spec fn has_room(home: Home, fosters: [Profile], animal: Profile) -> Bool {
+pub spec fn has_room(home: Home, fosters: [Foster], animal: Profile, party_size: Int) -> Bool {
   home.inspection?.outcome is some(:passed(grant))
-    and fosters.size < grant.places
+    and fosters.size + party_size <= grant.places
     and (not animal.restrictions.separate_room or has_spare_room(home.household, fosters))
 }
 
-pub spec fn fits(home: Home, fosters: [Profile], animal: Profile, now: Moment) -> Bool {
-  is_match(home, fosters, animal, now) and has_room(home, fosters, animal)
+// An animal is only unsafe for lack of places or a separate room if its party would lack them even
+// with every other fostered animal gone.
+pub spec fn is_safe(
+  home: Home,
+  fosters: [Foster],
+  animal: Profile,
+  now: Moment,
+  party_size: Int,
+) -> Bool {
+  is_match(home, fosters, animal, now) and has_room(home, [], animal, party_size)
+}
+
+pub spec fn fits(
+  home: Home,
+  fosters: [Foster],
+  animal: Profile,
+  now: Moment,
+  party_size: Int,
+) -> Bool {
+  is_match(home, fosters, animal, now) and has_room(home, fosters, animal, party_size)
 }
 
 // Whether this is a true reason why the animal can't live in the home.
 pub spec fn stands_in_way(
   obstacle: Obstacle,
   home: Home,
-  fosters: [Profile],
+  fosters: [Foster],
   animal: Profile,
   now: Moment,
+  party_size: Int,
 ) -> Bool {
   outcome = home.inspection?.outcome
   match obstacle {
@@ -114,25 +134,26 @@ pub spec fn stands_in_way(
     :not_tolerated_by(resident) => any other in candidates(resident, home, fosters) {
       other.name == resident.name and objects_to(other, animal)
     }
-    :full => outcome is some(:passed(grant)) and fosters.size >= grant.places
+    :full => outcome is some(:passed(grant)) and fosters.size + party_size > grant.places
     :no_separate_room =>
       animal.restrictions.separate_room and not has_spare_room(home.household, fosters)
   }
 }
 
-spec fn candidates(resident: Resident, home: Home, fosters: [Profile]) -> [Profile] {
-  if resident.is_pet { home.household.pets } else { fosters }
+spec fn candidates(resident: Resident, home: Home, fosters: [Foster]) -> [Profile] {
+  if resident.is_pet { home.household.pets } else { fosters.map(foster => foster.profile) }
 }
 
 // Every reason that's given is true, and no true one is left out.
 pub spec fn are_the_obstacles(
   given: [Obstacle],
   home: Home,
-  fosters: [Profile],
+  fosters: [Foster],
   animal: Profile,
   now: Moment,
+  party_size: Int,
 ) -> Bool {
   every obstacle: Obstacle {
-    given.has(obstacle) == stands_in_way(obstacle, home, fosters, animal, now)
+    given.has(obstacle) == stands_in_way(obstacle, home, fosters, animal, now, party_size)
   }
 }

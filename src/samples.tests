@@ -1,5 +1,5 @@
 // Homes and animals for tests to start from.
-import ./animals { BodySize, Group, Profile, Restrictions, Species }
+import ./animals { BodySize, Foster, Group, Profile, Restrictions, Species }
 import ./homes { Home, Household }
 import ./inspections { Grant, Inspection, Places }
 
@@ -12,6 +12,15 @@ pub fn animal(
   take restrictions: Restrictions = Restrictions {},
 ) -> Profile {
   Profile { name: species.name, species, size, restrictions }
+}
+
+// Its name is its id.
+pub fn foster(profile: Profile, bond_id: Str? = none) -> Foster {
+  Foster {
+    id: profile.name,
+    profile,
+    party: if bond_id is some(id) { :bond(id) } else { :alone(profile.name) },
+  }
 }
 
 pub fn avoiding(species: Species) -> Restrictions { Restrictions { not_with: [Group { species }] } }

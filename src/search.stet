@@ -90,7 +90,7 @@ fn Search.new(state: State, newcomer_id: Str, now: Moment) -> Search {
 
     if subject.is_settling_in
         and subject.lives_in(home_id)
-        and fit.is_safe(home, [], subject.profile, now) {
+        and fit.is_safe(home, [], subject.profile, now, party_size: 1) {
       reasons_to_leave = fosters.filter(
         other => other != newcomer and not get_along(subject.profile, members[other].profile)
       )

@@ -3,7 +3,7 @@
 part proofs/shelter
 
 import server/store
-import ./animals { Animal, Profile }
+import ./animals { Animal, Foster, Party }
 import ./homes { Home }
 import ./safety
 
@@ -19,23 +19,41 @@ pub spec fn Shelter.animal(self, id: Str) -> Animal? {
   @animals[at].1
 }
 
-pub spec fn Shelter.fosters_in(self, home_id: Str) -> [Profile] {
-  @animals.filter(entry => is_in(entry.1, home_id)).map(entry => entry.1.profile)
+pub spec fn party_of(id: Str, animal: Animal) -> Party {
+  if animal.bond_id is some(bond_id) { :bond(bond_id) } else { :alone(id) }
 }
 
-pub spec fn Shelter.fosters_beside(self, animal_id: Str, home_id: Str) -> [Profile] {
-  @animals
-    .filter(entry => is_in(entry.1, home_id))
-    .filter(entry => entry.0 != animal_id)
-    .map(entry => entry.1.profile)
+pub spec fn as_foster(id: Str, animal: Animal) -> Foster {
+  Foster {
+    id,
+    profile: animal.profile,
+    party: party_of(id, animal),
+    is_settling_in: animal.is_settling_in,
+  }
 }
 
+pub spec fn Shelter.fosters_in(self, home_id: Str) -> [Foster] {
+  @animals.filter(entry => is_in(entry.1, home_id)).map(entry => as_foster(entry.0, entry.1))
+}
+
+pub spec fn Shelter.fosters_beside(self, party: Party, home_id: Str) -> [Foster] {
+  @fosters_in(home_id).filter(foster => foster.party != party)
+}
+
+pub spec fn Shelter.members_in(self, party: Party, home_id: Str) -> [Foster] {
+  @fosters_in(home_id).filter(foster => foster.party == party)
+}
+
+// Someone in the animal's party is settling in, and their home is safe for them all.
 pub spec fn Shelter.must_stay(self, animal_id: Str, now: Moment) -> Bool {
-  @animal(animal_id) is some(animal)
-    and animal.is_settling_in
-    and animal.home_id is some(home_id)
-    and @homes.row(home_id) is some(home)
-    and safety.is_safe(home, @fosters_beside(animal_id, home_id), animal.profile, now)
+  animal = @animal(animal_id) else return false
+  home_id = animal.home_id else return false
+  home = @homes.row(home_id) else return false
+  party = party_of(animal_id, animal)
+  members = @members_in(party, home_id)
+  any member in members { member.is_settling_in } and every member in members {
+    safety.is_safe(home, @fosters_beside(party, home_id), member.profile, now, members.size)
+  }
 }
 
 pub spec fn Shelter.may_move(self, animal_id: Str, to: Str, now: Moment) -> Bool {
@@ -43,7 +61,7 @@ pub spec fn Shelter.may_move(self, animal_id: Str, to: Str, now: Moment) -> Bool
     and @homes.row(to) is some(home)
     and not is_in(animal, to)
     and not @must_stay(animal_id, now)
-    and safety.fits(home, @fosters_in(to), animal.profile, now)
+    and safety.fits(home, @fosters_in(to), animal.profile, now, party_size: 1)
 }
 
 // The shelter once this animal has gone to this home.
@@ -56,12 +74,19 @@ pub spec fn Shelter.with_moved(self, animal_id: Str, to: Str) -> Shelter {
   }
 }
 
-// The animal is fostered, and would be placed in its own home now.
+// The animal is fostered, and nothing about it would keep its party out of their own home now.
 pub spec fn Shelter.suits(self, animal_id: Str, now: Moment) -> Bool {
-  @animal(animal_id) is some(animal)
-    and animal.home_id is some(home_id)
-    and @homes.row(home_id) is some(home)
-    and safety.fits(home, @fosters_beside(animal_id, home_id), animal.profile, now)
+  animal = @animal(animal_id) else return false
+  home_id = animal.home_id else return false
+  home = @homes.row(home_id) else return false
+  party = party_of(animal_id, animal)
+  safety.fits(
+    home,
+    @fosters_beside(party, home_id),
+    animal.profile,
+    now,
+    @members_in(party, home_id).size,
+  )
 }
 
 pub spec fn Shelter.has_unique_ids(self) -> Bool {

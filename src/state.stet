@@ -1,12 +1,12 @@
 // The stored data, and the rules that every change to it follows.
 import server/saved_state { Tx }
 import server/store
-import ./animals { Animal, Bond, Profile }
+import ./animals { Animal, Bond, Foster, Party }
 import ./fit { Obstacle }
 import ./homes { Home }
 import ./inspections { Inspection }
 import ./safety
-import ./shelter { Shelter, is_in }
+import ./shelter { Shelter, is_in, party_of }
 
 pub type State {
   pub homes: store.Table<Text, Home> = store.Table(),
@@ -63,36 +63,48 @@ pub fn State.placed_in(self, home_id: Str) -> List<(Text, Animal)> {
   found
 }
 
-pub fn State.fosters_in(self, home_id: Str) -> List<Profile> {
+pub fn State.fosters_in(self, home_id: Str) -> List<Foster> {
   claim identical(result, @shelter().fosters_in(home_id))
 
-  @placed_in(home_id).map(((_, animal)) => animal.profile)
+  @placed_in(home_id).map(((id, animal)) => Foster.of(id, animal))
 }
 
-// The fostered animals that one of them shares its home with.
-pub fn State.fosters_beside(self, animal_id: Str, home_id: Str) -> List<Profile> {
-  claim identical(result, @shelter().fosters_beside(animal_id, home_id))
+// The fostered animals in a home that are of one party, and those that they share it with.
+data Housemates { members: List<Foster> = [], others: List<Foster> = [] }
+
+fn State.housemates(self, party: Party, home_id: Str) -> Housemates {
+  claim identical(result.members, @shelter().members_in(party, home_id))
+  claim identical(result.others, @shelter().fosters_beside(party, home_id))
   claim every id: Text {
-    if id != animal_id and @animals.row(id) is some(row) and row.lives_in(home_id) {
-      result.has(row.profile)
+    if @animals.row(id) is some(row) and row.lives_in(home_id) and party_of(id, row) != party {
+      any other in result.others { other.profile == row.profile }
     }
   }
 
-  claim every profile in result {
-    any entry in @placed_in(home_id) { entry.0 != animal_id and entry.1.profile == profile }
+  claim every other in result.others {
+    other.party != party and any entry in @placed_in(home_id) {
+      entry.0 == other.id and entry.1.profile == other.profile
+    }
   }
 
-  @placed_in(home_id).filter(((id, _)) => id != animal_id).map(((_, animal)) => animal.profile)
+  var found = Housemates {}
+  for foster in take @fosters_in(home_id) {
+    if foster.party == party { found.members.push(foster) } else { found.others.push(foster) }
+  }
+
+  found
 }
 
-// Returns the reasons why a fostered animal wouldn't be placed in its own home now.
+// Returns the reasons why a fostered animal wouldn't be placed in its own home now, along with any
+// that it's bonded to.
 pub fn State.concerns(self, animal_id: Str, now: Moment) -> List<Obstacle> {
   claim if @animals.row(animal_id) is some(row)
       and row.home_id is some(id)
       and @homes.row(id) is some(its_home) {
-    others = @shelter().fosters_beside(animal_id, id)
-    result.is_empty() == safety.fits(its_home, others, row.profile, now)
-      and safety.are_the_obstacles(result, its_home, others, row.profile, now)
+    beside = @shelter().fosters_beside(party_of(animal_id, row), id)
+    size = @shelter().members_in(party_of(animal_id, row), id).size
+    result.is_empty() == safety.fits(its_home, beside, row.profile, now, size)
+      and safety.are_the_obstacles(result, its_home, beside, row.profile, now, size)
   } else {
     result.is_empty()
   }
@@ -100,27 +112,36 @@ pub fn State.concerns(self, animal_id: Str, now: Moment) -> List<Obstacle> {
   animal = @animals.get(animal_id) else return []
   home_id = animal.home_id else return []
   home = @homes.get(home_id) else panic("a home isn't removed while it fosters an animal")
-  fit.obstacles(home, @fosters_beside(animal_id, home_id), animal.profile, now)
+  Housemates { members, others } = @housemates(animal.party(animal_id), home_id)
+  fit.obstacles(home, others, animal.profile, now, members.size)
 }
 
-// An animal that's settling in has to stay where it is, unless that has become unsafe for it. A
-// home that's merely short of room for all its fostered animals doesn't count.
+// An animal that's settling in has to stay where it is, and so do any that it's bonded to, unless
+// that has become unsafe for one of them. A home that's merely short of room for all its fostered
+// animals doesn't count.
 pub fn State.must_stay(self, animal_id: Str, now: Moment) -> Bool {
   claim result == @shelter().must_stay(animal_id, now)
 
-  // The harm: no animal is held in a home that wouldn't take it even as its only fostered animal.
+  // The harm: no animal is held in a home that wouldn't take its party even with no other fosters.
   claim if result {
     @animals.row(animal_id) is some(row)
       and row.home_id is some(id)
       and @homes.row(id) is some(its_home)
-      and safety.fits(its_home, [], row.profile, now)
+      and safety.fits(
+        its_home,
+        [],
+        row.profile,
+        now,
+        @shelter().members_in(party_of(animal_id, row), id).size,
+      )
   }
 
   animal = @animals.get(animal_id) else return false
   home_id = animal.home_id else return false
-  animal.is_settling_in
-    and @homes.get(home_id) is some(home)
-    and fit.is_safe(home, @fosters_beside(animal_id, home_id), animal.profile, now)
+  home = @homes.get(home_id) else return false
+  Housemates { members, others } = @housemates(animal.party(animal_id), home_id)
+  members.any(member => member.is_settling_in)
+    and members.all(member => fit.is_safe(home, others, member.profile, now, members.size))
 }
 
 // Whether this is the key of the home's latest inspection. Of two with the same time, the one with
@@ -181,8 +202,7 @@ pub State is saved_state.Stored {
       animal = row else return true
       home_id = animal.home_id else return true
       if was?.home_id == animal.home_id { return true }
-      home = homes.get(home_id) else return false
-      fit.obstacles(home, after.fosters_beside(id, home_id), animal.profile, tx.now).is_empty()
+      homes.has(home_id) and after.concerns(id, tx.now).is_empty()
     })
 
     kept_arrivals_fit = tx.keeps_rule("an animal arrives only where it fits", arrivals_fit)
