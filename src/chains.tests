@@ -1,4 +1,5 @@
 import ./animals { Animal }
+import ./fit { Barrier }
 import ./samples { animal, home, now }
 
 // The homes "a" to "c" have one place each. Cats live in "a" and "b", and a third is waiting.
@@ -18,14 +19,15 @@ fn refusal_of(take state: State, take moves: Moves) -> Refused? {
   none
 }
 
+const no_place = Refusal.does_not_fit([Barrier { obstacle: :full }])
+
 const a_to_b = Move { animal_id: "cat a", from: "a", to: "b" }
 const b_to_c = Move { animal_id: "cat b", from: "b", to: "c" }
 
 test "a step is judged when it happens, and not by how the chain ends" {
   expect refusal_of(shelter(), [b_to_c, a_to_b]) is none
-  expect refusal_of(shelter(), [a_to_b, b_to_c])
-    == Refused { step: 1, refusal: :does_not_fit([:full]) }
-  expect refusal_of(shelter(), [b_to_c]) == Refused { step: 2, refusal: :does_not_fit([:full]) }
+  expect refusal_of(shelter(), [a_to_b, b_to_c]) == Refused { step: 1, refusal: no_place }
+  expect refusal_of(shelter(), [b_to_c]) == Refused { step: 2, refusal: no_place }
 }
 
 test "an animal has to be where the chain expects it" {

@@ -37,6 +37,35 @@ pub fn obstacles(
   mismatches(home, fosters, animal, now) + shortages(home, fosters, animal, party_size)
 }
 
+// An obstacle to a party. `animal_id` is the member of a bond that it keeps out, unless it's one
+// that the bond meets as a whole.
+pub data Barrier { obstacle: Obstacle, animal_id: Text? = none }
+
+// Returns everything that keeps a party out of a home that fosters none of its members.
+pub fn barriers(home: Home, fosters: [Foster], members: [Foster], now: Moment) -> List<Barrier> {
+  claim result.is_empty() == safety.all_fit(home, fosters, members, now)
+  claim safety.are_the_barriers(result, home, fosters, members, now)
+  claim every barrier: Barrier {
+    if safety.is_shared(barrier.obstacle) { result.count_of(barrier) <= 1 }
+  }
+
+  var found = List<Barrier>()
+  for member in members {
+    for obstacle in obstacles(home, fosters, member.profile, now, members.size) {
+      if obstacle is :not_inspected | :failed_inspection | :lapsed | :full | :no_separate_room {
+        _ = found.push_unique(Barrier { obstacle })
+      } else {
+        found.push(Barrier {
+          obstacle,
+          animal_id: if member.party is :bond(_) { member.id } else { none },
+        })
+      }
+    }
+  }
+
+  found
+}
+
 // A home is still safe if it's only short of places or rooms that other fostered animals use.
 pub fn is_safe(
   home: Home,

@@ -784,6 +784,106 @@ test "one settling member holds its bond, until the home is unsafe for any of th
   })
 }
 
+fn all_in(animals: [Text], home: Text?) -> Bool { animals.all(animal => home_of(animal) == home) }
+
+fn set_needs(animal: Str, needs: [Text]) {
+  expect staff().patch("/animals/{animal}", json.object().put("needs", needs).finish()).status()
+    == 200
+}
+
+test "a mother who hates cats is placed with her litter in one room, or none of them is" {
+  with_server(() => {
+    a = home_with_rooms(1, places: 4)
+    cats = List.filled_by(4, _ => add_animal("cat", restrictions: needs_room))
+    restrict(cats[0], `{"not_with":[{"species":"cat"}]}`)
+    set_needs(cats[2], ["bottle_feeding"])
+    _ = bond(cats)
+    refused = place(cats[0], a)
+    expect conflict(refused) == "does_not_fit" and all_in(cats, none)
+    expect refused.json_at("obstacles")
+      == `[{"reason":"need_not_approved","animal_id":"` + cats[2] + `","need":"bottle_feeding"}]`
+
+    set_needs(cats[2], [])
+    expect place(cats[0], a).status() == 204 and all_in(cats, a)
+    expect cats.all(cat => concerns_of(cat) == "[]")
+    expect staff().get("/homes/{a}").int_at("approval.separate_rooms_left") == 0
+    expect bring_back(cats[3]).status() == 204 and all_in(cats, none)
+  })
+}
+
+data SeenObstacle is json.Json { reason: Text, animal_id: Text? }
+
+test "a bond is told of a home's own obstacles once, and of the others for each member" {
+  with_server(() => {
+    home = add_home(`{"name":"Okafor","pets":[{"name":"Rex","species":"dog","size":"large"}]}`)
+    shared_reasons: List<Text> = match each(0..3) {
+      0 => ["not_inspected"]
+      1 => {
+        _ = inspect(home, failed)
+        ["failed_inspection"]
+      }
+      else => {
+        _ = inspect(
+          home,
+          passed(places: 1, lapses_at: "2027-02-02T00:00:00Z"),
+          "2027-02-01T00:00:00Z",
+        )
+        ["lapsed", "full"]
+      }
+    }
+
+    cats = add_cats(2)
+    for cat in cats { restrict(cat, `{"only_animal":true,"separate_room":true}`) }
+    _ = bond(cats)
+    listed = staff().get("/animals/{cats[1]}/homes").json_at("items.0.obstacles")
+    expect place(cats[1], home).json_at("obstacles") == listed
+    seen = json.decode<List<SeenObstacle>>(listed)
+    expect seen.filter(one => one.animal_id is none).map(one => one.reason)
+      == shared_reasons + ["no_separate_room"]
+    expect seen.filter(one => one.animal_id is not none)
+      == cats.map(cat => SeenObstacle { reason: "cannot_live_with", animal_id: cat })
+  })
+}
+
+test "a settling bond can leave a crowded home only once it has too few places for the bond alone" {
+  with_server(() => {
+    a = approved_home(places: 3)
+    (miso, tofu, pip) = (foster_in(a), foster_in(a), foster_in(a))
+    _ = bond([miso, tofu])
+    mark(miso, true)
+    _ = inspect(a, passed(places: 2))
+    expect [miso, tofu, pip].all(cat => concerns_of(cat) == `[{"reason":"full"}]`)
+    expect conflict(bring_back(tofu)) == "settling_in"
+    _ = inspect(a, passed(places: 1))
+    expect bring_back(tofu).status() == 204 and all_in([miso, tofu], none)
+    expect home_of(pip) == a and concerns_of(pip) == "[]"
+  })
+}
+
+test "when one cat is placed as it's bonded to another, they aren't left bonded and apart" {
+  with_server(() => {
+    (home, cats) = (approved_home(), add_cats(2))
+    statuses = simulate(only: [], () => tasks.map_index(2, i => {
+      if i == 0 { try_to_bond(cats).status() } else { place(cats[0], home, staff("bob")).status() }
+    }))
+
+    if statuses == [201, 204] {
+      expect all_in(cats, home)
+    } else {
+      expect statuses == [409, 204] and bond_of(cats[0]) is none and home_of(cats[1]) is none
+    }
+  })
+}
+
+test "whatever fails, a bond is placed whole or not at all" {
+  with_server(() => {
+    (home, cats) = (approved_home(places: 3), add_cats(3))
+    _ = bond(cats)
+    reply = simulate(() => place(cats[1], home))
+    expect all_in(cats, home) or (reply.end is not :status(204) and all_in(cats, none))
+  })
+}
+
 test "whatever staff do, the routes agree with a plain model" (seed: u64) {
   with_server(() => routes_model.compare(staff(), seed))
 }

@@ -1,10 +1,11 @@
 // The routes that say where an animal could go, and that move it.
 import error
+import format { Flat }
 import json { Json }
 import server/http { Request, Response, SignedIn }
 import server/verbs { Verbs }
 import ./chains { Plan }
-import ./fit { Obstacle }
+import ./fit { Barrier, Obstacle }
 import ./paging { Page, Wanted }
 import ./placements { Refusal }
 import ./search
@@ -19,16 +20,26 @@ pub fn add_routes(edit router: http.Router<Text>) {
   router.with(http.Options { slow: :finish }, group => group.read("GET /animals/:id/plan", propose))
 }
 
-data Option is Json { home_id: Text, name: Text, fits: Bool, obstacles: List<Obstacle> }
+data BarrierView is Json { obstacle: Flat<Obstacle>, animal_id: Text? }
 
-// Lists every home but the animal's own, with what would keep it out of each.
+fn views_of(barriers: [Barrier]) -> List<BarrierView> {
+  barriers.map(barrier => BarrierView {
+    obstacle: Flat(barrier.obstacle),
+    animal_id: barrier.animal_id,
+  })
+}
+
+data Option is Json { home_id: Text, name: Text, fits: Bool, obstacles: List<BarrierView> }
+
+// Lists every home but the animal's own, with what would keep it or its bond out of each.
 fn list_homes(_: SignedIn<Text>, request: Request, id: Str, wanted: Wanted) -> Page<Option> {
   now = Clock.now()
   database.read(request, state => {
     animal = error.found(state.animals.get(id))
+    members = state.party_members(id)
     Page.of(state.homes.all().page(wanted.from, wanted.limit, (home_id, home) => {
       if animal.lives_in(home_id) { return none }
-      obstacles = fit.obstacles(home, state.fosters_in(home_id), animal.profile, now)
+      obstacles = views_of(fit.barriers(home, state.fosters_in(home_id), members, now))
       some(Option { home_id, name: home.household.name, fits: obstacles.is_empty(), obstacles })
     }))
   })
@@ -70,7 +81,7 @@ fn bring_back(staff: SignedIn<Text>, request: Request, id: Str) -> Response {
 }
 
 // Has the fields of the server's other errors, and the details.
-data RefusalView is Json { error: Text, message: Text, step: Int?, obstacles: List<Obstacle> }
+data RefusalView is Json { error: Text, message: Text, step: Int?, obstacles: List<BarrierView> }
 
 fn refused(refusal: Refusal, step: Int? = none) -> Response {
   (code, message) = match refusal {
@@ -82,6 +93,6 @@ fn refused(refusal: Refusal, step: Int? = none) -> Response {
     :does_not_fit(_) => ("does_not_fit", "The animal doesn't fit in that home.")
   }
 
-  obstacles: List<Obstacle> = if refusal is :does_not_fit(found) { found } else { [] }
+  obstacles: List<BarrierView> = if refusal is :does_not_fit(found) { views_of(found) } else { [] }
   http.json(409, json.encode(RefusalView { error: code, message, step, obstacles }))
 }

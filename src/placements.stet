@@ -1,8 +1,8 @@
 // Moves animals. Nothing else changes where an animal lives.
-import ./animals { Animal }
-import ./fit { Obstacle }
+import ./animals { Animal, Foster }
+import ./fit { Barrier }
 import ./safety
-import ./shelter { Shelter, is_in }
+import ./shelter { Shelter, is_in, party_of }
 import ./state { State }
 
 pub type Refusal =
@@ -11,7 +11,7 @@ pub type Refusal =
   | already_there
   | not_there
   | settling_in
-  | does_not_fit(List<Obstacle>)
+  | does_not_fit(List<Barrier>)
 
 // Whether this is a true reason to refuse the move.
 pub spec fn is_reason(
@@ -27,21 +27,33 @@ pub spec fn is_reason(
     :already_there => shelter.animal(animal_id) is some(animal) and is_in(animal, to)
     :not_there => false
     :settling_in => shelter.must_stay(animal_id, now)
-    :does_not_fit(obstacles) => shelter.animal(animal_id) is some(animal)
+    :does_not_fit(barriers) => shelter.animal(animal_id) is some(animal)
       and shelter.homes.row(to) is some(home)
-      and not obstacles.is_empty()
-      and safety.are_the_obstacles(
-        obstacles,
+      and not barriers.is_empty()
+      and safety.are_the_barriers(
+        barriers,
         home,
         shelter.fosters_in(to),
-        animal.profile,
+        shelter.members(party_of(animal_id, animal)),
         now,
-        party_size: 1,
       )
   }
 }
 
-// Moves an animal into a home, from the shelter or from another home. Fails with a Refusal.
+// The animal's party has gone to `to` with their profiles, marks and bond, and nobody else is
+// touched.
+spec fn has_sent(before: State, after: State, animal_id: Str, to: Text?) -> Bool {
+  every id: Text {
+    if before.shelter().goes_with(animal_id, id) and before.animals.row(id) is some(was) {
+      after.animals.row(id) == some(Animal { ..was, home_id: to })
+    } else {
+      after.animals.row(id) == before.animals.row(id)
+    }
+  }
+}
+
+// Moves an animal and any that it's bonded to into a home, from the shelter or from another home.
+// Fails with a Refusal.
 pub fn move(edit state: State, animal_id: Str, to: Str, now: Moment) {
   claim succeeds == (old state).shelter().may_move(animal_id, to, now)
   claim if fails refusal {
@@ -49,14 +61,7 @@ pub fn move(edit state: State, animal_id: Str, to: Str, now: Moment) {
   }
 
   claim if fails { identical(state, old state) }
-
-  // The animal keeps its profile and its settling-in mark, and nothing else is touched.
-  claim if succeeds {
-    old state.animals.row(animal_id) is some(was)
-      and state.animals.row(animal_id) == some(Animal { ..was, home_id: to })
-  }
-
-  claim state.animals.differs_only_at(old state.animals, animal_id)
+  claim if succeeds { has_sent(old state, state, animal_id, to) }
   claim identical(state, State { ..old state, animals: state.animals })
   claim if succeeds {
     identical(state.shelter(), (old state).shelter().with_moved(animal_id, to))
@@ -67,12 +72,31 @@ pub fn move(edit state: State, animal_id: Str, to: Str, now: Moment) {
   // The harms, stated of the stored rows, so that they don't depend on how a home's animals are
   // found.
   claim if succeeds {
-    every other_id: Text {
-      if other_id != animal_id
-          and state.animals.row(animal_id) is some(moved)
+    every id: Text, other_id: Text {
+      if (old state).shelter().goes_with(animal_id, id)
+          and other_id != id
+          and state.animals.row(id) is some(moved)
           and state.animals.row(other_id) is some(other)
-          and other.home_id == moved.home_id {
+          and other.home_id == moved.home_id
+          and (moved.bond_id is none or other.bond_id != moved.bond_id) {
         safety.get_along(moved.profile, other.profile)
+      }
+    }
+  }
+
+  // A bond gets no member into a home that wouldn't have taken it on its own.
+  claim if succeeds {
+    every id: Text {
+      if (old state).shelter().goes_with(animal_id, id) {
+        state.animals.row(id) is some(moved)
+          and state.homes.row(to) is some(its_home)
+          and safety.fits(
+            its_home,
+            (old state).shelter().fosters_in(to),
+            moved.profile,
+            now,
+            party_size: 1,
+          )
       }
     }
   }
@@ -82,18 +106,19 @@ pub fn move(edit state: State, animal_id: Str, to: Str, now: Moment) {
       and state.animals.count_by(it => it.home, to) <= grant.places
   }
 
-  var animal = state.animals.get(animal_id) else fail Refusal.no_such_animal
+  animal = state.animals.get(animal_id) else fail Refusal.no_such_animal
   home = state.homes.get(to) else fail Refusal.no_such_home
   if animal.lives_in(to) { fail Refusal.already_there }
   if state.must_stay(animal_id, now) { fail Refusal.settling_in }
-  obstacles = fit.obstacles(home, state.fosters_in(to), animal.profile, now)
-  if not obstacles.is_empty() { fail Refusal.does_not_fit(obstacles) }
+  members = state.party_members(animal_id)
+  barriers = fit.barriers(home, state.fosters_in(to), members, now)
+  if not barriers.is_empty() { fail Refusal.does_not_fit(barriers) }
   proof shelter.move_harms_nobody(state.shelter(), animal_id, to, now)
-  animal.home_id = to
-  state.animals.put(animal_id, animal)
+  send(edit state, members, to)
 }
 
-// Brings an animal back to the shelter, if it isn't there already. Fails with a Refusal.
+// Brings an animal and any that it's bonded to back to the shelter, if they aren't there already.
+// Fails with a Refusal.
 pub fn bring_back(edit state: State, animal_id: Str, now: Moment) {
   claim succeeds
     == (old state.animals.row(animal_id) is not none
@@ -107,18 +132,18 @@ pub fn bring_back(edit state: State, animal_id: Str, now: Moment) {
   }
 
   claim if fails { identical(state, old state) }
-
-  // The animal keeps its profile and its settling-in mark, and nothing else is touched.
-  claim if succeeds {
-    old state.animals.row(animal_id) is some(was)
-      and state.animals.row(animal_id) == some(Animal { ..was, home_id: none })
-  }
-
-  claim state.animals.differs_only_at(old state.animals, animal_id)
+  claim if succeeds { has_sent(old state, state, animal_id, none) }
   claim identical(state, State { ..old state, animals: state.animals })
 
-  var animal = state.animals.get(animal_id) else fail Refusal.no_such_animal
+  if not state.animals.has(animal_id) { fail Refusal.no_such_animal }
   if state.must_stay(animal_id, now) { fail Refusal.settling_in }
-  animal.home_id = none
-  state.animals.put(animal_id, animal)
+  send(edit state, state.party_members(animal_id), none)
+}
+
+fn send(edit state: State, members: [Foster], to: Text?) {
+  for member in members {
+    var animal = state.animals.get(member.id) else panic("each member was just read")
+    animal.home_id = to
+    state.animals.put(member.id, animal)
+  }
 }

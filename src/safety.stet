@@ -2,7 +2,7 @@
 // that one slip can't change both.
 import time
 import ./animals { Foster, Group, Party, Profile }
-import ./fit { Obstacle, Resident }
+import ./fit { Barrier, Obstacle, Resident }
 import ./homes { Home, Household, Status }
 
 pub spec fn is_in(group: Group, animal: Profile) -> Bool {
@@ -109,6 +109,10 @@ pub spec fn fits(
   is_match(home, fosters, animal, now) and has_room(home, fosters, animal, party_size)
 }
 
+pub spec fn all_fit(home: Home, fosters: [Foster], members: [Foster], now: Moment) -> Bool {
+  every member in members { fits(home, fosters, member.profile, now, members.size) }
+}
+
 // Whether this is a true reason why the animal can't live in the home.
 pub spec fn stands_in_way(
   obstacle: Obstacle,
@@ -155,5 +159,41 @@ pub spec fn are_the_obstacles(
 ) -> Bool {
   every obstacle: Obstacle {
     given.has(obstacle) == stands_in_way(obstacle, home, fosters, animal, now, party_size)
+  }
+}
+
+// Whether a bond meets this obstacle as a whole.
+pub spec fn is_shared(obstacle: Obstacle) -> Bool {
+  match obstacle {
+    :not_inspected | :failed_inspection | :lapsed | :full | :no_separate_room => true
+    :kind_not_approved
+      | :need_not_approved(_)
+      | :child_too_young
+      | :cannot_live_with(_)
+      | :not_tolerated_by(_) => false
+  }
+}
+
+pub spec fn is_named_for(barrier: Barrier, member: Foster) -> Bool {
+  if member.party is :alone(_) or is_shared(barrier.obstacle) {
+    barrier.animal_id is none
+  } else {
+    barrier.animal_id is some(id) and id == member.id
+  }
+}
+
+// Every member's obstacles are given, under the right id, and nothing else is.
+pub spec fn are_the_barriers(
+  given: [Barrier],
+  home: Home,
+  fosters: [Foster],
+  members: [Foster],
+  now: Moment,
+) -> Bool {
+  every barrier: Barrier {
+    given.has(barrier) == any member in members {
+      is_named_for(barrier, member)
+        and stands_in_way(barrier.obstacle, home, fosters, member.profile, now, members.size)
+    }
   }
 }

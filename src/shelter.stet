@@ -40,6 +40,12 @@ pub spec fn Shelter.fosters_beside(self, party: Party, home_id: Str) -> [Foster]
   @fosters_in(home_id).filter(foster => foster.party != party)
 }
 
+pub spec fn Shelter.members(self, party: Party) -> [Foster] {
+  @animals
+    .filter(entry => party_of(entry.0, entry.1) == party)
+    .map(entry => as_foster(entry.0, entry.1))
+}
+
 pub spec fn Shelter.members_in(self, party: Party, home_id: Str) -> [Foster] {
   @fosters_in(home_id).filter(foster => foster.party == party)
 }
@@ -56,21 +62,42 @@ pub spec fn Shelter.must_stay(self, animal_id: Str, now: Moment) -> Bool {
   }
 }
 
+// Whether the second animal is the first, or is bonded to it.
+pub spec fn Shelter.goes_with(self, animal_id: Str, other_id: Str) -> Bool {
+  @animal(animal_id) is some(animal)
+    and @animal(other_id) is some(other)
+    and party_of(other_id, other) == party_of(animal_id, animal)
+}
+
+pub spec fn Shelter.is_with_its_party(self, animal_id: Str) -> Bool {
+  every id: Text {
+    if @goes_with(animal_id, id) { @animal(id)?.home_id == @animal(animal_id)?.home_id }
+  }
+}
+
 pub spec fn Shelter.may_move(self, animal_id: Str, to: Str, now: Moment) -> Bool {
   @animal(animal_id) is some(animal)
     and @homes.row(to) is some(home)
     and not is_in(animal, to)
+    and @is_with_its_party(animal_id)
     and not @must_stay(animal_id, now)
-    and safety.fits(home, @fosters_in(to), animal.profile, now, party_size: 1)
+    and safety.all_fit(home, @fosters_in(to), @members(party_of(animal_id, animal)), now)
 }
 
-// The shelter once this animal has gone to this home.
+spec fn moved(entry: (Text, Animal), party: Party, to: Text?) -> (Text, Animal) {
+  if party_of(entry.0, entry.1) == party {
+    (entry.0, Animal { ..entry.1, home_id: to })
+  } else {
+    entry
+  }
+}
+
+// The shelter once this animal's party has gone to this home.
 pub spec fn Shelter.with_moved(self, animal_id: Str, to: Str) -> Shelter {
-  at = @animals.find_where(entry => entry.0 == animal_id) else return self
-  (id, animal) = @animals[at]
+  animal = @animal(animal_id) else return self
   Shelter {
     homes: @homes,
-    animals: @animals.with_item_at(at, (id, Animal { ..animal, home_id: to })),
+    animals: @animals.map(entry => moved(entry, party_of(animal_id, animal), to)),
   }
 }
 

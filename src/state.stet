@@ -69,6 +69,27 @@ pub fn State.fosters_in(self, home_id: Str) -> List<Foster> {
   @placed_in(home_id).map(((id, animal)) => Foster.of(id, animal))
 }
 
+// The animal and any that it's bonded to.
+pub fn State.party_members(self, animal_id: Str) -> List<Foster> {
+  require @animals.has(animal_id)
+
+  claim @animals.row(animal_id) is some(row)
+    and identical(result, @shelter().members(party_of(animal_id, row)))
+  claim @shelter().is_with_its_party(animal_id)
+
+  animal = @animals.get(animal_id) else panic("the caller has found it")
+  bond_id = animal.bond_id else return [Foster.of(animal_id, animal)]
+  if not @is_all_at(bond_id, animal.home_id) { panic("a rule keeps a bond in one place") }
+  @animals
+    .all_with_key(it => it.bond, bond_id)
+    .to_list()
+    .map(((id, member)) => Foster.of(id, member))
+}
+
+fn State.is_all_at(self, bond_id: Str, home_id: Text?) -> Bool {
+  @animals.all_with_key(it => it.bond, bond_id).values().all(member => member.home_id == home_id)
+}
+
 // The fostered animals in a home that are of one party, and those that they share it with.
 data Housemates { members: List<Foster> = [], others: List<Foster> = [] }
 
@@ -215,6 +236,16 @@ pub State is saved_state.Stored {
     kept_settling_stay =
       tx.keeps_rule("an animal that's settling in stays, unless that's unsafe", settling_stay)
     proved require kept_settling_stay
+
+    bonds_together = animals.all_changes(before.animals, (_, was, row) => {
+      animal = row else return true
+      bond_id = animal.bond_id else return true
+      (was?.bond_id == animal.bond_id and was?.home_id == animal.home_id)
+        or after.is_all_at(bond_id, animal.home_id)
+    })
+
+    kept_bonds_together = tx.keeps_rule("bonded animals are in the same place", bonds_together)
+    proved require kept_bonds_together
 
     // This can be broken from either table.
     members_listed = animals.all_changes(before.animals, (id, was, row) => {

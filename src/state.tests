@@ -86,6 +86,29 @@ test "a bond lists just its members, whichever table is changed" {
   expect not is_allowed(state => state.bonds.remove("pair"))
 }
 
+test "bonded animals are in the same place, whether they move or are bonded" {
+  expect is_allowed(state => {
+    for id in ["x", "y"] { send(edit state, id, "b") }
+  })
+
+  expect not is_allowed(state => send(edit state, "x", "b"))
+  expect not is_allowed(state => {
+    send(edit state, "x", "a")
+    send(edit state, "y", "b")
+  })
+
+  expect not is_allowed(state => {
+    state.bonds.put("pair", Bond { animal_ids: ["x", "y", "cat"] })
+    set_bond(edit state, "cat", "pair")
+  })
+}
+
+test "a bond arrives only where there's a place for each member" {
+  expect not is_allowed(state => {
+    for id in ["x", "y"] { send(edit state, id, "a") }
+  })
+}
+
 fn report(outcome: Outcome, inspected_at: Moment) -> Inspection {
   Inspection { inspected_at, recorded_by: "ann", outcome }
 }
