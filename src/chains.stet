@@ -3,14 +3,17 @@ part proofs/chains
 
 import json { Json }
 import server/store
-import ./animals { Animal }
+import ./animals { Animal, Foster }
 import ./placements { Refusal }
 import ./shelter { Shelter, is_in }
 import ./state { State }
 
 pub const max_moves = 3
 
-pub data Move is Json { animal_id: Text, from: Text, to: Text }
+// `mates` are the others in the animal's bond, which go too.
+pub data Move { animal_id: Text, mates: List<Text> = [], from: Text, to: Text }
+pub Move is Json { mates as "with" }
+
 pub type Moves = List<Move> where it.size <= max_moves, "must list at most 3 moves"
 
 // Where a newcomer lives. It's written as "shelter", or as the home's id, which is never a word.
@@ -31,11 +34,14 @@ pub fn Origin.of(animal: Animal) -> Origin {
 }
 
 // The moves happen in order, and then the newcomer goes to `home_id`. Without `from`, it's taken
-// from wherever it is.
-pub data Plan { moves: Moves = [], from: Origin? = none, home_id: Text }
+// from wherever it is. Without `mates` too, it goes with whatever bond it has.
+pub data Plan { moves: Moves = [], from: Origin? = none, mates: List<Text>? = none, home_id: Text }
 
 // A null might be meant as the shelter, so it's refused and not taken as "from anywhere".
-pub Plan is Json { null_is_none = false }
+pub Plan is Json {
+  null_is_none = false
+  mates as "with"
+}
 
 // Steps count from 1, and the last is the newcomer's.
 pub data Refused { step: Int, refusal: Refusal }
@@ -46,10 +52,26 @@ spec fn after(start: Shelter, moves: [Move]) -> Shelter {
   after(start, moves[..moves.size - 1]).with_moved(last.animal_id, last.to)
 }
 
+// Whether these are the others in the animal's bond, each listed once.
+spec fn are_mates(shelter: Shelter, animal_id: Str, listed: [Text]) -> Bool {
+  listed.all_distinct(id => id) and every id: Text {
+    listed.has(id) == (id != animal_id and shelter.goes_with(animal_id, id))
+  }
+}
+
+spec fn has_settling_member(shelter: Shelter, animal_id: Str) -> Bool {
+  any id: Text {
+    shelter.goes_with(animal_id, id) and shelter.animal(id)?.is_settling_in == true
+  }
+}
+
+spec fn Move.lists(self, id: Text) -> Bool { @animal_id == id or @mates.has(id) }
+
 spec fn may_make_room(shelter: Shelter, move: Move, now: Moment) -> Bool {
   shelter.animal(move.animal_id) is some(animal)
     and is_in(animal, move.from)
-    and not animal.is_settling_in
+    and are_mates(shelter, move.animal_id, move.mates)
+    and not has_settling_member(shelter, move.animal_id)
     and shelter.may_move(move.animal_id, move.to, now)
 }
 
@@ -68,19 +90,37 @@ spec fn is_elsewhere(shelter: Shelter, newcomer_id: Str, plan: Plan) -> Bool {
   }
 }
 
+// Whether the newcomer's bond is other than the plan says.
+spec fn has_other_mates(shelter: Shelter, newcomer_id: Str, plan: Plan) -> Bool {
+  shelter.animal(newcomer_id) is not none
+    and (plan.from is not none or plan.mates is not none)
+    and not are_mates(shelter, newcomer_id, plan.mates else [])
+}
+
+spec fn Plan.lists(self, newcomer_id: Str, id: Text) -> Bool {
+  id == newcomer_id
+    or (@mates is some(mates) and mates.has(id))
+    or any move in @moves { move.lists(id) }
+}
+
 pub spec fn may_carry_out(start: Shelter, newcomer_id: Str, plan: Plan, now: Moment) -> Bool {
   are_allowed(start, plan.moves, now)
     and not is_elsewhere(after(start, plan.moves), newcomer_id, plan)
+    and not has_other_mates(after(start, plan.moves), newcomer_id, plan)
     and after(start, plan.moves).may_move(newcomer_id, plan.home_id, now)
 }
 
-// Whether the plan can only be carried out while each animal that it moves is where it is in
+// Whether the plan can only ever move animals that it lists, and only while each is where it is in
 // `start`.
 pub spec fn is_tied_to(start: Shelter, newcomer_id: Str, plan: Plan) -> Bool {
   every later: Shelter, now: Moment, id: Text {
-    if may_carry_out(later, newcomer_id, plan, now)
-        and (id == newcomer_id or any move in plan.moves { move.animal_id == id }) {
-      later.animal(id)?.home_id == start.animal(id)?.home_id
+    if may_carry_out(later, newcomer_id, plan, now) {
+      if plan.lists(newcomer_id, id) {
+        later.animal(id)?.home_id == start.animal(id)?.home_id
+      } else {
+        after(later, plan.moves).with_moved(newcomer_id, plan.home_id).animal(id)
+          == later.animal(id)
+      }
     }
   }
 }
@@ -88,7 +128,10 @@ pub spec fn is_tied_to(start: Shelter, newcomer_id: Str, plan: Plan) -> Bool {
 spec fn is_reason(refusal: Refusal, shelter: Shelter, move: Move, now: Moment) -> Bool {
   match refusal {
     :not_there => shelter.animal(move.animal_id) is some(animal) and not is_in(animal, move.from)
-    :settling_in => shelter.animal(move.animal_id)?.is_settling_in == true
+    :bond_changed => shelter.animal(move.animal_id) is some(animal)
+      and is_in(animal, move.from)
+      and not are_mates(shelter, move.animal_id, move.mates)
+    :settling_in => has_settling_member(shelter, move.animal_id)
     else => placements.is_reason(refusal, shelter, move.animal_id, move.to, now)
   }
 }
@@ -109,6 +152,8 @@ spec fn is_first_fault(
       is_reason(refused.refusal, shelter, plan.moves[done], now)
     } else if is_elsewhere(shelter, newcomer_id, plan) {
       refused.refusal is :not_there
+    } else if has_other_mates(shelter, newcomer_id, plan) {
+      refused.refusal is :bond_changed
     } else {
       placements.is_reason(refused.refusal, shelter, newcomer_id, plan.home_id, now)
     }
@@ -141,11 +186,12 @@ pub fn carry_out(edit state: State, newcomer_id: Str, plan: Plan, now: Moment) {
     state.animals.row(newcomer_id) is some(newcomer) and newcomer.home_id == some(plan.home_id)
   }
 
-  // Nobody else is touched, unless they're listed and aren't settling in.
+  // Nobody outside the newcomer's party is touched, unless they're listed and aren't settling in.
   claim every id: Text {
-    if id != newcomer_id and state.animals.row(id) != (old state).animals.row(id) {
+    if not (old state).shelter().goes_with(newcomer_id, id)
+        and state.animals.row(id) != (old state).animals.row(id) {
       (old state).animals.row(id)?.is_settling_in == false
-        and any move in plan.moves { move.animal_id == id }
+        and any move in plan.moves { move.lists(id) }
     }
   }
 
@@ -165,6 +211,12 @@ pub fn carry_out(edit state: State, newcomer_id: Str, plan: Plan, now: Moment) {
     fail Refused { step, refusal: :not_there }
   }
 
+  if (plan.from is not none or plan.mates is not none)
+      and state.animals.has(newcomer_id)
+      and not lists_mates(plan.mates else [], newcomer_id, state.party_members(newcomer_id)) {
+    fail Refused { step, refusal: :bond_changed }
+  }
+
   placements.move(edit state, newcomer_id, plan.home_id, now) catch refusal {
     fail Refused { step, refusal }
   }
@@ -181,7 +233,8 @@ pub fn is_allowed(state: State, newcomer_id: Str, plan: Plan, now: Moment) -> Bo
   true
 }
 
-// This move is only to make room, so a settling animal is refused even if its home is unsafe.
+// This move is only to make room, so a settling animal or its bond is refused even if its home is
+// unsafe.
 fn make_room(edit state: State, move: Move, now: Moment) {
   claim succeeds == may_make_room((old state).shelter(), move, now)
   claim if fails refusal { is_reason(refusal, (old state).shelter(), move, now) }
@@ -191,6 +244,14 @@ fn make_room(edit state: State, move: Move, now: Moment) {
 
   animal = state.animals.get(move.animal_id) else fail Refusal.no_such_animal
   if not animal.lives_in(move.from) { fail Refusal.not_there }
-  if animal.is_settling_in { fail Refusal.settling_in }
+  members = state.party_members(move.animal_id)
+  if not lists_mates(move.mates, move.animal_id, members) { fail Refusal.bond_changed }
+  if members.any(member => member.is_settling_in) { fail Refusal.settling_in }
   placements.move(edit state, move.animal_id, move.to, now)
+}
+
+// Whether `listed` has each of the members but the animal itself once, in any order, and no other.
+fn lists_mates(listed: [Text], animal_id: Str, members: [Foster]) -> Bool {
+  members.all(member => member.id == animal_id or listed.count(id => id == member.id) == 1)
+    and listed.all(id => id != animal_id and members.any(member => member.id == id))
 }

@@ -884,6 +884,80 @@ test "whatever fails, a bond is placed whole or not at all" {
   })
 }
 
+test "staff may name any member and list the rest in any order, but have to list just those" {
+  with_server(() => {
+    (a, b, cats, pip) =
+      (approved_home(places: 3), approved_home(places: 3), add_cats(3), add_animal("cat"))
+    _ = bond(cats)
+    expect place(cats[0], a).status() == 204
+    wrong: List<List<Text>> = [
+      [],
+      [cats[0]],
+      [cats[0], cats[0]],
+      [cats[0], pip],
+      cats,
+      [cats[2], cats[0], cats[0]],
+      [cats[2], cats[0], "nobody"],
+    ]
+    move = Move { animal_id: cats[1], mates: [cats[2], cats[0]], from: a, to: b }
+    for mates in wrong {
+      expect refusal(send(cats[1], json.encode(Plan { mates, home_id: b })))
+        == "bond_changed at step 1"
+      chain = Plan { moves: [Move { ..move, mates }], home_id: a }
+      expect refusal(send(pip, json.encode(chain))) == "bond_changed at step 1"
+    }
+
+    expect refusal(send(cats[1], json.encode(Plan { from: :home(a), home_id: b })))
+      == "bond_changed at step 1"
+    expect refusal(send(pip, json.encode(Plan { moves: [move], mates: [cats[0]], home_id: a })))
+      == "bond_changed at step 2"
+    expect all_in(cats, a) and home_of(pip) is none
+
+    expect send(pip, json.encode(Plan { moves: [move], home_id: a })).status() == 204
+      and all_in(cats, b)
+    expect bring_back(pip).status() == 204
+    expect send(cats[1], json.encode(Plan { mates: move.mates, home_id: a })).status() == 204
+      and all_in(cats, a)
+  })
+}
+
+test "`with` is judged just after `from`, and may not be null" {
+  with_server(() => {
+    (a, cats, rex) = (approved_home(), add_cats(2), add_animal("dog"))
+    _ = bond(cats)
+    expect place(cats[0], a).status() == 204
+    mark(cats[0], each(true, false))
+    to = each(a, "nowhere")
+    for (from, code) in [("elsewhere", "not_there"), (a[..], "bond_changed")] {
+      own_step = Plan { from: :home(from), home_id: to }
+      expect refusal(send(cats[0], json.encode(own_step))) == "{code} at step 1"
+      chain = Plan { moves: [Move { animal_id: cats[0], from, to }], home_id: a }
+      expect refusal(send(rex, json.encode(chain))) == "{code} at step 1"
+    }
+
+    expect send(rex, `{"with":null,"home_id":"a"}`).status() == 400
+    expect send(rex, `{"moves":[{"animal_id":"a","with":null,"from":"b","to":"c"}],"home_id":"a"}`)
+        .status()
+      == 400
+  })
+}
+
+test "a bond with a marked member is never one of a chain's moves, even from an unsafe home" {
+  with_server(() => {
+    (a, b, cats, rex) = (approved_home(), approved_home(), add_cats(2), add_animal("dog"))
+    _ = bond(cats)
+    expect place(cats[0], a).status() == 204
+    mark(cats[1], true)
+    _ = inspect(a, passed(places: each(2, 1)))
+    plan = Plan {
+      moves: [Move { animal_id: cats[0], mates: [cats[1]], from: a, to: b }],
+      home_id: a,
+    }
+
+    expect refusal(send(rex, json.encode(plan))) == "settling_in at step 1"
+  })
+}
+
 test "whatever staff do, the routes agree with a plain model" (seed: u64) {
   with_server(() => routes_model.compare(staff(), seed))
 }

@@ -89,6 +89,7 @@ fn refused(refusal: Refusal, step: Int? = none) -> Response {
     :no_such_home => ("no_such_home", "There's no such home.")
     :already_there => ("already_there", "The animal already lives in that home.")
     :not_there => ("not_there", "The animal isn't where the plan says.")
+    :bond_changed => ("bond_changed", "The animal's bond isn't as the plan says.")
     :settling_in => ("settling_in", "The animal is settling in.")
     :does_not_fit(_) => ("does_not_fit", "The animal doesn't fit in that home.")
   }

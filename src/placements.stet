@@ -10,6 +10,7 @@ pub type Refusal =
   | no_such_home
   | already_there
   | not_there
+  | bond_changed
   | settling_in
   | does_not_fit(List<Barrier>)
 
@@ -25,7 +26,7 @@ pub spec fn is_reason(
     :no_such_animal => shelter.animal(animal_id) is none
     :no_such_home => shelter.homes.row(to) is none
     :already_there => shelter.animal(animal_id) is some(animal) and is_in(animal, to)
-    :not_there => false
+    :not_there | :bond_changed => false
     :settling_in => shelter.must_stay(animal_id, now)
     :does_not_fit(barriers) => shelter.animal(animal_id) is some(animal)
       and shelter.homes.row(to) is some(home)
