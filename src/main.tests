@@ -465,6 +465,7 @@ test "staff are offered a chain for an animal that fits nowhere, and can carry i
     expect json.decode<Plan>(plan) == Plan {
       moves: [Move { animal_id: cat, from: home, to: spare }],
       from: :shelter,
+      mates: some([]),
       home_id: home,
     }
 
@@ -955,6 +956,124 @@ test "a bond with a marked member is never one of a chain's moves, even from an 
     }
 
     expect refusal(send(rex, json.encode(plan))) == "settling_in at step 1"
+  })
+}
+
+fn home_for(accepts: Str, places: Int) -> Text {
+  home = add_home(`{"name":"Okafor"}`)
+  expect inspect(home, passed(places, accepts: accepts)).status() == 201
+  home
+}
+
+fn finding_for(animal: Str) -> Text { proposal_for(animal).text_at("finding") }
+
+fn goes_with(proposal: Reply, mates: [Text]) -> Bool {
+  proposal.json_at("plan.with") == json.encode(mates)
+}
+
+test "a pair of loners is offered the home with two places, and clash there once their bond ends" {
+  with_server(() => {
+    (a, b) = (approved_home(places: 1), approved_home())
+    (miso, tofu) =
+      (add_animal("cat", restrictions: only_animal), add_animal("cat", restrictions: only_animal))
+    pair = bond([miso, tofu])
+    options = staff().get("/animals/{tofu}/homes")
+    expect options.text_at("items.0.home_id") == a
+      and options.json_at("items.0.obstacles") == `[{"reason":"full"}]`
+    expect options.json_at("items.1.fits") == "true"
+
+    proposal = proposal_for(tofu)
+    expect offers(proposal, "fits_now", from: "shelter", home: b) and goes_with(proposal, [miso])
+    expect send(tofu, proposal.json_at("plan")).status() == 204 and all_in([miso, tofu], b)
+    expect concerns_of(miso) == "[]" and concerns_of(tofu) == "[]"
+    expect staff().get("/homes/{b}").int_at("approval.places_left") == 0
+
+    expect staff().delete("/bonds/{pair}").status() == 204 and all_in([miso, tofu], b)
+    for cat in [miso, tofu] {
+      expect json.decode<List<SeenObstacle>>(concerns_of(cat)).map(one => one.reason)
+        == ["cannot_live_with", "not_tolerated_by"]
+    }
+  })
+}
+
+test "a chain moves a pair together or not at all" {
+  with_server(() => {
+    (a, cats, rex) = (approved_home(), add_cats(2).reversed(), add_animal("dog"))
+    _ = bond(cats)
+    expect place(cats[0], a).status() == 204
+    for _ in 0..2 { _ = home_for(cats_alone, places: 1) }
+    expect finding_for(rex) == "no_chain"
+
+    d = home_for(cats_alone, places: 2)
+    proposal = proposal_for(rex)
+    expect offers(proposal, "fits_after_moves", from: "shelter", home: a)
+      and goes_with(proposal, [])
+    move =
+      json.object().put("animal_id", cats[0]).put("with", cats[1..]).put("from", a).put("to", d)
+    expect proposal.json_at("plan.moves") == "[{move.finish()}]"
+
+    plan = proposal.json_at("plan")
+    without = plan.replace(`"with":["` + cats[1] + `"],`, "")
+    expect refusal(send(rex, without)) == "bond_changed at step 1"
+    expect send(rex, plan).status() == 204 and all_in(cats, d) and home_of(rex) == a
+  })
+}
+
+test "moving a bond is one of a chain's three moves, however many go" {
+  with_server(() => {
+    (a, b) = (approved_home(places: 4), home_for(`[{"species":"dog"}]`, places: 4))
+    dogs = List.filled_by(4, _ => foster_in(a, "dog"))
+    (miso, tofu) = (add_animal("cat"), add_animal("cat", restrictions: no_dogs))
+    _ = bond([miso, tofu])
+    expect finding_for(miso) == "no_chain"
+
+    _ = bond(dogs[1..3])
+    proposal = proposal_for(miso)
+    expect offers(proposal, "fits_after_moves", from: "shelter", home: a)
+      and goes_with(proposal, [tofu])
+    moves = json.decode<Moves>(proposal.json_at("plan.moves"))
+    expect moves.size == 3 and moves.all(move => move.from == a and move.to == b)
+    expect send(miso, proposal.json_at("plan")).status() == 204
+    expect all_in(dogs, b) and all_in([miso, tofu], a)
+  })
+}
+
+test "a plan is refused once a bond has been made or ended since it was offered" {
+  with_server(() => {
+    (a, miso, tofu) = (approved_home(), add_animal("cat"), add_animal("cat"))
+    first = proposal_for(miso)
+    expect offers(first, "fits_now", from: "shelter", home: a) and goes_with(first, [])
+    pair = bond([miso, tofu])
+    expect refusal(send(miso, first.json_at("plan"))) == "bond_changed at step 1"
+    expect all_in([miso, tofu], none)
+
+    second = proposal_for(miso)
+    expect goes_with(second, [tofu]) and staff().delete("/bonds/{pair}").status() == 204
+    expect refusal(send(miso, second.json_at("plan"))) == "bond_changed at step 1"
+    expect place(miso, a).status() == 204 and home_of(tofu) is none
+    expect refusal(send(miso, second.json_at("plan"))) == "not_there at step 1"
+  })
+}
+
+test "a settling bond gets a plan once its home is unsafe for any member, but never makes room" {
+  with_server(() => {
+    (a, b) = (approved_home(), add_home(`{"name":"Lindqvist"}`))
+    expect inspect(b, passed(accepts: cats_alone).trim_suffix("}") + `,"needs":["medication"]}`)
+        .status()
+      == 201
+    (miso, tofu, rex) = (foster_in(a), foster_in(a), add_animal("dog"))
+    _ = bond([miso, tofu])
+    mark(miso, true)
+    expect finding_for(tofu) == "settling_in" and conflict(bring_back(tofu)) == "settling_in"
+    expect finding_for(rex) == "no_chain"
+
+    set_needs(tofu, ["medication"])
+    expect finding_for(rex) == "no_chain"
+    proposal = proposal_for(miso)
+    expect offers(proposal, "fits_now", from: a, home: b) and goes_with(proposal, [tofu])
+    expect send(miso, proposal.json_at("plan")).status() == 204 and all_in([miso, tofu], b)
+    expect [miso, tofu].map(cat => staff().get("/animals/{cat}").json_at("is_settling_in"))
+      == ["true", "false"]
   })
 }
 

@@ -3,7 +3,9 @@
 // It builds a chain backward from the newcomer's placement, and tries shorter chains first. Taking
 // an animal out of a home never makes it harder to enter, so a shortest chain only takes animals
 // out of homes that a later step enters. With at most three moves, it also moves nobody twice.
-import ./animals { Profile }
+//
+// What it moves is a party, which is a bond or an animal that has none.
+import ./animals { Animal, Profile }
 import ./approvals { Approval }
 import ./chains { Move, Origin, Plan, max_moves }
 import ./fit
@@ -28,11 +30,12 @@ pub fn shortest_plan(state: State, newcomer_id: Str, now: Moment) -> Plan? {
   plan
 }
 
-// Animals and homes are known here by their positions in the Search's lists.
-type Member {
-  id: Text,
-  profile: Profile,
-  home: Size?,
+// Parties and homes are known here by their positions in the Search's lists.
+type Party {
+  ids: List<Text>,  // These are in the bond's order.
+  profiles: List<Profile>,
+  needs_room: Bool,
+  home: Size? = none,
   is_movable: Bool,
 
   // At least this many other moves have to come before it has anywhere to go. 0 and 1 have to be
@@ -43,78 +46,95 @@ type Member {
   open_homes: List<Size> = [],
 }
 
+fn Party.new(state: State, take ids: List<Text>) -> Party {
+  var party = Party { ids: [], profiles: [], needs_room: false, is_movable: true }
+  for id in ids {
+    var member = state.animals.get(id) else panic("a rule keeps a bond's members")
+    if member.profile.restrictions.separate_room { party.needs_room = true }
+    if member.is_settling_in { party.is_movable = false }
+    party.profiles.push(take member.profile)
+  }
+
+  party.ids = ids
+  party
+}
+
+fn ids_of_party(state: State, id: Str, animal: Animal) -> List<Text> {
+  bond_id = animal.bond_id else return [id]
+  state.bonds.get(bond_id)?.animal_ids else panic("a rule keeps each member's bond")
+}
+
 // `when_empty` is the approval that the home would have with none of its fostered animals.
 type Site { id: Text, when_empty: Approval, fosters: List<Size> }
 
-// `to` is none while the search hasn't chosen where the animal goes.
-type Step { animal: Size, to: Size? }
+// `to` is none while the search hasn't chosen where the party goes.
+type Step { party: Size, to: Size? }
 
-// The other steps of a chain enter at most `max_moves` homes. So an animal with one more open home
+// The other steps of a chain enter at most `max_moves` homes. So a party with one more open home
 // than that can always go where it's in nobody's way, and no other home needs trying.
 const enough_open_homes = max_moves + 1
 
 const newcomer = 0
 
 type Search {
+  newcomer_id: Text,
   from: Origin,
-  members: List<Member>,
+  parties: List<Party>,
   sites: List<Site>,
 
   // A settling newcomer can only leave while its home is unsafe. If that's just because of other
-  // fostered animals, these are they, and a chain can't move them all.
+  // fostered animals, these are their parties, and a chain can't move them all.
   reasons_to_leave: List<Size> = [],
 }
 
 fn Search.new(state: State, newcomer_id: Str, now: Moment) -> Search {
   subject = state.animals.get(newcomer_id) else panic("the caller has found it")
-  var members: List<Member> = [
-    Member { id: newcomer_id, profile: subject.profile, home: none, is_movable: false },
-  ]
+  var parties: List<Party> = [Party(state, ids_of_party(state, newcomer_id, subject))]
+  is_settling_in = not replace(edit parties[newcomer].is_movable, false)
   var sites = List<Site>(), reasons_to_leave = List<Size>()
   for (home_id, home) in state.homes.all().to_list() {
     var fosters = List<Size>()
     for (id, animal) in state.placed_in(home_id) {
-      if id == newcomer_id {
-        members[newcomer].home = sites.size
+      ids = ids_of_party(state, id, animal)
+      if ids[0] != id { continue }  // A bond is added once, for its first member.
+      if id == parties[newcomer].ids[0] {
+        parties[newcomer].home = sites.size
         fosters.push(newcomer)
       } else {
-        fosters.push(members.size)
-        members.push(Member {
-          id,
-          profile: animal.profile,
-          home: sites.size,
-          is_movable: not animal.is_settling_in,
-        })
+        fosters.push(parties.size)
+        parties.push(Party { ..Party(state, ids), home: sites.size })
       }
     }
 
-    if subject.is_settling_in
+    own = parties[newcomer]
+    if is_settling_in
         and subject.lives_in(home_id)
-        and fit.is_safe(home, [], subject.profile, now, party_size: 1) {
-      reasons_to_leave = fosters.filter(
-        other => other != newcomer and not get_along(subject.profile, members[other].profile)
-      )
+        and own.profiles.all(profile => fit.is_safe(home, [], profile, now, own.profiles.size)) {
+      reasons_to_leave =
+        fosters.filter(other => other != newcomer and not get_along(own, parties[other]))
     }
 
     sites.push(Site { id: home_id, when_empty: approvals.derive(home, [], now), fosters })
   }
 
   // No chain can move the only reason, so nobody's `waits_for` may count on it.
-  if reasons_to_leave is [only] { members[only].is_movable = false }
-  Search { from: Origin.of(subject), members, sites, reasons_to_leave }
+  if reasons_to_leave is [only] { parties[only].is_movable = false }
+  Search { newcomer_id, from: Origin.of(subject), parties, sites, reasons_to_leave }
 }
 
-fn get_along(a: Profile, b: Profile) -> Bool { a.tolerates(b.kind()) and b.tolerates(a.kind()) }
+fn get_along(these: Party, those: Party) -> Bool {
+  these.profiles.all(a => those.profiles.all(b => a.tolerates(b.kind()) and b.tolerates(a.kind())))
+}
 
 fn Search.run(edit self) -> Plan? {
   claim if result is some(plan) { plan.from is not none }
 
   for moves in 0..=max_moves {
-    // If this finds nobody, every animal still has to wait for another, so none can go first.
+    // If this finds nobody, every party still has to wait for another, so none can go first.
     if moves == 1 and not @find_open_homes() { return none }
     if moves > 1 { @find_who_can_follow(moves - 1) }
     for to in 0..@sites.size {
-      var chain: List<Step> = [Step { animal: newcomer, to }]
+      var chain: List<Step> = [Step { party: newcomer, to }]
       if @complete(edit chain, moves) { return @plan_of(chain) }
     }
   }
@@ -122,28 +142,28 @@ fn Search.run(edit self) -> Plan? {
   none
 }
 
-// Returns whether any animal has one.
+// Returns whether any party has one.
 fn Search.find_open_homes(edit self) -> Bool {
-  for animal in 0..@members.size {
-    if not @members[animal].is_movable { continue }
+  for party in 0..@parties.size {
+    if not @parties[party].is_movable { continue }
     for to in 0..@sites.size {
-      if @departures_needed(animal, to, [], 0) is none { continue }
-      @members[animal].waits_for = 0
-      @members[animal].open_homes.push(to)
-      if @members[animal].open_homes.size == enough_open_homes { break }
+      if @departures_needed(party, to, [], 0) is none { continue }
+      @parties[party].waits_for = 0
+      @parties[party].open_homes.push(to)
+      if @parties[party].open_homes.size == enough_open_homes { break }
     }
   }
 
-  @members.any(member => member.waits_for == 0)
+  @parties.any(party => party.waits_for == 0)
 }
 
-// Marks the animals that might have somewhere to go after this many other moves.
+// Marks the parties that might have somewhere to go after this many other moves.
 fn Search.find_who_can_follow(edit self, moves: Int) {
-  for animal in 0..@members.size {
-    if not @members[animal].is_movable or @members[animal].waits_for < moves { continue }
+  for party in 0..@parties.size {
+    if not @parties[party].is_movable or @parties[party].waits_for < moves { continue }
     for to in 0..@sites.size {
-      if @departures_needed(animal, to, [], moves) is none { continue }
-      @members[animal].waits_for = moves
+      if @departures_needed(party, to, [], moves) is none { continue }
+      @parties[party].waits_for = moves
       break
     }
   }
@@ -157,9 +177,9 @@ fn Search.complete(self, edit chain: List<Step>, moves: Int) -> Bool {
   entered = chain.filter_map(step => step.to)
   for index, home in entered {
     if entered[..index].has(home) { continue }
-    for animal in @sites[home].fosters {
-      if @members[animal].waits_for >= moves or is_moved(animal, chain) { continue }
-      chain.push(Step { animal, to: none })
+    for party in @sites[home].fosters {
+      if @parties[party].waits_for >= moves or is_moved(party, chain) { continue }
+      chain.push(Step { party, to: none })
 
       // allow(may-not-terminate): `moves` goes down each time, and no step is added once it's 0
       if @choose_home(edit chain, entered, moves - 1) { return true }
@@ -176,7 +196,7 @@ fn Search.choose_home(self, edit chain: List<Step>, entered: [Size], moves: Int)
     return false
   }
 
-  open_homes = @members[chain[chain.size - 1].animal].open_homes
+  open_homes = @parties[chain[chain.size - 1].party].open_homes
   for to in open_homes {
     if @try_home(edit chain, to, moves) { return true }
   }
@@ -205,7 +225,7 @@ fn Search.try_home(self, edit chain: List<Step>, to: Size, moves: Int) -> Bool {
   // Where places are scarce, most tries fail by taking one that a later step needs. Looking at
   // those steps first saves going through the animals of every other home in the chain.
   for index, later in chain[..earliest] {
-    if later.to == to and @departures_needed(later.animal, to, chain[index + 1..], moves) is none {
+    if later.to == to and @departures_needed(later.party, to, chain[index + 1..], moves) is none {
       return false
     }
   }
@@ -213,7 +233,7 @@ fn Search.try_home(self, edit chain: List<Step>, to: Size, moves: Int) -> Bool {
   @complete(edit chain, moves)
 }
 
-fn is_moved(animal: Size, steps: [Step]) -> Bool { steps.any(step => step.animal == animal) }
+fn is_moved(party: Size, steps: [Step]) -> Bool { steps.any(step => step.party == party) }
 
 // Returns a lower bound on how many moves have to come before the chain, which is 0 only if all its
 // steps are allowed as they are. Returns none if `moves` can't be enough.
@@ -221,7 +241,7 @@ fn Search.moves_needed(self, chain: [Step], moves: Int) -> Int? {
   var total = 0, by_home = [0; max_moves + 1]
   for index, step in reverse chain {
     to = step.to else continue
-    needed = try @departures_needed(step.animal, to, chain[index + 1..], moves)
+    needed = try @departures_needed(step.party, to, chain[index + 1..], moves)
 
     // One departure helps every step into the same home, so those share a slot.
     slot = chain.find_where(other => other.to == step.to) else panic("this step is one")
@@ -233,60 +253,75 @@ fn Search.moves_needed(self, chain: [Step], moves: Int) -> Int? {
   total
 }
 
-// Returns how many more animals have to leave a home before this one can enter it, once the
-// `earlier` steps are done. Returns none if `moves` more moves can't be enough.
-fn Search.departures_needed(self, animal: Size, to: Size, earlier: [Step], moves: Int) -> Int? {
-  (member, site) = (@members[animal], @sites[to])
-  if member.home == to or not site.when_empty.admits(member.profile) { return none }
+// Returns a lower bound on how many more parties have to leave a home before this one can enter it,
+// once the `earlier` steps are done. 0 and 1 are exact. Returns none if `moves` more moves can't be
+// enough.
+fn Search.departures_needed(self, party: Size, to: Size, earlier: [Step], moves: Int) -> Int? {
+  (mover, site) = (@parties[party], @sites[to])
+  if mover.home == to or not mover.profiles.all(profile => site.when_empty.admits(profile)) {
+    return none
+  }
 
   // Those that clash with it have to go. Of the rest, some may have to go to make room.
   var clashing = 0, staying = Usage {}, optional = Usage {}
   for foster in site.fosters {
     if is_moved(foster, earlier) { continue }
-    other = @members[foster]
+    other = @parties[foster]
     can_leave = other.waits_for < moves
-    if not get_along(member.profile, other.profile) {
+    if not get_along(mover, other) {
       if not can_leave { return none }
       clashing += 1
     } else if can_leave {
-      optional.add(other.profile)
+      optional.add(other)
     } else {
-      staying.add(other.profile)
+      staying.add(other)
     }
   }
 
   for step in earlier {
     if step.to != to { continue }
-    if not get_along(member.profile, @members[step.animal].profile) { return none }
-    staying.add(@members[step.animal].profile)
+    if not get_along(mover, @parties[step.party]) { return none }
+    staying.add(@parties[step.party])
   }
 
-  places = site.when_empty.places_left - staying.places
-  rooms = site.when_empty.separate_rooms_left - staying.rooms
-  needs_room = member.profile.restrictions.separate_room
-  if places < 1 or (needs_room and rooms < 1) { return none }
+  places = site.when_empty.places_left - staying.places - mover.profiles.size
+  rooms = site.when_empty.separate_rooms_left - staying.rooms - Int(mover.needs_room)
+  if places < 0 or (mover.needs_room and rooms < 0) { return none }
 
-  for_place = optional.places + 1 - places
-  for_room = if needs_room { optional.rooms + 1 - rooms } else { 0 }
-  needed = clashing + max(max(for_place, for_room), 0)
+  // At best, each party that leaves is as large as the largest that would do.
+  for_room = if mover.needs_room { max(optional.rooms - rooms, 0) } else { 0 }
+  places_short = optional.places - places - for_room * optional.largest_with_room
+  for_places = if places_short > 0 { places_short.ceil_div(optional.largest) } else { 0 }
+  needed = clashing + for_room + for_places
   if needed <= moves { needed } else { none }
 }
 
-// What some animals take up in a home.
-type Usage { places: Int = 0, rooms: Int = 0 }
+// What some parties take up in a home, and the most places that one of them takes.
+type Usage { places: Int = 0, rooms: Int = 0, largest: Int = 0, largest_with_room: Int = 0 }
 
-fn Usage.add(edit self, animal: Profile) {
-  @places += 1
-  if animal.restrictions.separate_room { @rooms += 1 }
+fn Usage.add(edit self, party: Party) {
+  size = party.profiles.size
+  @places += size
+  @largest = max(@largest, size)
+  if party.needs_room {
+    @rooms += 1
+    @largest_with_room = max(@largest_with_room, size)
+  }
 }
 
 fn Search.plan_of(self, chain: [Step]) -> Plan {
   moves = chain[1..].reversed().map(step => {
-    member = @members[step.animal]
-    Move { animal_id: member.id, from: @id_of(member.home), to: @id_of(step.to) }
+    mover = @parties[step.party]
+    Move {
+      animal_id: mover.ids[0],
+      mates: mover.ids[1..],
+      from: @id_of(mover.home),
+      to: @id_of(step.to),
+    }
   })
 
-  Plan { moves, from: @from, home_id: @id_of(chain[0].to) }
+  mates = @parties[newcomer].ids.filter(id => id != @newcomer_id)
+  Plan { moves, from: @from, mates, home_id: @id_of(chain[0].to) }
 }
 
 fn Search.id_of(self, home: Size?) -> Text {

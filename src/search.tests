@@ -1,6 +1,6 @@
 import tasks
 import time
-import ./animals { Animal, Restrictions, Species }
+import ./animals { Animal, Bond, Restrictions, Species }
 import ./homes { Child, Household }
 import ./samples { animal, avoiding, home, now }
 
@@ -79,6 +79,34 @@ test "a chain doesn't take away a settling newcomer's only reason to leave" {
   expect plan_in(state) == "cat>c rabbit>a new>b"
   settle(edit state, "new")
   expect plan_in(state) == "none"
+}
+
+fn bond(edit state: State, take animal_ids: List<Text>) {
+  for id in animal_ids {
+    expect state.animals.update(id, row => { row.bond_id = animal_ids[0] })
+  }
+
+  state.bonds.put(copy animal_ids[0], Bond { animal_ids })
+}
+
+test "one move is enough only if it frees both the places and the room that a bond needs" {
+  var state = State {}
+  apart = Restrictions { separate_room: true }
+  one_room = Household { name: "Okafor", separate_rooms: 1 }
+  state.homes.put("a", home(places: 3, household: one_room))
+  state.homes.put("b", home(places: 3, accepts: [:cat], household: one_room))
+  for id in ["new", "mate"] { put(edit state, id, animal(:dog, restrictions: apart)) }
+  bond(edit state, ["new", "mate"])
+  put(edit state, "x", animal(:cat, restrictions: apart), "a")
+  for id in ["y", "z"] { put(edit state, id, animal(:cat), "a") }
+
+  if each(true, false) {
+    bond(edit state, ["z", "x"])
+    expect plan_in(state) == "z>b new>a"
+  } else {
+    bond(edit state, ["y", "z"])
+    expect plan_in(state) == "y>b x>b new>a"
+  }
 }
 
 type OtherReason = second_cat | pet | child | kind | no_room
