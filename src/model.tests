@@ -2,7 +2,7 @@
 // the rules, and calls none of the program's code.
 import random
 import time
-import ./animals { Animal, BodySize, Group, Kind, Need, Profile, Restrictions, Species }
+import ./animals { Animal, BodySize, Bond, Group, Kind, Need, Profile, Restrictions, Species }
 import ./homes { Child, Home, Household }
 import ./inspections { Grant, Inspection, Outcome }
 import ./state { State }
@@ -28,6 +28,7 @@ pub data ModelAnimal {
   is_loner: Bool = false,
   is_settling_in: Bool = false,
   home: Size? = none,
+  bond: Int? = none,
 }
 
 // The first animal is the newcomer.
@@ -35,13 +36,41 @@ pub data Model { homes: List<ModelHome>, animals: List<ModelAnimal> }
 
 fn ModelAnimal.minds(self, other: ModelAnimal) -> Bool { @is_loner or @avoids.has(other.kind) }
 
+// Whether these are one animal, or are bonded.
+fn Model.go_together(self, a: Size, b: Size) -> Bool {
+  a == b or (@animals[a].bond is not none and @animals[a].bond == @animals[b].bond)
+}
+
+pub fn Model.party(self, who: Size) -> List<Size> {
+  var found = List<Size>()
+  for other in 0..@animals.size {
+    if @go_together(who, other) { found.push(other) }
+  }
+
+  found
+}
+
+pub fn Model.send(edit self, who: Size, to: Size?) {
+  for member in @party(who) { @animals[member].home = to }
+}
+
 fn Model.housemates(self, who: Size, at: Size) -> List<ModelAnimal> {
   var others = copy @homes[at].pets
   for index, other in @animals {
-    if index != who and other.home == at { others.push(other) }
+    if other.home == at and not @go_together(who, index) { others.push(other) }
   }
 
   others
+}
+
+fn rooms_taken_by(housemates: [ModelAnimal]) -> Int {
+  var rooms = 0, bonds_with_room = Set<Int>()
+  for one in housemates {
+    if not one.needs_room { continue }
+    if one.bond is some(bond) { bonds_with_room.add(bond) } else { rooms += 1 }
+  }
+
+  rooms + bonds_with_room.size
 }
 
 fn Model.is_safe(self, who: Size, at: Size) -> Bool {
@@ -56,25 +85,35 @@ fn Model.is_safe(self, who: Size, at: Size) -> Bool {
 
 pub fn Model.fosters_in(self, at: Size) -> Int { @animals.count(one => one.home == at) }
 
-// The home may be the animal's own.
-pub fn Model.fits(self, who: Size, at: Size) -> Bool {
+// Whether nothing about this one animal keeps its party out. The home may be their own.
+pub fn Model.suits(self, who: Size, at: Size) -> Bool {
   me = @animals[who]
-  @fosters_in(at) + Int(me.home != at) <= @homes[at].places
+  @fosters_in(at) + (if me.home == at { 0 } else { @party(who).size }) <= @homes[at].places
     and @is_safe(who, at)
-    and (not me.needs_room
-      or @housemates(who, at).count(other => other.needs_room) < @homes[at].rooms)
+    and (not me.needs_room or rooms_taken_by(@housemates(who, at)) < @homes[at].rooms)
+}
+
+pub fn Model.fits(self, who: Size, at: Size) -> Bool {
+  @party(who).all(member => @suits(member, at))
+}
+
+fn Model.is_marked(self, who: Size) -> Bool {
+  @party(who).any(member => @animals[member].is_settling_in)
 }
 
 pub fn Model.must_stay(self, who: Size) -> Bool {
-  @animals[who].is_settling_in and @animals[who].home is some(at) and @is_safe(who, at)
+  @is_marked(who)
+    and @animals[who].home is some(at)
+    and @party(who).all(member => @is_safe(member, at))
+    and @party(who).size <= @homes[at].places
 }
 
 pub fn Model.may_enter(self, who: Size, to: Size) -> Bool {
-  @animals[who].home != to and not @must_stay(who) and @fits(who, to)
+  @animals[who].home != to and @fits(who, to) and not @must_stay(who)
 }
 
 pub fn Model.may_make_room(self, who: Size, to: Size) -> Bool {
-  @animals[who].home is not none and not @animals[who].is_settling_in and @may_enter(who, to)
+  @animals[who].home is not none and @may_enter(who, to) and not @is_marked(who)
 }
 
 fn Model.can_place(edit self, moves: Int) -> Bool {
@@ -86,9 +125,10 @@ fn Model.can_place(edit self, moves: Int) -> Bool {
   for who in 1..@animals.size {
     for to in 0..@homes.size {
       if not @may_make_room(who, to) { continue }
-      from = replace(edit @animals[who].home, to)
+      from = @animals[who].home
+      @send(who, to)
       works = @can_place(moves - 1)
-      @animals[who].home = from
+      @send(who, from)
       if works { return true }
     }
   }
@@ -202,6 +242,38 @@ pub fn twisted_model(edit rng: random.Rng, twists: [Twist]) -> Model {
   model
 }
 
+// Bonds some animals to others in the same place, and gives some new mates. Their homes mostly grow
+// to match, so that about as many stay full.
+pub fn Model.add_bonds(edit self, edit rng: random.Rng) {
+  for who in 0..@animals.size {
+    if @animals[who].bond is not none or rng.below(5) < 3 { continue }
+    me = copy @animals[who]
+    neighbor = @animals[..who].find_where(other => other.home == me.home)
+    if neighbor is some(other) and rng.below(2) == 0 {
+      bond: Int = @animals[other].bond else who
+      for member in [who, other] { @animals[member].bond = bond }
+      continue
+    }
+
+    @animals[who].bond = who
+    for _ in 0..[1, 1, 2][rng.below(3)] {
+      stranger = random_animal(edit rng, 15)
+      like = if rng.below(3) == 0 { stranger } else { me }
+      @animals.push(ModelAnimal {
+        ..like,
+        needs_room: stranger.needs_room,
+        is_settling_in: rng.below(16) == 0,
+        home: me.home,
+        bond: who,
+      })
+
+      if me.home is some(at) and rng.below(8) != 0 { @homes[at].places += 1 }
+    }
+  }
+
+  for edit site in @homes { site.places += [0, 0, 0, 1][rng.below(4)] }
+}
+
 fn groups_of(kinds: [Kind]) -> List<Group> {
   species.filter_map(one => {
     sizes = kinds.filter(kind => kind.species == one).map(kind => kind.size)
@@ -273,7 +345,15 @@ pub fn Model.state(self, now: Moment) -> State {
       profile: one.profile(),
       home_id,
       is_settling_in: one.is_settling_in,
+      bond_id: one.bond.map(bond => "{bond}"),
     })
+
+    // A bond's order isn't that of its members' ids.
+    if one.bond is some(bond) {
+      state.bonds.put("{bond}", Bond {
+        animal_ids: @party(who).reversed().map(member => "{member}"),
+      })
+    }
   }
 
   state

@@ -14,21 +14,21 @@ fn compare_with_model(take model: Model) -> Int? {
   for move in found.moves {
     (who, to) = (index_of(move.animal_id), index_of(move.to))
     expect model.animals[who].home == index_of(move.from) and model.may_make_room(who, to)
-    model.animals[who].home = to
+    expect [who] + move.mates.map(id => index_of(id)) == model.party(who).reversed()
+    model.send(who, to)
   }
 
   expect model.may_enter(0, index_of(found.home_id))
+  expect found.mates == model.party(0)[1..].reversed().map(mate => "{mate}")
   found.moves.size
 }
 
-fn compare_in_shelters(count: Int, twists: [Twist], at_least: Int) {
+fn compare_in_shelters(count: Int, twists: [Twist], at_least: Int, has_bonds: Bool = false) {
   var rng = random.new(1), by_length = [0; 4], impossible = 0
   for _ in 0..count {
-    if compare_with_model(twisted_model(edit rng, twists)) is some(moves) {
-      by_length[moves] += 1
-    } else {
-      impossible += 1
-    }
+    var model = twisted_model(edit rng, twists)
+    if has_bonds { model.add_bonds(edit rng) }
+    if compare_with_model(model) is some(moves) { by_length[moves] += 1 } else { impossible += 1 }
   }
 
   // The comparison only means something if every kind of answer came up often.
@@ -50,10 +50,23 @@ test "it does so when all of those do" {
   compare_in_shelters(40_000, Twist.all, at_least: 40)
 }
 
+test "it does so with bonds" {
+  set_time_limit(120s)
+  compare_in_shelters(30_000, [], at_least: 200, has_bonds: true)
+}
+
+test "it does so with bonds and any one thing more" {
+  set_time_limit(120s)
+  compare_in_shelters(5_000, [each(Twist.all)], at_least: 15, has_bonds: true)
+}
+
 // Unlike the tests above, this one tries new shelters under `stet test --for`.
 test "it does so with any mix of them" (seed: u64, twists: Set<Twist>) {
   var rng = random.new(seed)
   for _ in 0..10 {
-    _ = compare_with_model(twisted_model(edit rng, twists.keys()))
+    var model = twisted_model(edit rng, twists.keys())
+    _ = compare_with_model(model)
+    model.add_bonds(edit rng)
+    _ = compare_with_model(model)
   }
 }

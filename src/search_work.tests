@@ -1,7 +1,8 @@
 // Checks that the search's work keeps to the square of the shelter's size. A test measures CPU time
 // by counting steps, so the limit here is the same on every machine.
 import tasks
-import ./animals { Animal, Restrictions, Species }
+import ./animals { Animal, Bond, Restrictions, Species }
+import ./bonds
 import ./samples { animal, avoiding, home, now }
 import ./search
 import ./state { State }
@@ -39,6 +40,40 @@ test "the search's work keeps to the square, whoever the newcomer is and whereve
     is_settling_in: each(false, true),
   })
 
+  expect_quick_search(state)
+}
+
+fn expect_quick_search(state: State) {
   limits = tasks.Limits { cpu: :total(limit_per_pair_of_homes * full_homes * full_homes) }
   expect tasks.isolated(limits, () => search.shortest_plan(state, "new", now)) succeeds
+}
+
+// Where parties differ in size, one that can leave may not free the places or the room that another
+// needs.
+test "it does so with bonds" {
+  set_time_limit(120s)
+  var state = State {}
+  (bonded, with_room) = (each(2, 3), each(-1, 0, 2))
+  fosters: List<Species> = [:cat, :cat, each(Species.cat, :dog)]
+  for i in 0..full_homes {
+    id = "{i}"
+    add_home(edit state, id, fosters, fosters, free_places: 0)
+    _ = state.homes.update(id, row => { row.household.separate_rooms = 1 })
+    _ = state.animals.update("{id}/{with_room}", row => {
+      row.profile.restrictions.separate_room = true
+    })
+
+    bonds.form(edit state, id, Bond { animal_ids: List.filled_by(bonded, at => "{id}/{at}") })
+  }
+
+  add_home(edit state, "spare", [:cat, each(Species.cat, :dog)], [], free_places: each(1, 2, 3))
+  _ = state.homes.update("spare", row => { row.household.separate_rooms = each(0, 1) })
+  restrictions = each(Restrictions { separate_room: true }, Restrictions { only_animal: true })
+  ids: List<Text> = ["new", "mate", "other mate"]
+  for id in ids {
+    state.animals.put(id, Animal { profile: animal(:cat, restrictions: restrictions) })
+  }
+
+  bonds.form(edit state, "new", Bond { animal_ids: ids[..each(2, 3)] })
+  expect_quick_search(state)
 }
