@@ -1098,6 +1098,9 @@ fn set_up_shelter(_name: Str) -> Customer {
   _ = crowded.carry_out()
   mark(crowded.resident, true)
   _ = place(add_animal("cat", restrictions: no_dogs), approved_home())
+  litter = add_cats(3)
+  _ = bond(litter)
+  _ = place(litter[0], approved_home(places: 3))
   Customer { people: [staff("ann"), staff("bob")] }
 }
 

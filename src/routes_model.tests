@@ -15,11 +15,13 @@ type Trial {
   model: Model,
   home_ids: List<Text> = [],
   animal_ids: List<Text> = [],
+  // This keeps those that have ended, so that no position is used twice.
+  bond_ids: List<Text> = [],
   offers: List<Offer> = [],
 }
 
-// A plan that was offered for `who`, and where every animal lived at the time.
-type Offer { who: Size, plan: Plan, found_in: List<Size?> }
+// A plan that was offered for `who`, and the shelter as it was at the time.
+type Offer { who: Size, plan: Plan, found: Model }
 
 type Action =
   | place
@@ -30,16 +32,24 @@ type Action =
   | inspect
   | lapse
   | follow_plan
+  | bond
+  | end_bond
   | crash
 
-const steps = 16
+const steps = 20
 
 pub fn compare(staff: TestClient, seed: u64) {
   var rng = random.new(seed)
   var trial = Trial { staff, model: Model { homes: [], animals: [] } }
   for _ in 0..3 { trial.add_home(draw_home(edit rng)) }
-  for who in 0..5 {
+  for _ in 0..5 {
+    who = trial.animal_ids.size
     trial.add_animal(draw_animal(edit rng))
+    if rng.below(4) == 0 {
+      trial.add_animal(ModelAnimal { ..trial.model.animals[who], is_settling_in: false })
+      trial.bond([who + 1, who])
+    }
+
     trial.follow_plan(who)
   }
 
@@ -57,6 +67,8 @@ pub fn compare(staff: TestClient, seed: u64) {
       })
       :lapse => trial.wait_for_lapses()
       :follow_plan => trial.follow_plan(who)
+      :bond => trial.bond(trial.draw_members(who, edit rng))
+      :end_bond => trial.end_bond(who)
       :crash => {
         kill()
         start([])
@@ -93,6 +105,17 @@ fn draw_animal(edit rng: random.Rng) -> ModelAnimal {
     home: none,
     is_settling_in: rng.below(3) == 0,
   }
+}
+
+// They're mostly in one place, or few bonds would be allowed.
+fn Trial.draw_members(self, who: Size, edit rng: random.Rng) -> List<Size> {
+  var members: List<Size> = [who]
+  for other, animal in @model.animals {
+    is_near = animal.home == @model.animals[who].home and animal.bond is none
+    if other != who and rng.below(12) < if is_near { 8 } else { 1 } { members.push(other) }
+  }
+
+  members
 }
 
 // ## Steps
@@ -151,7 +174,12 @@ fn Trial.path_of(self, who: Size) -> Text { "/animals/{@animal_ids[who]}" }
 fn Trial.change_animal(edit self, who: Size, like: ModelAnimal) {
   expect @staff.patch(@path_of(who), json.encode(like.profile())).status() == 200
   was = @model.animals[who]
-  @model.animals[who] = ModelAnimal { ..like, home: was.home, is_settling_in: was.is_settling_in }
+  @model.animals[who] = ModelAnimal {
+    ..like,
+    home: was.home,
+    bond: was.bond,
+    is_settling_in: was.is_settling_in,
+  }
 }
 
 fn Trial.mark(edit self, who: Size, is_settling_in: Bool) {
@@ -160,17 +188,39 @@ fn Trial.mark(edit self, who: Size, is_settling_in: Bool) {
   @model.animals[who].is_settling_in = is_settling_in
 }
 
+fn Trial.bond(edit self, members: [Size]) {
+  body = json.object().put("animal_ids", members.map(who => @animal_ids[who])).finish()
+  reply = @staff.post("/bonds", body)
+  animals = members.map(who => @model.animals[who])
+  if members.size < 2 {
+    expect reply.status() == 400
+  } else if animals.any(one => one.bond is not none) {
+    expect reply.text_at("error") == "already_bonded"
+  } else if animals.any(one => one.home != animals[0].home) {
+    expect reply.text_at("error") == "not_together"
+  } else {
+    for who in members { @model.animals[who].bond = @bond_ids.size }
+    @bond_ids.push(reply.text_at("id"))
+  }
+}
+
+fn Trial.end_bond(edit self, who: Size) {
+  bond = @model.animals[who].bond else return
+  expect @staff.delete("/bonds/{@bond_ids[bond]}").status() == 204
+  for member in @model.party(who) { @model.animals[member].bond = none }
+}
+
 fn Trial.place(edit self, who: Size, to: Size) {
   is_allowed = @model.may_enter(who, to)
   reply = @staff.post("{@path_of(who)}/placement", json.encode(Plan { home_id: @home_ids[to] }))
   expect reply.status() == if is_allowed { 204 } else { 409 }
-  if is_allowed { @model.animals[who].home = to }
+  if is_allowed { @model.send(who, to) }
 }
 
 fn Trial.bring_back(edit self, who: Size) {
   is_allowed = not @model.must_stay(who)
   expect @staff.delete("{@path_of(who)}/placement").status() == if is_allowed { 204 } else { 409 }
-  if is_allowed { @model.animals[who].home = none }
+  if is_allowed { @model.send(who, none) }
 }
 
 fn position(ids: [Text], id: Str) -> Size {
@@ -183,12 +233,12 @@ fn Trial.follow_plan(edit self, who: Size) {
   for move in plan.moves {
     (mover, to) = (position(@animal_ids, move.animal_id), position(@home_ids, move.to))
     expect @model.may_make_room(mover, to)
-    @model.animals[mover].home = to
+    @model.send(mover, to)
   }
 
   home = position(@home_ids, plan.home_id)
   expect @model.may_enter(who, home)
-  @model.animals[who].home = home
+  @model.send(who, home)
 }
 
 fn Trial.send_old_plan(edit self, offer: Offer) {
@@ -199,15 +249,17 @@ fn Trial.send_old_plan(edit self, offer: Offer) {
   var after = copy @model
   for index, (who, home_id) in legs {
     to = position(@home_ids, home_id)
-    is_there = after.animals[who].home == offer.found_in[who]
+    is_there = after.animals[who].home == offer.found.animals[who].home
+    is_same_bond = after.party(who) == offer.found.party(who)
     may_go = if who == offer.who { after.may_enter(who, to) } else { after.may_make_room(who, to) }
-    if not (is_there and may_go) {
+    if not (is_there and is_same_bond and may_go) {
       expect reply.status() == 409 and reply.int_at("step") == index + 1
       expect (reply.text_at("error") == "not_there") == not is_there
+      expect (reply.text_at("error") == "bond_changed") == (is_there and not is_same_bond)
       return
     }
 
-    after.animals[who].home = to
+    after.send(who, to)
   }
 
   expect reply.status() == 204
@@ -224,13 +276,14 @@ fn Trial.list<T: Json + Owned>(self, path: Str) -> List<T> {
 }
 
 fn Trial.has_concern(self, who: Size) -> Bool {
-  @model.animals[who].home is some(at) and not @model.fits(who, at)
+  @model.animals[who].home is some(at) and not @model.suits(who, at)
 }
 
 data SeenAnimal is Json {
   id: Text,
   profile: Profile,
   home_id: Text?,
+  bond_id: Text?,
   is_settling_in: Bool,
   concerns: List<json.Tree>,
 }
@@ -242,6 +295,7 @@ fn Trial.check_animals(self, shown: Size) {
   for who, animal in @model.animals {
     expect seen[who].profile == animal.profile()
     expect seen[who].home_id.map(id => position(@home_ids, id)) == animal.home
+    expect seen[who].bond_id == animal.bond.map(bond => @bond_ids[bond])
     expect seen[who].is_settling_in == animal.is_settling_in
     expect seen[who].concerns.is_empty() == not @has_concern(who)
   }
@@ -311,6 +365,6 @@ fn Trial.checked_plan(edit self, who: Size) -> Plan? {
   seen = json.decode<SeenProposal>(@staff.get("{@path_of(who)}/plan").body)
   expect seen.finding == finding and seen.plan.map(plan => Int(plan.moves.size)) == moves
   plan = try seen.plan
-  @offers.push(Offer { who, plan, found_in: @model.animals.map(animal => animal.home) })
+  @offers.push(Offer { who, plan, found: @model })
   plan
 }
