@@ -30,6 +30,8 @@ pub fn leave(edit state: State, animal_id: Str) {
   bond = state.bonds.get(id) else panic("a rule keeps each member's bond")
   animal_ids = bond.animal_ids.filter(other => other != animal_id)
   if animal_ids.size < 2 { return end(edit state, id) }
+
+  // allow(slow-guard): a bond has at most 12 members
   state.bonds.put(id, Bond { animal_ids })
   _ = state.animals.update(animal_id, animal => { animal.bond_id = none })
 }

@@ -5,7 +5,7 @@
 // out of homes that a later step enters. With at most three moves, it also moves nobody twice.
 //
 // What it moves is a party, which is a bond or an animal that has none.
-import ./animals { Animal, Profile }
+import ./animals { Animal, BodySize, Kind, Profile, Species }
 import ./approvals { Approval }
 import ./chains { Move, Origin, Plan, max_moves }
 import ./fit
@@ -32,11 +32,16 @@ pub fn shortest_plan(state: State, newcomer_id: Str, now: Moment) -> Plan? {
 
 // Parties and homes are known here by their positions in the Search's lists.
 type Party {
-  ids: List<Text>,  // These are in the bond's order.
-  profiles: List<Profile>,
-  needs_room: Bool,
+  ids: List<Text> = [],  // These are in the bond's order.
+  profiles: List<Profile> = [],
+  needs_room: Bool = false,
   home: Size? = none,
-  is_movable: Bool,
+  is_movable: Bool = true,
+
+  // These have a bit for each kind that a member is, or can't live with. So comparing two parties,
+  // which is most of the search's work, takes no loop.
+  kinds: u64 = 0,
+  kinds_avoided: u64 = 0,
 
   // At least this many other moves have to come before it has anywhere to go. 0 and 1 have to be
   // exact, or the search's work grows with the cube of the shelter's size.
@@ -46,17 +51,36 @@ type Party {
   open_homes: List<Size> = [],
 }
 
-fn Party.new(state: State, take ids: List<Text>) -> Party {
-  var party = Party { ids: [], profiles: [], needs_room: false, is_movable: true }
+fn Party.new(state: State, ids: [Text]) -> Party {
+  var party = Party {}
   for id in ids {
-    var member = state.animals.get(id) else panic("a rule keeps a bond's members")
-    if member.profile.restrictions.separate_room { party.needs_room = true }
-    if member.is_settling_in { party.is_movable = false }
-    party.profiles.push(take member.profile)
+    party.add(id, state.animals.get(id) else panic("a rule keeps a bond's members"))
   }
 
-  party.ids = ids
   party
+}
+
+fn Party.add(edit self, id: Str, take member: Animal) {
+  if member.profile.restrictions.separate_room { @needs_room = true }
+  if member.is_settling_in { @is_movable = false }
+  @kinds |= bit_for(member.profile.kind())
+  for species in Species.all {
+    for size in BodySize.all {
+      kind = Kind { species, size }
+      if not member.profile.tolerates(kind) { @kinds_avoided |= bit_for(kind) }
+    }
+  }
+
+  @ids.push(id)
+  @profiles.push(take member.profile)
+}
+
+fn bit_for(kind: Kind) -> u64 {
+  u64(1) << (Int(kind.species) * BodySize.all.size + Int(kind.size))
+}
+
+fn get_along(a: Party, b: Party) -> Bool {
+  (a.kinds_avoided & b.kinds) == 0 and (b.kinds_avoided & a.kinds) == 0
 }
 
 fn ids_of_party(state: State, id: Str, animal: Animal) -> List<Text> {
@@ -120,10 +144,6 @@ fn Search.new(state: State, newcomer_id: Str, now: Moment) -> Search {
   // No chain can move the only reason, so nobody's `waits_for` may count on it.
   if reasons_to_leave is [only] { parties[only].is_movable = false }
   Search { newcomer_id, from: Origin.of(subject), parties, sites, reasons_to_leave }
-}
-
-fn get_along(these: Party, those: Party) -> Bool {
-  these.profiles.all(a => those.profiles.all(b => a.tolerates(b.kind()) and b.tolerates(a.kind())))
 }
 
 fn Search.run(edit self) -> Plan? {

@@ -1,6 +1,6 @@
 import tasks
 import time
-import ./animals { Animal, Bond, Restrictions, Species }
+import ./animals { Animal, Bond, Group, Groups, Restrictions, Species }
 import ./homes { Child, Household }
 import ./samples { animal, avoiding, home, now }
 
@@ -107,6 +107,20 @@ test "one move is enough only if it frees both the places and the room that a bo
     bond(edit state, ["y", "z"])
     expect plan_in(state) == "y>b x>b new>a"
   }
+}
+
+test "two parties clash exactly when one of them can't live with a kind in the other" {
+  (avoided, other) = (
+    Kind { species: each(Species.all), size: each(BodySize.all) },
+    Kind { species: each(Species.all), size: each(BodySize.all) },
+  )
+  var wary = Party {}, stranger = Party {}
+  not_with: Groups = [Group { species: avoided.species, sizes: [avoided.size] }]
+  wary.add("x", Animal { profile: animal(:cat, restrictions: Restrictions { not_with }) })
+  wary.add("y", Animal { profile: animal(:cat) })
+  stranger.add("z", Animal { profile: animal(other.species, other.size) })
+  expect get_along(wary, stranger) == (other != avoided)
+    and get_along(stranger, wary) == (other != avoided)
 }
 
 type OtherReason = second_cat | pet | child | kind | no_room
