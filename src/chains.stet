@@ -3,9 +3,9 @@ part proofs/chains
 
 import json { Json }
 import server/store
-import ./animals { Animal, Foster }
+import ./animals { Animal }
 import ./placements { Refusal }
-import ./shelter { Shelter, is_in }
+import ./shelter { Shelter, is_in, rows_after_move }
 import ./state { State }
 
 pub const max_moves = 3
@@ -54,14 +54,8 @@ spec fn after(start: Shelter, moves: [Move]) -> Shelter {
 
 // Whether these are the others in the animal's bond, each listed once.
 spec fn are_mates(shelter: Shelter, animal_id: Str, listed: [Text]) -> Bool {
-  listed.all_distinct(id => id) and every id: Text {
+  every id in listed { listed.count(other => other == id) == 1 } and every id: Text {
     listed.has(id) == (id != animal_id and shelter.goes_with(animal_id, id))
-  }
-}
-
-spec fn has_settling_member(shelter: Shelter, animal_id: Str) -> Bool {
-  any id: Text {
-    shelter.goes_with(animal_id, id) and shelter.animal(id)?.is_settling_in == true
   }
 }
 
@@ -71,7 +65,7 @@ spec fn may_make_room(shelter: Shelter, move: Move, now: Moment) -> Bool {
   shelter.animal(move.animal_id) is some(animal)
     and is_in(animal, move.from)
     and are_mates(shelter, move.animal_id, move.mates)
-    and not has_settling_member(shelter, move.animal_id)
+    and not shelter.has_settling_member(move.animal_id)
     and shelter.may_move(move.animal_id, move.to, now)
 }
 
@@ -131,7 +125,7 @@ spec fn is_reason(refusal: Refusal, shelter: Shelter, move: Move, now: Moment) -
     :bond_changed => shelter.animal(move.animal_id) is some(animal)
       and is_in(animal, move.from)
       and not are_mates(shelter, move.animal_id, move.mates)
-    :settling_in => has_settling_member(shelter, move.animal_id)
+    :settling_in => shelter.has_settling_member(move.animal_id)
     else => placements.is_reason(refusal, shelter, move.animal_id, move.to, now)
   }
 }
@@ -177,6 +171,7 @@ pub fn carry_out(edit state: State, newcomer_id: Str, plan: Plan, now: Moment) {
 
   // This holds of the steps that were done, even if a later one fails.
   claim state.shelter().has_harmed_nobody((old state).shelter(), now)
+  claim state.shelter().has_parted_nobody((old state).shelter())
 
   // Each step goes through `move`, which judges it by the State as the steps before it left it.
   claim never uses store.Table.put except [placements.move]
@@ -200,6 +195,7 @@ pub fn carry_out(edit state: State, newcomer_id: Str, plan: Plan, now: Moment) {
     invariant are_allowed((old state).shelter(), plan.moves[..index], now)
 
     invariant state.shelter().has_harmed_nobody((old state).shelter(), now)
+    invariant state.shelter().has_parted_nobody((old state).shelter())
 
     make_room(edit state, move, now) catch refusal { fail Refused { step: index + 1, refusal } }
   }
@@ -213,7 +209,7 @@ pub fn carry_out(edit state: State, newcomer_id: Str, plan: Plan, now: Moment) {
 
   if (plan.from is not none or plan.mates is not none)
       and state.animals.has(newcomer_id)
-      and not lists_mates(plan.mates else [], newcomer_id, state.party_members(newcomer_id)) {
+      and not lists_mates(state, newcomer_id, plan.mates else []) {
     fail Refused { step, refusal: :bond_changed }
   }
 
@@ -244,14 +240,32 @@ fn make_room(edit state: State, move: Move, now: Moment) {
 
   animal = state.animals.get(move.animal_id) else fail Refusal.no_such_animal
   if not animal.lives_in(move.from) { fail Refusal.not_there }
-  members = state.party_members(move.animal_id)
-  if not lists_mates(move.mates, move.animal_id, members) { fail Refusal.bond_changed }
-  if members.any(member => member.is_settling_in) { fail Refusal.settling_in }
+  if not lists_mates(state, move.animal_id, move.mates) { fail Refusal.bond_changed }
+  if is_marked(state, move.animal_id) { fail Refusal.settling_in }
+  proof shelter.held_party_has_a_mark(state.shelter(), move.animal_id, now)
   placements.move(edit state, move.animal_id, move.to, now)
 }
 
-// Whether `listed` has each of the members but the animal itself once, in any order, and no other.
-fn lists_mates(listed: [Text], animal_id: Str, members: [Foster]) -> Bool {
-  members.all(member => member.id == animal_id or listed.count(id => id == member.id) == 1)
-    and listed.all(id => id != animal_id and members.any(member => member.id == id))
+// Whether `listed` has just the others in the animal's bond, in any order.
+fn lists_mates(state: State, animal_id: Str, listed: [Text]) -> Bool {
+  require state.animals.has(animal_id)
+
+  claim result == are_mates(state.shelter(), animal_id, listed)
+
+  mates = state.party_members(animal_id).map(member => member.id).filter(id => id != animal_id)
+  prove every id: Text {
+    mates.has(id) == (id != animal_id and state.shelter().goes_with(animal_id, id))
+  }
+
+  mates.all(id => listed.has(id))
+    and listed.all(id => mates.has(id) and listed.count(other => other == id) == 1)
+}
+
+// Whether the animal is settling in, or is bonded to one that is.
+fn is_marked(state: State, animal_id: Str) -> Bool {
+  require state.animals.has(animal_id)
+
+  claim result == state.shelter().has_settling_member(animal_id)
+
+  state.party_members(animal_id).any(member => member.is_settling_in)
 }

@@ -49,21 +49,34 @@ pub fn barriers(home: Home, fosters: [Foster], members: [Foster], now: Moment) -
     if safety.is_shared(barrier.obstacle) { result.count_of(barrier) <= 1 }
   }
 
-  var found = List<Barrier>()
-  for member in members {
-    for obstacle in obstacles(home, fosters, member.profile, now, members.size) {
-      if obstacle is :not_inspected | :failed_inspection | :lapsed | :full | :no_separate_room {
-        _ = found.push_unique(Barrier { obstacle })
-      } else {
-        found.push(Barrier {
-          obstacle,
-          animal_id: if member.party is :bond(_) { member.id } else { none },
-        })
-      }
-    }
+  once_if_shared(members.flat_map(member => {
+    obstacles(home, fosters, member.profile, now, members.size)
+      .map(obstacle => Barrier.of(obstacle, member))
+  }))
+}
+
+fn Obstacle.is_shared(self) -> Bool {
+  self is :not_inspected | :failed_inspection | :lapsed | :full | :no_separate_room
+}
+
+fn Barrier.of(obstacle: Obstacle, member: Foster) -> Barrier {
+  is_named = member.party is :bond(_) and not obstacle.is_shared()
+  Barrier { obstacle, animal_id: if is_named { member.id } else { none } }
+}
+
+fn once_if_shared(all: [Barrier]) -> List<Barrier> {
+  claim result.is_empty() == all.is_empty()
+  claim every barrier: Barrier { result.has(barrier) == all.has(barrier) }
+  claim every barrier: Barrier {
+    if safety.is_shared(barrier.obstacle) { result.count_of(barrier) <= 1 }
   }
 
-  found
+  var kept = List<Barrier>()
+  for barrier in all {
+    if not (barrier.obstacle.is_shared() and kept.has(barrier)) { kept.push(barrier) }
+  }
+
+  kept
 }
 
 // A home is still safe if it's only short of places or rooms that other fostered animals use.

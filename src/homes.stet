@@ -3,6 +3,7 @@ import json { Json }
 import time
 import ./animals { Foster, Name, Party, Profile }
 import ./inspections { Inspection }
+import ./safety
 
 pub type RoomCount = Int where 0 <= it <= 100
 
@@ -30,12 +31,26 @@ pub fn Household.youngest_age(self, today: time.Date) -> Int? {
 
 // This is negative if the household has lost a room that was in use. A bond takes one at most.
 pub fn Household.spare_rooms(self, fosters: [Foster]) -> Int {
-  var with_room = Set<Party>()
-  for foster in fosters {
-    if foster.profile.restrictions.separate_room { with_room.add(foster.party) }
+  @separate_rooms - @pets.count(pet => pet.restrictions.separate_room) - rooms_taken_by(fosters)
+}
+
+fn rooms_taken_by(fosters: [Foster]) -> Size {
+  claim result == safety.parties_with_room(fosters).size()
+
+  var parties = List<Party>()
+  for at, foster in fosters {
+    invariant parties.all_distinct(party => party)
+    invariant every party: Party {
+      parties.has(party) == safety.has_room_for(fosters[..at], party)
+    }
+
+    if foster.profile.restrictions.separate_room { _ = parties.push_unique(foster.party) }
   }
 
-  @separate_rooms - @pets.count(pet => pet.restrictions.separate_room) - with_room.size
+  spec wanted = safety.parties_with_room(fosters).keys()
+  proof pigeonhole(parties, party => party, wanted)
+  proof pigeonhole(wanted, party => party, parties)
+  parties.size
 }
 
 // `inspection` is the only one that counts. A rule in state.stet keeps it a copy of the latest.

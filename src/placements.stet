@@ -69,6 +69,7 @@ pub fn move(edit state: State, animal_id: Str, to: Str, now: Moment) {
   }
 
   claim state.shelter().has_harmed_nobody((old state).shelter(), now)
+  claim state.shelter().has_parted_nobody((old state).shelter())
 
   // The harms, stated of the stored rows, so that they don't depend on how a home's animals are
   // found.
@@ -115,7 +116,20 @@ pub fn move(edit state: State, animal_id: Str, to: Str, now: Moment) {
   barriers = fit.barriers(home, state.fosters_in(to), members, now)
   if not barriers.is_empty() { fail Refusal.does_not_fit(barriers) }
   proof shelter.move_harms_nobody(state.shelter(), animal_id, to, now)
+  spec start = state.shelter()
+  proof shelter.bond_excuses_nothing_else(start, animal_id, to, now)
+  prove members.size > 0
+    and safety.has_room(home, start.fosters_in(to), members[0].profile, members.size)
   send(edit state, members, to)
+  prove has_sent(old state, state, animal_id, to)
+  prove every id: Text {
+    identical(state.shelter().animal(id), start.with_moved(animal_id, to).animal(id))
+  } by {
+    shelter.rows_after_move(start, animal_id, to, id)
+  }
+
+  proof shelter.move_keeps_order(start, animal_id, to)
+  proof shelter.same_rows(state.shelter(), start.with_moved(animal_id, to))
 }
 
 // Brings an animal and any that it's bonded to back to the shelter, if they aren't there already.
@@ -142,9 +156,41 @@ pub fn bring_back(edit state: State, animal_id: Str, now: Moment) {
 }
 
 fn send(edit state: State, members: [Foster], to: Text?) {
-  for member in members {
+  claim every id: Text {
+    if members.any(member => member.id == id) and (old state).animals.row(id) is some(was) {
+      state.animals.row(id) == some(Animal { ..was, home_id: to })
+    } else {
+      state.animals.row(id) == (old state).animals.row(id)
+    }
+  }
+
+  claim identical(state, State { ..old state, animals: state.animals })
+  claim if to is some(home_id) {
+    state.animals.rows_with(it => it.home, home_id).size()
+      <= (old state).animals.rows_with(it => it.home, home_id).size() + members.size
+  }
+
+  for at, member in members {
+    invariant every id: Text {
+      if members[..at].any(sent => sent.id == id) and (old state).animals.row(id) is some(was) {
+        state.animals.row(id) == some(Animal { ..was, home_id: to })
+      } else {
+        state.animals.row(id) == (old state).animals.row(id)
+      }
+    }
+
+    invariant if to is some(home_id) {
+      state.animals.rows_with(it => it.home, home_id).size()
+        <= (old state).animals.rows_with(it => it.home, home_id).size() + at
+    }
+
     var animal = state.animals.get(member.id) else panic("each member was just read")
     animal.home_id = to
+    spec before = state.animals
     state.animals.put(member.id, animal)
+    prove if to is some(home_id) {
+      state.animals.rows_with(it => it.home, home_id).size()
+        <= before.rows_with(it => it.home, home_id).size() + 1
+    }
   }
 }

@@ -70,8 +70,17 @@ pub spec fn rooms_used_by(pets: [Profile]) -> Int {
   pets.count(pet => pet.restrictions.separate_room)
 }
 
+pub spec fn has_room_for(fosters: [Foster], party: Party) -> Bool {
+  any foster in fosters {
+    foster.party == party and foster.profile.restrictions.separate_room
+  }
+}
+
 // Each of these takes one room, however many of its members need it.
 pub spec fn parties_with_room(fosters: [Foster]) -> SpecSet<Party> {
+  claim every party: Party { result.has(party) == has_room_for(fosters, party) }
+  claim if fosters.is_empty() { result.size() == 0 }
+
   SpecSet.of(
     fosters.filter(foster => foster.profile.restrictions.separate_room).map(foster => foster.party)
   )

@@ -7,16 +7,20 @@ import ./animals { Animal, Foster, Party }
 import ./homes { Home }
 import ./safety
 
-// Each animal has its id beside it.
-pub spec data Shelter { homes: store.Table<Text, Home>, animals: [(Text, Animal)] }
+pub data Entry { id: Text, animal: Animal }
+pub spec data Shelter { homes: store.Table<Text, Home>, animals: [Entry] }
 
 pub spec fn is_in(animal: Animal, home_id: Str) -> Bool {
   animal.home_id is some(id) and id == home_id
 }
 
+pub spec fn has_bond(animal: Animal, bond_id: Str) -> Bool {
+  animal.bond_id is some(id) and id == bond_id
+}
+
 pub spec fn Shelter.animal(self, id: Str) -> Animal? {
-  at = try @animals.find_where(entry => entry.0 == id)
-  @animals[at].1
+  at = try @animals.find_where(entry => entry.id == id)
+  @animals[at].animal
 }
 
 pub spec fn party_of(id: Str, animal: Animal) -> Party {
@@ -33,7 +37,9 @@ pub spec fn as_foster(id: Str, animal: Animal) -> Foster {
 }
 
 pub spec fn Shelter.fosters_in(self, home_id: Str) -> [Foster] {
-  @animals.filter(entry => is_in(entry.1, home_id)).map(entry => as_foster(entry.0, entry.1))
+  @animals
+    .filter(entry => is_in(entry.animal, home_id))
+    .map(entry => as_foster(entry.id, entry.animal))
 }
 
 pub spec fn Shelter.fosters_beside(self, party: Party, home_id: Str) -> [Foster] {
@@ -42,8 +48,8 @@ pub spec fn Shelter.fosters_beside(self, party: Party, home_id: Str) -> [Foster]
 
 pub spec fn Shelter.members(self, party: Party) -> [Foster] {
   @animals
-    .filter(entry => party_of(entry.0, entry.1) == party)
-    .map(entry => as_foster(entry.0, entry.1))
+    .filter(entry => party_of(entry.id, entry.animal) == party)
+    .map(entry => as_foster(entry.id, entry.animal))
 }
 
 pub spec fn Shelter.members_in(self, party: Party, home_id: Str) -> [Foster] {
@@ -69,6 +75,12 @@ pub spec fn Shelter.goes_with(self, animal_id: Str, other_id: Str) -> Bool {
     and party_of(other_id, other) == party_of(animal_id, animal)
 }
 
+pub spec fn Shelter.has_settling_member(self, animal_id: Str) -> Bool {
+  any id: Text {
+    @goes_with(animal_id, id) and @animal(id)?.is_settling_in == true
+  }
+}
+
 pub spec fn Shelter.is_with_its_party(self, animal_id: Str) -> Bool {
   every id: Text {
     if @goes_with(animal_id, id) { @animal(id)?.home_id == @animal(animal_id)?.home_id }
@@ -84,9 +96,9 @@ pub spec fn Shelter.may_move(self, animal_id: Str, to: Str, now: Moment) -> Bool
     and safety.all_fit(home, @fosters_in(to), @members(party_of(animal_id, animal)), now)
 }
 
-spec fn moved(entry: (Text, Animal), party: Party, to: Text?) -> (Text, Animal) {
-  if party_of(entry.0, entry.1) == party {
-    (entry.0, Animal { ..entry.1, home_id: to })
+spec fn moved(entry: Entry, party: Party, to: Str) -> Entry {
+  if party_of(entry.id, entry.animal) == party {
+    Entry { id: entry.id, animal: Animal { ..entry.animal, home_id: to } }
   } else {
     entry
   }
@@ -116,9 +128,11 @@ pub spec fn Shelter.suits(self, animal_id: Str, now: Moment) -> Bool {
   )
 }
 
+pub spec fn Shelter.is_sorted(self) -> Bool { @animals.strictly_sorted((a, b) => a.id < b.id) }
+
 pub spec fn Shelter.has_unique_ids(self) -> Bool {
   every j in 0..@animals.size {
-    every i in 0..j { @animals[i].0 != @animals[j].0 }
+    every i in 0..j { @animals[i].id != @animals[j].id }
   }
 }
 
@@ -135,14 +149,27 @@ pub spec fn Shelter.has_harmed_nobody(self, earlier: Shelter, now: Moment) -> Bo
   every id: Text { @has_spared(id, earlier, now) }
 }
 
+// Since `earlier`, no bond has changed or been parted, and whoever has moved is with its party.
+pub spec fn Shelter.has_parted_nobody(self, earlier: Shelter) -> Bool {
+  every id: Text {
+    @animal(id).map(animal => animal.bond_id) == earlier.animal(id).map(animal => animal.bond_id)
+      and (if @animal(id)?.home_id != earlier.animal(id)?.home_id or earlier.is_with_its_party(id) {
+        @is_with_its_party(id)
+      } else {
+        true
+      })
+  }
+}
+
 pub proof fn move_harms_nobody(start: Shelter, animal_id: Str, to: Str, now: Moment) {
   require start.has_unique_ids(), start.may_move(animal_id, to, now)
   claim start.with_moved(animal_id, to).has_harmed_nobody(start, now)
 
-  mover_is_suited(start, animal_id, to, now)
-  prove every id: Text {
-    if id != animal_id { start.with_moved(animal_id, to).has_spared(id, start, now) }
-  } by {
-    other_is_unharmed(start, animal_id, to, id, now)
+  prove every id: Text { start.with_moved(animal_id, to).has_spared(id, start, now) } by {
+    if start.goes_with(animal_id, id) {
+      mover_is_suited(start, animal_id, to, id, now)
+    } else {
+      other_is_unharmed(start, animal_id, to, id, now)
+    }
   }
 }

@@ -6,7 +6,7 @@ import ./fit { Obstacle }
 import ./homes { Home }
 import ./inspections { Inspection }
 import ./safety
-import ./shelter { Shelter, is_in, party_of }
+import ./shelter { Entry, Shelter, has_bond, is_in, party_of }
 
 pub type State {
   pub homes: store.Table<Text, Home> = store.Table(),
@@ -31,10 +31,13 @@ pub AnimalIndexes is store.Indexes<Text, Animal> {
 }
 
 pub spec fn State.shelter(self) -> Shelter {
-  claim result.has_unique_ids()
+  claim result.has_unique_ids() and result.is_sorted()
   claim every id: Text { identical(result.animal(id), @animals.row(id)) }
 
-  Shelter { homes: @homes, animals: @animals.entries() }
+  Shelter {
+    homes: @homes,
+    animals: @animals.entries().map(entry => Entry { id: entry.0, animal: entry.1 }),
+  }
 }
 
 // The shelter's animals in a home, each with its id.
@@ -65,7 +68,16 @@ pub fn State.placed_in(self, home_id: Str) -> List<(Text, Animal)> {
 
 pub fn State.fosters_in(self, home_id: Str) -> List<Foster> {
   claim identical(result, @shelter().fosters_in(home_id))
+  claim @animals.rows_with(it => it.home, home_id).size() == result.size
 
+  proof shelter.pick_from_original(
+    @animals.entries(),
+    entry => Entry { id: entry.0, animal: entry.1 },
+    entry => is_in(entry.animal, home_id),
+    entry => shelter.as_foster(entry.id, entry.animal),
+    entry => is_in(entry.1, home_id),
+    entry => Foster.of(entry.0, entry.1),
+  )
   @placed_in(home_id).map(((id, animal)) => Foster.of(id, animal))
 }
 
@@ -76,18 +88,62 @@ pub fn State.party_members(self, animal_id: Str) -> List<Foster> {
   claim @animals.row(animal_id) is some(row)
     and identical(result, @shelter().members(party_of(animal_id, row)))
   claim @shelter().is_with_its_party(animal_id)
+  claim every member in result {
+    @shelter().goes_with(animal_id, member.id)
+      and @animals.row(member.id) is some(its)
+      and member == shelter.as_foster(member.id, its)
+  }
+
+  claim every id: Text {
+    if @shelter().goes_with(animal_id, id) and @animals.row(id) is some(its) {
+      result.has(shelter.as_foster(id, its))
+    }
+  }
 
   animal = @animals.get(animal_id) else panic("the caller has found it")
+  proof shelter.members_go_together(@shelter(), animal_id, animal)
   bond_id = animal.bond_id else return [Foster.of(animal_id, animal)]
   if not @is_all_at(bond_id, animal.home_id) { panic("a rule keeps a bond in one place") }
-  @animals
-    .all_with_key(it => it.bond, bond_id)
-    .to_list()
-    .map(((id, member)) => Foster.of(id, member))
+  proof shelter.pick_from_original(
+    @animals.entries(),
+    entry => Entry { id: entry.0, animal: entry.1 },
+    entry => party_of(entry.id, entry.animal) == party_of(animal_id, animal),
+    entry => shelter.as_foster(entry.id, entry.animal),
+    entry => has_bond(entry.1, bond_id),
+    entry => Foster.of(entry.0, entry.1),
+  )
+  @bonded_by(bond_id).map(((id, member)) => Foster.of(id, member))
+}
+
+pub fn State.bonded_by(self, bond_id: Str) -> List<(Text, Animal)> {
+  claim every entry in result {
+    @animals.row(entry.0) == some(entry.1) and has_bond(entry.1, bond_id)
+  }
+
+  claim every id: Text {
+    if @animals.row(id) is some(row) and has_bond(row, bond_id) { result.has((id, row)) }
+  }
+
+  claim identical(result, @animals.entries().filter(entry => has_bond(entry.1, bond_id)))
+
+  found = @animals.all_with_key(it => it.bond, bond_id).to_list()
+  spec wanted = @animals.entries().filter(entry => has_bond(entry.1, bond_id))
+  prove wanted.strictly_sorted((a, b) => a.0 < b.0)
+  prove every entry in wanted {
+    @animals.row(entry.0) == some(entry.1) and has_bond(entry.1, bond_id)
+  }
+
+  prove every entry in wanted { found.has(entry) }
+  proof same_members_sorted(found, wanted, (a, b) => a.0 < b.0)
+  found
 }
 
 fn State.is_all_at(self, bond_id: Str, home_id: Text?) -> Bool {
-  @animals.all_with_key(it => it.bond, bond_id).values().all(member => member.home_id == home_id)
+  claim result == every id: Text {
+    if @animals.row(id) is some(row) and has_bond(row, bond_id) { row.home_id == home_id }
+  }
+
+  @bonded_by(bond_id).all(((_, member)) => member.home_id == home_id)
 }
 
 // The fostered animals in a home that are of one party, and those that they share it with.
@@ -106,6 +162,14 @@ fn State.housemates(self, party: Party, home_id: Str) -> Housemates {
     other.party != party and any entry in @placed_in(home_id) {
       entry.0 == other.id and entry.1.profile == other.profile
     }
+  }
+
+  prove every id: Text {
+    if @animals.row(id) is some(row) and row.lives_in(home_id) and party_of(id, row) != party {
+      @shelter().fosters_beside(party, home_id).has(shelter.as_foster(id, row))
+    }
+  } by {
+    shelter.is_among_members(@shelter(), id)
   }
 
   var found = Housemates {}
@@ -161,6 +225,8 @@ pub fn State.must_stay(self, animal_id: Str, now: Moment) -> Bool {
   home_id = animal.home_id else return false
   home = @homes.get(home_id) else return false
   Housemates { members, others } = @housemates(animal.party(animal_id), home_id)
+  proof shelter.is_among_members(@shelter(), animal_id)
+  prove members.has(shelter.as_foster(animal_id, animal))
   members.any(member => member.is_settling_in)
     and members.all(member => fit.is_safe(home, others, member.profile, now, members.size))
 }
