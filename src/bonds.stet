@@ -99,15 +99,7 @@ fn set_bond(edit state: State, animal_ids: [Text], bond_id: Text?) {
 
   claim identical(state, State { ..old state, animals: state.animals })
 
-  for at, animal_id in animal_ids {
-    invariant every id: Text {
-      if animal_ids[..at].has(id) and (old state).animals.row(id) is some(was) {
-        state.animals.row(id) == some(Animal { ..was, bond_id })
-      } else {
-        state.animals.row(id) == (old state).animals.row(id)
-      }
-    }
-
+  for animal_id in animal_ids {
     _ = state.animals.update(animal_id, animal => { animal.bond_id = bond_id })
   }
 }

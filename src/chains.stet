@@ -5,7 +5,7 @@ import json { Json }
 import server/store
 import ./animals { Animal }
 import ./placements { Refusal }
-import ./shelter { Shelter, is_in, rows_after_move }
+import ./shelter { Shelter, is_in }
 import ./state { State }
 
 pub const max_moves = 3
@@ -192,10 +192,8 @@ pub fn carry_out(edit state: State, newcomer_id: Str, plan: Plan, now: Moment) {
 
   for index, move in plan.moves {
     invariant identical(state.shelter(), after((old state).shelter(), plan.moves[..index]))
-    invariant are_allowed((old state).shelter(), plan.moves[..index], now)
 
     invariant state.shelter().has_harmed_nobody((old state).shelter(), now)
-    invariant state.shelter().has_parted_nobody((old state).shelter())
 
     make_room(edit state, move, now) catch refusal { fail Refused { step: index + 1, refusal } }
   }

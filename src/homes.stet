@@ -39,7 +39,6 @@ fn rooms_taken_by(fosters: [Foster]) -> Size {
 
   var parties = List<Party>()
   for at, foster in fosters {
-    invariant parties.all_distinct(party => party)
     invariant every party: Party {
       parties.has(party) == safety.has_room_for(fosters[..at], party)
     }

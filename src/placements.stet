@@ -124,11 +124,8 @@ pub fn move(edit state: State, animal_id: Str, to: Str, now: Moment) {
   prove has_sent(old state, state, animal_id, to)
   prove every id: Text {
     identical(state.shelter().animal(id), start.with_moved(animal_id, to).animal(id))
-  } by {
-    shelter.rows_after_move(start, animal_id, to, id)
   }
 
-  proof shelter.move_keeps_order(start, animal_id, to)
   proof shelter.same_rows(state.shelter(), start.with_moved(animal_id, to))
 }
 
@@ -171,14 +168,6 @@ fn send(edit state: State, members: [Foster], to: Text?) {
   }
 
   for at, member in members {
-    invariant every id: Text {
-      if members[..at].any(sent => sent.id == id) and (old state).animals.row(id) is some(was) {
-        state.animals.row(id) == some(Animal { ..was, home_id: to })
-      } else {
-        state.animals.row(id) == (old state).animals.row(id)
-      }
-    }
-
     invariant if to is some(home_id) {
       state.animals.rows_with(it => it.home, home_id).size()
         <= (old state).animals.rows_with(it => it.home, home_id).size() + at
@@ -186,11 +175,6 @@ fn send(edit state: State, members: [Foster], to: Text?) {
 
     var animal = state.animals.get(member.id) else panic("each member was just read")
     animal.home_id = to
-    spec before = state.animals
     state.animals.put(member.id, animal)
-    prove if to is some(home_id) {
-      state.animals.rows_with(it => it.home, home_id).size()
-        <= before.rows_with(it => it.home, home_id).size() + 1
-    }
   }
 }

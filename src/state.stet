@@ -226,7 +226,6 @@ pub fn State.must_stay(self, animal_id: Str, now: Moment) -> Bool {
   home = @homes.get(home_id) else return false
   Housemates { members, others } = @housemates(animal.party(animal_id), home_id)
   proof shelter.is_among_members(@shelter(), animal_id)
-  prove members.has(shelter.as_foster(animal_id, animal))
   members.any(member => member.is_settling_in)
     and members.all(member => fit.is_safe(home, others, member.profile, now, members.size))
 }

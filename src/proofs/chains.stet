@@ -10,8 +10,6 @@ proof fn step_moves_its_list(shelter: Shelter, animal_id: Text, mates: [Text], t
   } else {
     identical(shelter.with_moved(animal_id, to).animal(id), shelter.animal(id))
   }
-
-  rows_after_move(shelter, animal_id, to, id)
 }
 
 proof fn unlisted_is_untouched(start: Shelter, moves: [Move], now: Moment, id: Text) {
@@ -21,7 +19,6 @@ proof fn unlisted_is_untouched(start: Shelter, moves: [Move], now: Moment, id: T
   if moves.last() is some(last) {
     earlier = moves[..moves.size - 1]
     unlisted_is_untouched(start, earlier, now, id)
-    step_moves_its_list(after(start, earlier), last.animal_id, last.mates, last.to, id)
   }
 }
 
@@ -40,6 +37,8 @@ proof fn listed_starts_alike(
     (earlier, move) = (moves[..at], moves[at])
     unlisted_is_untouched(a, earlier, at_a, id)
     unlisted_is_untouched(b, earlier, at_b, id)
+
+    // In both shelters, this step finds the animal at the move's `from`.
     step_moves_its_list(after(a, earlier), move.animal_id, move.mates, move.to, id)
     step_moves_its_list(after(b, earlier), move.animal_id, move.mates, move.to, id)
   }
@@ -66,8 +65,6 @@ proof fn animal_is_tied(
   listed_starts_alike(start, offered_at, later, now, plan.moves, id)
   if every move in plan.moves { not move.lists(id) } {
     unlisted_is_untouched(start, plan.moves, offered_at, id)
-    unlisted_is_untouched(later, plan.moves, now, id)
-    step_moves_its_list(after(start, plan.moves), newcomer_id, plan.mates else [], plan.home_id, id)
     step_moves_its_list(after(later, plan.moves), newcomer_id, plan.mates else [], plan.home_id, id)
   }
 }

@@ -2,7 +2,7 @@
 // was compared with each member, and the places and rooms were counted with them all in it.
 part of shelter
 
-pub proof fn rows_after_move(start: Shelter, mover_id: Str, to: Str, id: Str) {
+proof fn rows_after_move(start: Shelter, mover_id: Str, to: Str, id: Str) {
   claim if start.has_unique_ids() { start.with_moved(mover_id, to).has_unique_ids() }
   claim if start.goes_with(mover_id, id) and start.animal(id) is some(member) {
     identical(start.with_moved(mover_id, to).animal(id), some(Animal { ..member, home_id: to }))
@@ -27,10 +27,6 @@ pub proof fn same_rows(a: Shelter, b: Shelter) {
   same_members_sorted(a.animals, b.animals, (x, y) => x.id < y.id)
 }
 
-pub proof fn move_keeps_order(start: Shelter, mover_id: Str, to: Str) {
-  claim if start.is_sorted() { start.with_moved(mover_id, to).is_sorted() }
-}
-
 pub proof fn members_go_together(shelter: Shelter, animal_id: Str, animal: Animal) {
   require shelter.has_unique_ids(), identical(shelter.animal(animal_id), some(animal))
   claim every member in shelter.members(party_of(animal_id, animal)) {
@@ -43,15 +39,6 @@ pub proof fn members_go_together(shelter: Shelter, animal_id: Str, animal: Anima
     if shelter.goes_with(animal_id, id) and shelter.animal(id) is some(row) {
       shelter.members(party_of(animal_id, animal)).has(as_foster(id, row))
     }
-  }
-
-  prove every entry in shelter.animals { identical(shelter.animal(entry.id), some(entry.animal)) }
-  prove every id: Text {
-    if shelter.goes_with(animal_id, id) and shelter.animal(id) is some(row) {
-      shelter.members(party_of(animal_id, animal)).has(as_foster(id, row))
-    }
-  } by {
-    is_among_members(shelter, id)
   }
 }
 
@@ -88,8 +75,6 @@ proof fn filter_after_map<T: Exact, U: Exact>(
   if xs.last() is some(last) {
     rest = xs[..xs.size - 1]
     filter_after_map(rest, first, show, second, both)
-    prove identical(xs, rest + [last])
-    filter_join(rest, [last], first)
     filter_join(rest, [last], both)
     map_join(rest.filter(first), [last].filter(first), show)
     map_join(rest.filter(both), [last].filter(both), show)
@@ -185,8 +170,6 @@ proof fn movers_after_move(start: Shelter, movers: Party, to: Str, home_id: Str)
       party => party == movers,
       entry => party_of(entry.id, entry.animal) == movers,
     )
-  } else {
-    home_after_move(start, movers, to, home_id, party => party == movers, _ => false)
   }
 }
 
@@ -225,7 +208,7 @@ proof fn party_after_move(start: Shelter, movers: Party, to: Str, party: Party, 
   )
 }
 
-pub proof fn home_divides(shelter: Shelter, party: Party, home_id: Str) {
+proof fn home_divides(shelter: Shelter, party: Party, home_id: Str) {
   claim shelter.fosters_in(home_id).size
     == shelter.members_in(party, home_id).size + shelter.fosters_beside(party, home_id).size
 }
@@ -236,8 +219,6 @@ proof fn subset_is_no_larger(a: SpecSet<Party>, b: SpecSet<Party>) {
   }
 
   claim a.size() <= b.size()
-
-  pigeonhole(a.keys(), party => party, b.keys())
 }
 
 proof fn fewer_take_no_more_rooms(fewer: [Foster], more: [Foster]) {
@@ -277,15 +258,6 @@ proof fn none_there_yet(start: Shelter, mover_id: Str, mover: Animal, to: Str) {
   require start.has_unique_ids(), identical(start.animal(mover_id), some(mover))
   require start.is_with_its_party(mover_id), not is_in(mover, to)
   claim identical(start.fosters_beside(party_of(mover_id, mover), to), start.fosters_in(to))
-
-  prove every entry in start.animals { identical(start.animal(entry.id), some(entry.animal)) }
-  prove every entry in start.animals {
-    if party_of(entry.id, entry.animal) == party_of(mover_id, mover) {
-      start.goes_with(mover_id, entry.id) and not is_in(entry.animal, to)
-    }
-  }
-
-  filter_all(start.fosters_in(to), foster => foster.party != party_of(mover_id, mover))
 }
 
 proof fn mover_is_suited(start: Shelter, mover_id: Str, to: Str, id: Str, now: Moment) {
@@ -297,7 +269,6 @@ proof fn mover_is_suited(start: Shelter, mover_id: Str, to: Str, id: Str, now: M
   is_among_members(start, id)
   if start.animal(mover_id) is some(mover) {
     movers = party_of(mover_id, mover)
-    prove identical(start.with_moved(mover_id, to), with_party_in(start, movers, to))
     none_there_yet(start, mover_id, mover, to)
     movers_after_move(start, movers, to, to)
     rest_after_move(start, movers, to, to)
@@ -361,14 +332,9 @@ proof fn stayer_is_unharmed(
     every member in start.members(movers) { safety.get_along(stayer.profile, member.profile) }
   }
 
-  if home_id == to and start.members(movers).first() is some(first) {
-    prove safety.has_room(home, start.fosters_in(to), first.profile, start.members(movers).size)
-  }
-
   if home_id == to
       and start.members(movers).first_where(member => member.profile.restrictions.separate_room)
         is some(member) {
-    prove safety.has_spare_room(home.household, start.fosters_in(to))
     if stayer.profile.restrictions.separate_room {
       swap_takes_no_more_rooms(beside, start.fosters_in(to), stayer.party, movers)
     }
@@ -389,7 +355,6 @@ proof fn other_is_unharmed(start: Shelter, mover_id: Str, to: Str, id: Str, now:
       and animal.home_id is some(home_id)
       and start.homes.row(home_id) is some(home) {
     (movers, party) = (party_of(mover_id, mover), party_of(id, animal))
-    prove identical(end, with_party_in(start, movers, to))
     party_after_move(start, movers, to, party, home_id)
     prove if start.suits(id, now) { end.suits(id, now) } by {
       stayer_is_unharmed(start, movers, to, as_foster(id, animal), home_id, home, now)
@@ -416,8 +381,6 @@ pub proof fn bond_excuses_nothing_else(start: Shelter, mover_id: Str, to: Str, n
         and start.homes.row(to) is some(home)
         and safety.fits(home, start.fosters_in(to), member.profile, now, party_size: 1)
     }
-  } by {
-    is_among_members(start, id)
   }
 
   claim every id: Text, other_id: Text {
@@ -427,9 +390,6 @@ pub proof fn bond_excuses_nothing_else(start: Shelter, mover_id: Str, to: Str, n
         and is_in(other, to) {
       safety.get_along(member.profile, other.profile)
     }
-  } by {
-    is_among_members(start, id)
-    is_among_members(start, other_id)
   }
 }
 
@@ -437,15 +397,11 @@ pub proof fn held_party_has_a_mark(shelter: Shelter, animal_id: Str, now: Moment
   require shelter.has_unique_ids()
   claim if shelter.must_stay(animal_id, now) { shelter.has_settling_member(animal_id) }
 
-  prove every entry in shelter.animals { identical(shelter.animal(entry.id), some(entry.animal)) }
-
   if shelter.animal(animal_id) is some(animal)
       and animal.home_id is some(home_id)
       and shelter.members_in(party_of(animal_id, animal), home_id)
           .first_where(member => member.is_settling_in)
         is some(marked) {
     prove shelter.fosters_in(home_id).has(marked)
-    prove shelter.goes_with(animal_id, marked.id)
-      and shelter.animal(marked.id)?.is_settling_in == true
   }
 }
