@@ -83,6 +83,24 @@ fn fill_largest_home(api: web.Client) {
   _ = api.get("/homes/{id}")
 }
 
+// Places the largest bond, and then moves it to make room for another.
+fn move_largest_bonds(api: web.Client) {
+  _ = add_home(api, 12, `[{"species":"bird"},{"species":"ferret"}]`)
+  for (species, finding) in [("bird", "fits_now"), ("ferret", "fits_after_moves")] {
+    ids = List.filled_by(12, _ => api.post_json<Saved>("/animals", largest_profile(species)).id)
+    _ = api.post_json<Saved>("/bonds", json.object().put("animal_ids", ids).finish())
+    _ = api.get("/animals/{ids[5]}/homes?limit=200")
+    proposal = api.get_json<Proposal>("/animals/{ids[5]}/plan")
+    if proposal.finding != finding { panic("a bond got the wrong finding") }
+    _ = api.post("/animals/{ids[5]}/placement", :json(json.encode(proposal.plan)))
+    if ids.any(id => api.get_json<Placed>("/animals/{id}").home_id is none) {
+      panic("a member was left behind")
+    }
+
+    _ = add_home(api, 12, `[{"species":"bird"}]`)
+  }
+}
+
 fn main() {
   url = settings.url("URL") else panic("URL isn't set")
   api = web.Client { site: web.site(url), auth: web.bearer_from_secret(token, url), timeout: 30s }
@@ -108,10 +126,12 @@ fn main() {
   if proposal.finding != "fits_after_moves" { panic("a second free place makes a chain") }
   _ = api.post("/animals/{dog}/placement", :json(json.encode(proposal.plan)))
 
+  move_largest_bonds(api)
+
   // The placement is really on the disk.
   _ = exec.stop(server, :kill, 0s)
   server = start()
   if api.get_json<Placed>("/animals/{dog}").home_id is none { panic("the placement is lost") }
-  for list in ["homes", "animals", "concerns"] { _ = api.get("/{list}?limit=200") }
+  for list in ["homes", "animals", "bonds", "concerns"] { _ = api.get("/{list}?limit=200") }
   if exec.stop(server, :term, 10s) is not :exited(0) { panic("the server didn't stop cleanly") }
 }
