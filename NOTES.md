@@ -55,6 +55,7 @@
 - At any step, `bond_changed` comes just after `not_there`. A `with` that repeats an id, or lists the
   step's own animal, doesn't match. One that's null gets a 400.
 - Making or ending a bond moves nobody, and isn't refused for a mark or a concern.
+- `bond_id` is shown wherever `home_id` is. A home's short list of `fosters` has neither.
 - A member's concerns are its own, with no `animal_id`. It has `no_separate_room` only if it needs a
   room itself.
 - A home may have up to 50 places, 50 pets, 50 children and 100 separate rooms. A list may have 30
