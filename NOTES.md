@@ -1,5 +1,13 @@
 # Notes
 
+## Open questions
+
+- Should a join ever get past rules 1, 2 and 5? Its ticket says that the animal then lives where the
+  companion does, and names no refusal for a home that doesn't suit it, or for a settling animal. The
+  rules are kept, so those joins get `does_not_fit` or `settling_in`. That goes even for a kitten that
+  was born in the home: if the home is full, or isn't approved for its needs, the kitten stays at the
+  shelter on paper until an inspection covers it.
+
 ## Rules that must always hold
 
 1. No animal is sent to live with one that it can't live with, or one that can't live with it,
@@ -18,6 +26,8 @@
    found it.
 10. Bonded animals are always in the same place: one home, or the shelter.
 11. A bond excuses nothing but its members' clashes with each other, and their sharing a room.
+12. A join moves nobody but the animal that joins.
+13. A join is recorded whole or not at all.
 
 ## Other rules
 
@@ -54,7 +64,12 @@
   that names no home. A `from` that's null gets a 400.
 - At any step, `bond_changed` comes just after `not_there`. A `with` that repeats an id, or lists the
   step's own animal, doesn't match. One that's null gets a 400.
-- Making or ending a bond moves nobody, and isn't refused for a mark or a concern.
+- `POST /bonds` and ending a bond move nobody, and aren't refused for a mark or a concern. Nor is a
+  join between two that are already in the same place.
+- A join into a home judges only the animal that arrives, as a member of the bond. The companion's
+  mark or concerns don't stop it. Its obstacles have no `animal_id`, and its 409 has no `step`.
+- A join whose body can't be read gets its 400 before any 404, as on the other routes. An unknown
+  `:id` that's also the `companion_id` gets the 404.
 - `bond_id` is shown wherever `home_id` is. A home's short list of `fosters` has neither.
 - A member's concerns are its own, with no `animal_id`. It has `no_separate_room` only if it needs a
   room itself.
