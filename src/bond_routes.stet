@@ -13,6 +13,7 @@ pub fn add_routes(edit router: http.Router<Text>) {
   router.read("GET /bonds/:id", show)
   router.write("POST /bonds", add)
   router.write("DELETE /bonds/:id", remove)
+  router.write("POST /animals/:id/join", join)
 }
 
 data BondView is Json { id: Text, animal_ids: List<Text> }
@@ -42,11 +43,26 @@ fn add(staff: SignedIn<Text>, request: Request, new: NewBond) -> Response {
   })
 }
 
+data Joining is Json { companion_id: Text }
+
+fn join(staff: SignedIn<Text>, request: Request, id: Str, wanted: Joining) -> Response {
+  database.write(request, staff, (state, tx) => {
+    if not state.animals.has(id) { fail error.not_found() }
+    if wanted.companion_id == id { fail error.bad_request("An animal can't join itself.") }
+    bond_id = bonds.join(edit state, id, wanted.companion_id, tx.new_id()) catch refusal {
+      fail conflict(refusal)
+    }
+
+    http.json_of(200, view_of(bond_id, state.bonds.get(bond_id) else panic("it was just saved")))
+  })
+}
+
 fn conflict(refusal: bonds.Refusal) -> error.Error {
   match refusal {
     :no_such_animal => error.conflict("There's no such animal.", code: "no_such_animal")
     :already_bonded => error.conflict("An animal is already in a bond.", code: "already_bonded")
     :not_together => error.conflict("The animals aren't all in one place.", code: "not_together")
+    :bond_full => error.conflict("The bond can't have any more members.", code: "bond_full")
   }
 }
 

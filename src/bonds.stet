@@ -1,9 +1,11 @@
-// Makes and ends bonds. Neither moves anybody.
+// Makes, grows and ends bonds.
 import ./animals { Animal, Bond }
 import ./shelter { has_bond }
 import ./state { State }
 
-pub type Refusal = no_such_animal | already_bonded | not_together
+const max_members = 12  // as MemberIds allows
+
+pub type Refusal = no_such_animal | already_bonded | not_together | bond_full
 
 spec fn first_refusal(state: State, ids: [Text]) -> Refusal? {
   if any id in ids { state.animals.row(id) is none } { return :no_such_animal }
@@ -58,6 +60,31 @@ pub fn form(edit state: State, id: Str, bond: Bond) {
   if not state.bonded_by(id).is_empty() { panic("no animal has a new bond's id yet") }
   state.bonds.insert(id, bond)
   set_bond(edit state, bond.animal_ids, id)
+}
+
+// Adds an animal to its companion's bond, or bonds the two under `new_id` if there's none. Returns
+// the bond's id. Fails with the first Refusal that applies.
+pub fn join(edit state: State, animal_id: Str, companion_id: Str, new_id: Str) -> Text {
+  require state.animals.has(animal_id), animal_id != companion_id
+
+  companion = state.animals.get(companion_id) else fail Refusal.no_such_animal
+  if state.animals.get(animal_id)?.bond_id is not none { fail Refusal.already_bonded }
+  members = listed_with(state, companion_id, companion)
+  if members.size == max_members { fail Refusal.bond_full }
+  if state.animals.get(animal_id)?.home_id != companion.home_id { fail Refusal.not_together }
+
+  id: Text = companion.bond_id else new_id
+
+  // allow(slow-guard): a bond has at most 12 members
+  state.bonds.put(id, Bond { animal_ids: members + [animal_id] })
+  set_bond(edit state, [companion_id, animal_id], id)
+  id
+}
+
+// The ids in the animal's bond, in its order, or else just the animal's own.
+fn listed_with(state: State, animal_id: Str, animal: Animal) -> List<Text> {
+  id = animal.bond_id else return [animal_id]
+  state.bonds.get(id)?.animal_ids else panic("a rule keeps each member's bond")
 }
 
 pub fn end(edit state: State, id: Str) {

@@ -1077,6 +1077,88 @@ test "a settling bond gets a plan once its home is unsafe for any member, but ne
   })
 }
 
+fn try_to_join(animal: Str, companion: Str, by: TestClient = staff()) -> Reply {
+  by.post("/animals/{animal}/join", json.object().put("companion_id", companion).finish())
+}
+
+// Returns the id of the bond, which has to have these members afterward.
+fn join(animal: Str, companion: Str, members: [Text]) -> Text {
+  joined = try_to_join(animal, companion)
+  expect joined.status() == 200 and joined.json_at("animal_ids") == json.encode(members)
+  id = joined.text_at("id")
+  expect joined.body == staff().get("/bonds/{id}").body
+  expect members.all(member => bond_of(member) == id)
+  id
+}
+
+test "an animal can join a companion that it already shares a full home with" {
+  with_server(() => {
+    a = approved_home(places: 2)
+    (miso, tofu) = (foster_in(a), foster_in(a))
+    _ = join(tofu, miso, [miso, tofu])
+    expect all_in([miso, tofu], a) and concerns_of(miso) == "[]" and concerns_of(tofu) == "[]"
+  })
+}
+
+test "a join that moves nobody isn't refused for a mark or a concern" {
+  with_server(() => {
+    a = approved_home()
+    (miso, tofu) = (foster_in(a), foster_in(a))
+    mark(each(miso, tofu), true)
+    _ = inspect(a, each(passed(), passed(places: 1), failed))
+    _ = join(tofu, miso, [miso, tofu])
+    expect all_in([miso, tofu], a)
+  })
+}
+
+test "a join needs two different animals, of which the one that joins has no bond" {
+  with_server(() => {
+    (miso, tofu, pip) = (add_animal("cat"), add_animal("cat"), add_animal("cat"))
+    pair = bond([miso, tofu])
+    expect try_to_join("nobody", pip).status() == 404
+    expect try_to_join("nobody", "nobody").status() == 404
+    expect try_to_join(pip, pip).status() == 400 and try_to_join(miso, miso).status() == 400
+    for animal in [pip[..], "nobody"] {
+      expect staff().post("/animals/{animal}/join", `{}`).status() == 400
+    }
+
+    expect conflict(try_to_join(miso, "nobody")) == "no_such_animal"
+    expect conflict(try_to_join(miso, tofu)) == "already_bonded"
+    expect conflict(try_to_join(miso, pip)) == "already_bonded"
+    expect try_to_join(pip, miso, anonymous()).status() == 401
+    expect staff().get("/bonds/{pair}").json_at("animal_ids") == json.encode([miso, tofu])
+    expect bond_of(pip) is none
+  })
+}
+
+test "a bond grows to twelve members, and takes another only once one has left" {
+  with_server(() => {
+    (cats, miso, tofu) = (add_cats(11), add_animal("cat"), add_animal("cat"))
+    litter = bond(cats)
+    expect join(miso, cats[0], cats + [miso]) == litter
+    expect conflict(try_to_join(tofu, miso)) == "bond_full" and bond_of(tofu) is none
+    expect conflict(try_to_join(cats[0], miso)) == "already_bonded"
+    expect staff().delete("/animals/{cats[0]}").status() == 204
+    expect join(tofu, miso, cats[1..] + [miso, tofu]) == litter
+  })
+}
+
+test "a plan is refused once the bond has grown since it was offered" {
+  with_server(() => {
+    a = approved_home(places: 4)
+    (miso, tofu, pip) = (add_animal("cat"), add_animal("cat"), add_animal("cat"))
+    _ = bond([miso, tofu])
+    first = proposal_for(miso)
+    expect offers(first, "fits_now", from: "shelter", home: a) and goes_with(first, [tofu])
+    _ = join(pip, tofu, [miso, tofu, pip])
+    expect refusal(send(miso, first.json_at("plan"))) == "bond_changed at step 1"
+
+    second = proposal_for(miso)
+    expect goes_with(second, [tofu, pip])
+    expect send(miso, second.json_at("plan")).status() == 204 and all_in([miso, tofu, pip], a)
+  })
+}
+
 test "whatever staff do, the routes agree with a plain model" (seed: u64) {
   with_server(() => routes_model.compare(staff(), seed))
 }
@@ -1100,7 +1182,8 @@ fn set_up_shelter(_name: Str) -> Customer {
   _ = place(add_animal("cat", restrictions: no_dogs), approved_home())
   litter = add_cats(3)
   _ = bond(litter)
-  _ = place(litter[0], approved_home(places: 3))
+  _ = try_to_join(add_animal("cat"), litter[0])
+  _ = place(litter[0], approved_home(places: 4))
   Customer { people: [staff("ann"), staff("bob")] }
 }
 
