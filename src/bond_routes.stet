@@ -6,6 +6,8 @@ import server/verbs { Verbs }
 import ./animals { Bond, MemberIds }
 import ./bonds
 import ./paging { Page, Wanted }
+import ./placement_routes
+import ./placements
 import ./state { database }
 
 pub fn add_routes(edit router: http.Router<Text>) {
@@ -49,8 +51,11 @@ fn join(staff: SignedIn<Text>, request: Request, id: Str, wanted: Joining) -> Re
   database.write(request, staff, (state, tx) => {
     if not state.animals.has(id) { fail error.not_found() }
     if wanted.companion_id == id { fail error.bad_request("An animal can't join itself.") }
-    bond_id = bonds.join(edit state, id, wanted.companion_id, tx.new_id()) catch refusal {
-      fail conflict(refusal)
+    bond_id = bonds.join(edit state, id, wanted.companion_id, tx.new_id(), tx.now) catch e {
+      match e {
+        bonds.Refusal(refusal) => fail conflict(refusal)
+        placements.Refusal(refusal) => return placement_routes.refused(refusal)
+      }
     }
 
     http.json_of(200, view_of(bond_id, state.bonds.get(bond_id) else panic("it was just saved")))

@@ -1,5 +1,6 @@
-// Makes, grows and ends bonds.
+// Makes, grows and ends bonds. Only a join moves anybody.
 import ./animals { Animal, Bond }
+import ./placements
 import ./shelter { has_bond }
 import ./state { State }
 
@@ -62,16 +63,23 @@ pub fn form(edit state: State, id: Str, bond: Bond) {
   set_bond(edit state, bond.animal_ids, id)
 }
 
-// Adds an animal to its companion's bond, or bonds the two under `new_id` if there's none. Returns
-// the bond's id. Fails with the first Refusal that applies.
-pub fn join(edit state: State, animal_id: Str, companion_id: Str, new_id: Str) -> Text {
+// Moves an animal in with a companion, and adds it to the companion's bond, which is made under
+// `new_id` if there's none. Returns the bond's id. Fails with the first Refusal that applies, or
+// else with the move's.
+pub fn join(
+  edit state: State,
+  animal_id: Str,
+  companion_id: Str,
+  new_id: Str,
+  now: Moment,
+) -> Text {
   require state.animals.has(animal_id), animal_id != companion_id
 
   companion = state.animals.get(companion_id) else fail Refusal.no_such_animal
   if state.animals.get(animal_id)?.bond_id is not none { fail Refusal.already_bonded }
   members = listed_with(state, companion_id, companion)
   if members.size == max_members { fail Refusal.bond_full }
-  if state.animals.get(animal_id)?.home_id != companion.home_id { fail Refusal.not_together }
+  placements.move_in_with(edit state, animal_id, companion_id, now)
 
   id: Text = companion.bond_id else new_id
 

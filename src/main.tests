@@ -1159,6 +1159,144 @@ test "a plan is refused once the bond has grown since it was offered" {
   })
 }
 
+fn places_left_in(home: Str) -> Int { staff().get("/homes/{home}").int_at("approval.places_left") }
+
+test "kittens join a fostered mother who hates cats, and share her room" {
+  with_server(() => {
+    a = home_with_rooms(1, places: 4)
+    cats = List.filled_by(3, _ => add_animal("cat", restrictions: needs_room))
+    (miso, tofu, pip) = (cats[0], cats[1], cats[2])
+    restrict(miso, `{"not_with":[{"species":"cat"}]}`)
+    expect place(miso, a).status() == 204
+    litter = join(tofu, miso, [miso, tofu])
+    expect join(pip, tofu, [miso, tofu, pip]) == litter
+
+    kill()
+    start([])
+    expect all_in(cats, a) and cats.all(cat => bond_of(cat) == litter and concerns_of(cat) == "[]")
+    expect places_left_in(a) == 1
+    expect staff().get("/homes/{a}").int_at("approval.separate_rooms_left") == 0
+  })
+}
+
+test "an animal that joins from another home frees its place, and then goes with its bond" {
+  with_server(() => {
+    (a, b) = (approved_home(places: 4), approved_home(places: 4))
+    (miso, tofu, pip) = (foster_in(a), foster_in(b), foster_in(b))
+    _ = join(tofu, miso, [miso, tofu])
+    expect all_in([miso, tofu], a) and places_left_in(a) == 2
+    expect home_of(pip) == b and places_left_in(b) == 3
+    expect bring_back(miso).status() == 204 and all_in([miso, tofu], none)
+  })
+}
+
+test "an animal that joins a bond at the shelter comes back from its home" {
+  with_server(() => {
+    a = approved_home(places: 4)
+    (miso, tofu, pip) = (add_animal("cat"), add_animal("cat"), foster_in(a))
+    pair = bond([miso, tofu])
+    expect join(pip, miso, [miso, tofu, pip]) == pair
+    expect all_in([miso, tofu, pip], none) and places_left_in(a) == 4
+  })
+}
+
+// Returns the obstacles, once it's clear that the refusal changed nothing.
+fn refused_join(animal: Str, companion: Str, code: Str) -> Text {
+  before = ["/animals", "/bonds"].map(path => staff().get(path).body)
+  refused = try_to_join(animal, companion)
+  expect conflict(refused) == code
+  expect ["/animals", "/bonds"].map(path => staff().get(path).body) == before
+  refused.json_at("obstacles")
+}
+
+test "a join gets no animal into a home that doesn't suit it" {
+  with_server(() => {
+    a = approved_home(places: 4)
+    (miso, rex, kitten) = (foster_in(a), foster_in(a, "dog"), add_animal("cat"))
+    if each(true, false) { _ = bond([miso, foster_in(a)]) }
+    why = match each(0..9) {
+      0 => {
+        _ = inspect(a, failed)
+        `{"reason":"failed_inspection"}`
+      }
+      1 => {
+        _ = inspect(a, passed(places: 4, lapses_at: "2027-03-01T10:00:00Z"))
+        wait(1h)
+        `{"reason":"lapsed"}`
+      }
+      2 => {
+        _ = staff().patch("/animals/{kitten}", `{"species":"rabbit"}`)
+        `{"reason":"kind_not_approved"}`
+      }
+      3 => {
+        set_needs(kitten, ["bottle_feeding"])
+        `{"reason":"need_not_approved","need":"bottle_feeding"}`
+      }
+      4 => {
+        _ = staff().patch("/homes/{a}", `{"children":[{"born":"2024-01-01"}]}`)
+        restrict(kitten, `{"min_child_age":8}`)
+        `{"reason":"child_too_young"}`
+      }
+      5 => {
+        restrict(kitten, no_dogs)
+        `{"reason":"cannot_live_with","name":"a dog","is_pet":false}`
+      }
+      6 => {
+        restrict(rex, only_animal)
+        `{"reason":"not_tolerated_by","name":"a dog","is_pet":false}`
+      }
+      7 => {
+        _ = inspect(a, passed(places: 4 - places_left_in(a)))
+        `{"reason":"full"}`
+      }
+      else => {
+        set_rooms(a, 1)
+        for animal in [rex, kitten] { restrict(animal, needs_room) }
+        `{"reason":"no_separate_room"}`
+      }
+    }
+
+    expect refused_join(kitten, miso, "does_not_fit") == "[{why}]"
+  })
+}
+
+test "a companion's mark or concern doesn't stop a join, and the animal keeps its own mark" {
+  with_server(() => {
+    a = approved_home()
+    (miso, tofu) = (foster_in(a), add_animal("cat"))
+    for cat in [miso, tofu] { mark(cat, true) }
+    if each(true, false) { set_needs(miso, ["recovery"]) }
+    _ = join(tofu, miso, [miso, tofu])
+    expect all_in([miso, tofu], a) and concerns_of(tofu) == "[]"
+    expect staff().get("/animals/{tofu}").json_at("is_settling_in") == "true"
+  })
+}
+
+test "a settling animal can only leave by a join once its home is unsafe" {
+  with_server(() => {
+    (a, b) = (approved_home(), approved_home())
+    (miso, tofu) = (add_animal("cat"), foster_in(b))
+    if each(true, false) { expect place(miso, a).status() == 204 }
+    mark(tofu, true)
+    expect refused_join(tofu, miso, "settling_in") == "[]"
+
+    _ = inspect(b, failed)
+    _ = join(tofu, miso, [miso, tofu])
+    expect home_of(tofu) == home_of(miso) and home_of(tofu) != b
+  })
+}
+
+test "a full bond is the reason before a mark, and a mark before a full home" {
+  with_server(() => {
+    (a, cats, tofu) = (approved_home(places: 12), add_cats(12), foster_in(approved_home()))
+    _ = bond(cats)
+    expect place(cats[0], a).status() == 204
+    mark(tofu, true)
+    expect conflict(try_to_join(tofu, cats[0])) == "bond_full"
+    expect conflict(try_to_join(tofu, foster_in(approved_home(places: 1)))) == "settling_in"
+  })
+}
+
 test "whatever staff do, the routes agree with a plain model" (seed: u64) {
   with_server(() => routes_model.compare(staff(), seed))
 }
@@ -1182,8 +1320,8 @@ fn set_up_shelter(_name: Str) -> Customer {
   _ = place(add_animal("cat", restrictions: no_dogs), approved_home())
   litter = add_cats(3)
   _ = bond(litter)
-  _ = try_to_join(add_animal("cat"), litter[0])
   _ = place(litter[0], approved_home(places: 4))
+  _ = try_to_join(add_animal("cat"), litter[0])
   Customer { people: [staff("ann"), staff("bob")] }
 }
 

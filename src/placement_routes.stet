@@ -83,7 +83,7 @@ fn bring_back(staff: SignedIn<Text>, request: Request, id: Str) -> Response {
 // Has the fields of the server's other errors, and the details.
 data RefusalView is Json { error: Text, message: Text, step: Int?, obstacles: List<BarrierView> }
 
-fn refused(refusal: Refusal, step: Int? = none) -> Response {
+pub fn refused(refusal: Refusal, step: Int? = none) -> Response {
   (code, message) = match refusal {
     :no_such_animal => ("no_such_animal", "There's no such animal.")
     :no_such_home => ("no_such_home", "There's no such home.")

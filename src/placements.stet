@@ -3,7 +3,7 @@ import ./animals { Animal, Foster }
 import ./fit { Barrier }
 import ./safety
 import ./shelter { Shelter, is_in, party_of }
-import ./state { State }
+import ./state { Housemates, State }
 
 pub type Refusal =
   | no_such_animal
@@ -150,6 +150,26 @@ pub fn bring_back(edit state: State, animal_id: Str, now: Moment) {
   if not state.animals.has(animal_id) { fail Refusal.no_such_animal }
   if state.must_stay(animal_id, now) { fail Refusal.settling_in }
   send(edit state, state.party_members(animal_id), none)
+}
+
+// Moves an animal that has no bond to where a companion lives, if it isn't there already. It's
+// judged as one of the companion's party, so the caller has to bond them in the same change. Fails
+// with a Refusal.
+pub fn move_in_with(edit state: State, animal_id: Str, companion_id: Str, now: Moment) {
+  animal = state.animals.get(animal_id) else panic("the caller has found it")
+  companion = state.animals.get(companion_id) else panic("the caller has found it")
+  if animal.home_id == companion.home_id { return }
+  if state.must_stay(animal_id, now) { fail Refusal.settling_in }
+  if companion.home_id is some(to) {
+    home = state.homes.get(to) else panic("a home isn't removed while it fosters an animal")
+    Housemates { members, others } = state.housemates(companion.party(companion_id), to)
+    obstacles = fit.obstacles(home, others, animal.profile, now, members.size + 1)
+    if not obstacles.is_empty() {
+      fail Refusal.does_not_fit(obstacles.map(obstacle => Barrier { obstacle }))
+    }
+  }
+
+  send(edit state, [Foster.of(animal_id, animal)], companion.home_id)
 }
 
 fn send(edit state: State, members: [Foster], to: Text?) {

@@ -147,9 +147,9 @@ fn State.is_all_at(self, bond_id: Str, home_id: Text?) -> Bool {
 }
 
 // The fostered animals in a home that are of one party, and those that they share it with.
-data Housemates { members: List<Foster> = [], others: List<Foster> = [] }
+pub data Housemates { members: List<Foster> = [], others: List<Foster> = [] }
 
-fn State.housemates(self, party: Party, home_id: Str) -> Housemates {
+pub fn State.housemates(self, party: Party, home_id: Str) -> Housemates {
   claim identical(result.members, @shelter().members_in(party, home_id))
   claim identical(result.others, @shelter().fosters_beside(party, home_id))
   claim every id: Text {
