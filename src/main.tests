@@ -1200,12 +1200,14 @@ test "an animal that joins a bond at the shelter comes back from its home" {
   })
 }
 
+fn animals_and_bonds() -> Text { staff().get("/animals").body + staff().get("/bonds").body }
+
 // Returns the obstacles, once it's clear that the refusal changed nothing.
 fn refused_join(animal: Str, companion: Str, code: Str) -> Text {
-  before = ["/animals", "/bonds"].map(path => staff().get(path).body)
+  before = animals_and_bonds()
   refused = try_to_join(animal, companion)
   expect conflict(refused) == code
-  expect ["/animals", "/bonds"].map(path => staff().get(path).body) == before
+  expect animals_and_bonds() == before
   refused.json_at("obstacles")
 }
 
@@ -1294,6 +1296,57 @@ test "a full bond is the reason before a mark, and a mark before a full home" {
     mark(tofu, true)
     expect conflict(try_to_join(tofu, cats[0])) == "bond_full"
     expect conflict(try_to_join(tofu, foster_in(approved_home(places: 1)))) == "settling_in"
+  })
+}
+
+test "when two animals join at once, they end up in one bond, or only one gets the last place" {
+  with_server(() => {
+    places = each(2, 3)
+    a = approved_home(places)
+    (miso, kittens) = (foster_in(a), add_cats(2))
+    statuses = simulate(only: [], () => {
+      tasks.map_index(2, i => try_to_join(kittens[i], miso, staff(["ann", "bob"][i])).status())
+    })
+
+    expect statuses.sorted() == if places == 3 { [200, 200] } else { [200, 409] }
+    for i, kitten in kittens {
+      has_joined = statuses[i] == 200
+      expect (home_of(kitten) == a) == has_joined
+        and (bond_of(kitten) == bond_of(miso)) == has_joined
+    }
+
+    listed = staff().get("/bonds")
+    expect listed.int_at("items.size") == 1 and listed.int_at("items.0.animal_ids.size") == places
+  })
+}
+
+test "when a companion is moved as an animal joins it, they end up together" {
+  with_server(() => {
+    (a, b) = (approved_home(), approved_home())
+    (miso, tofu) = (foster_in(a), add_animal("cat"))
+    statuses = simulate(only: [], () => tasks.map_index(2, i => {
+      if i == 0 { try_to_join(tofu, miso).status() } else { place(miso, b, staff("bob")).status() }
+    }))
+
+    expect statuses == [200, 204] and all_in([miso, tofu], b)
+  })
+}
+
+test "whatever fails, a join is saved whole or not at all, and can be retried" {
+  with_server(() => {
+    (a, b) = (approved_home(places: 3), approved_home())
+    (cats, pip) = (List.filled_by(each(1, 2), _ => foster_in(a)), foster_in(b))
+    if cats.size == 2 { _ = bond(cats) }
+    before = animals_and_bonds()
+    ann = staff().with_header("idempotency-key", "key")
+    reply = simulate(() => try_to_join(pip, cats[0], ann))
+    after = animals_and_bonds()
+
+    retried = try_to_join(pip, cats[0], ann)
+    expect retried.status() == 200 and retried.json_at("animal_ids") == json.encode(cats + [pip])
+    expect all_in(cats + [pip], a) and bond_of(pip) == retried.text_at("id")
+    done = animals_and_bonds()
+    expect after == done or (reply.end is not :status(200) and after == before)
   })
 }
 
