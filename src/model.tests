@@ -116,6 +116,29 @@ pub fn Model.may_make_room(self, who: Size, to: Size) -> Bool {
   @animals[who].home is not none and @may_enter(who, to) and not @is_marked(who)
 }
 
+// The shelter once `who` has joined, whether or not it may. No animal has `new_bond` yet.
+pub fn Model.with_joined(self, who: Size, companion: Size, new_bond: Int) -> Model {
+  var after = copy self
+  bond: Int = @animals[companion].bond else new_bond
+  for member in [companion, who] { after.animals[member].bond = bond }
+  after.animals[who].home = @animals[companion].home
+  after
+}
+
+// The code of the 409, if the join gets one.
+pub fn Model.join_refusal(self, who: Size, companion: Size) -> Text? {
+  to = @animals[companion].home
+  if @animals[who].bond is not none { return "already_bonded" }
+  if @party(companion).size == 12 { return "bond_full" }
+  if @animals[who].home == to { return none }
+  if @must_stay(who) { return "settling_in" }
+  if @with_joined(who, companion, new_bond: -1).has_concern(who) { "does_not_fit" } else { none }
+}
+
+pub fn Model.has_concern(self, who: Size) -> Bool {
+  @animals[who].home is some(at) and not @suits(who, at)
+}
+
 fn Model.can_place(edit self, moves: Int) -> Bool {
   for to in 0..@homes.size {
     if @may_enter(0, to) { return true }

@@ -33,10 +33,11 @@ type Action =
   | lapse
   | follow_plan
   | bond
+  | join
   | end_bond
   | crash
 
-const steps = 20
+const steps = 22
 
 pub fn compare(staff: TestClient, seed: u64) {
   var rng = random.new(seed)
@@ -68,6 +69,7 @@ pub fn compare(staff: TestClient, seed: u64) {
       :lapse => trial.wait_for_lapses()
       :follow_plan => trial.follow_plan(who)
       :bond => trial.bond(trial.draw_members(who, edit rng))
+      :join => trial.join(who, rng.below(trial.animal_ids.size))
       :end_bond => trial.end_bond(who)
       :crash => {
         kill()
@@ -204,6 +206,21 @@ fn Trial.bond(edit self, members: [Size]) {
   }
 }
 
+fn Trial.join(edit self, who: Size, companion: Size) {
+  body = json.object().put("companion_id", @animal_ids[companion]).finish()
+  reply = @staff.post("{@path_of(who)}/join", body)
+  if who == companion {
+    expect reply.status() == 400
+  } else if @model.join_refusal(who, companion) is some(code) {
+    expect reply.status() == 409 and reply.text_at("error") == code
+  } else {
+    expect reply.status() == 200
+    is_new = @model.animals[companion].bond is none
+    @model = @model.with_joined(who, companion, new_bond: @bond_ids.size)
+    if is_new { @bond_ids.push(reply.text_at("id")) }
+  }
+}
+
 fn Trial.end_bond(edit self, who: Size) {
   bond = @model.animals[who].bond else return
   expect @staff.delete("/bonds/{@bond_ids[bond]}").status() == 204
@@ -275,10 +292,6 @@ fn Trial.list<T: Json + Owned>(self, path: Str) -> List<T> {
   json.decode<Listed<T>>(@staff.get(path).body).items
 }
 
-fn Trial.has_concern(self, who: Size) -> Bool {
-  @model.animals[who].home is some(at) and not @model.suits(who, at)
-}
-
 data SeenAnimal is Json {
   id: Text,
   profile: Profile,
@@ -297,7 +310,7 @@ fn Trial.check_animals(self, shown: Size) {
     expect seen[who].home_id.map(id => position(@home_ids, id)) == animal.home
     expect seen[who].bond_id == animal.bond.map(bond => @bond_ids[bond])
     expect seen[who].is_settling_in == animal.is_settling_in
-    expect seen[who].concerns.is_empty() == not @has_concern(who)
+    expect seen[who].concerns.is_empty() == not @model.has_concern(who)
   }
 
   expect @list<SeenAnimal>("/concerns") == seen.filter(one => not one.concerns.is_empty())
@@ -332,7 +345,8 @@ fn Trial.check_homes(self, shown: Size) {
     expect seen[at].fosters.size == @model.fosters_in(at)
     for foster in seen[at].fosters {
       who = position(@animal_ids, foster.id)
-      expect @model.animals[who].home == at and foster.concerns.is_empty() == not @has_concern(who)
+      expect @model.animals[who].home == at
+        and foster.concerns.is_empty() == not @model.has_concern(who)
     }
   }
 }
