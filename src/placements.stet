@@ -152,10 +152,53 @@ pub fn bring_back(edit state: State, animal_id: Str, now: Moment) {
   send(edit state, state.party_members(animal_id), none)
 }
 
+// Whether this is a true reason why the animal can't move in with the companion.
+pub spec fn is_reason_to_stay(
+  refusal: Refusal,
+  shelter: Shelter,
+  animal_id: Str,
+  companion_id: Str,
+  now: Moment,
+) -> Bool {
+  if shelter.must_stay(animal_id, now) { return refusal is :settling_in }
+  refusal is :does_not_fit(barriers)
+    and shelter.animal(animal_id) is some(animal)
+    and shelter.animal(companion_id) is some(companion)
+    and companion.home_id is some(to)
+    and shelter.homes.row(to) is some(home)
+    and every barrier in barriers { barrier.animal_id is none }
+    and safety.are_the_obstacles(
+      barriers.map(barrier => barrier.obstacle),
+      home,
+      shelter.fosters_beside(party_of(companion_id, companion), to),
+      animal.profile,
+      now,
+      shelter.members_in(party_of(companion_id, companion), to).size + 1,
+    )
+}
+
 // Moves an animal that has no bond to where a companion lives, if it isn't there already. It's
 // judged as one of the companion's party, so the caller has to bond them in the same change. Fails
 // with a Refusal.
 pub fn move_in_with(edit state: State, animal_id: Str, companion_id: Str, now: Moment) {
+  claim succeeds == (old state).shelter().may_move_in_with(animal_id, companion_id, now)
+  claim if fails refusal {
+    is_reason_to_stay(refusal, (old state).shelter(), animal_id, companion_id, now)
+  }
+
+  claim if fails { identical(state, old state) }
+  claim if succeeds {
+    (old state).animals.row(animal_id) is some(was)
+      and (old state).animals.row(companion_id) is some(its_companion)
+      and state.animals.row(animal_id) == some(Animal { ..was, home_id: its_companion.home_id })
+  }
+
+  claim every id: Text {
+    id == animal_id or state.animals.row(id) == (old state).animals.row(id)
+  }
+
+  claim identical(state, State { ..old state, animals: state.animals })
+
   animal = state.animals.get(animal_id) else panic("the caller has found it")
   companion = state.animals.get(companion_id) else panic("the caller has found it")
   if animal.home_id == companion.home_id { return }

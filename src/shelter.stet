@@ -1,6 +1,6 @@
 // The shelter as a plain list of animals, for claims alone. It calls none of the code that it
 // judges, and uses no index.
-part proofs/shelter
+part proofs/shelter, proofs/joins
 
 import server/store
 import ./animals { Animal, Foster, Party }
@@ -111,6 +111,25 @@ pub spec fn Shelter.with_moved(self, animal_id: Str, to: Str) -> Shelter {
     homes: @homes,
     animals: @animals.map(entry => moved(entry, party_of(animal_id, animal), to)),
   }
+}
+
+// The animal is with the companion already. Or else it's free to leave, and fits in the companion's
+// home, if there is one, as one more of the companion's party.
+pub spec fn Shelter.may_move_in_with(self, animal_id: Str, companion_id: Str, now: Moment) -> Bool {
+  animal = @animal(animal_id) else return false
+  companion = @animal(companion_id) else return false
+  if animal.home_id == companion.home_id { return true }
+  if @must_stay(animal_id, now) { return false }
+  to = companion.home_id else return true
+  party = party_of(companion_id, companion)
+  @homes.row(to) is some(home)
+    and safety.fits(
+      home,
+      @fosters_beside(party, to),
+      animal.profile,
+      now,
+      @members_in(party, to).size + 1,
+    )
 }
 
 // The animal is fostered, and nothing about it would keep its party out of their own home now.

@@ -140,7 +140,7 @@ proof fn pick_alike<T: Exact, U: Exact>(
 ) {
   require a.size == b.size,
     every i in 0..a.size {
-      keep_a(a[i]) == keep_b(b[i]) and identical(show(a[i]), show(b[i]))
+      keep_a(a[i]) == keep_b(b[i]) and (not keep_a(a[i]) or identical(show(a[i]), show(b[i])))
     }
 
   claim identical(a.filter(keep_a).map(show), b.filter(keep_b).map(show))
