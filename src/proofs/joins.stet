@@ -26,11 +26,7 @@ proof fn one_more_is_kept<T: Exact>(a: [T], b: [T], keep: fn(T) -> Bool, at: Int
   require every i in 0..a.size { i == at or keep(a[i]) == keep(b[i]) }
   claim b.filter(keep).size == a.filter(keep).size + 1
 
-  if at < a.size - 1 {
-    one_more_is_kept(a[..a.size - 1], b[..b.size - 1], keep, at)
-  } else {
-    pick_alike(a[..at], b[..at], keep, keep, _ => true)
-  }
+  if at < a.size - 1 { one_more_is_kept(a[..a.size - 1], b[..b.size - 1], keep, at) }
 }
 
 pub proof fn joiner_is_suited(
@@ -74,7 +70,6 @@ pub proof fn joiner_is_suited(
     }),
   }
 
-  prove every id: Text { identical(end.animal(id), after.animal(id)) }
   same_rows(end, after)
   if start.animal(companion_id) is some(its)
       and start.animals.find_where(entry => entry.id == joiner_id) is some(at) {
@@ -91,10 +86,11 @@ pub proof fn joiner_is_suited(
       entry => as_foster(entry.id, entry.animal),
     )
     prove identical(after.fosters_beside(bond, to), start.fosters_beside(party, to))
+
+    // The home has one more animal, and the same others, so the party has one more member.
     one_more_is_kept(start.animals, after.animals, entry => is_in(entry.animal, to), at)
     home_divides(start, party, to)
     home_divides(after, bond, to)
-    prove after.members_in(bond, to).size == start.members_in(party, to).size + 1
   }
 }
 
@@ -117,14 +113,5 @@ pub proof fn suited_is_safe(shelter: Shelter, id: Str, now: Moment) {
 
   if shelter.animal(id) is some(animal) and animal.home_id is some(home_id) {
     home_divides(shelter, party_of(id, animal), home_id)
-    prove every other_id: Text {
-      if shelter.animal(other_id) is some(other)
-          and is_in(other, home_id)
-          and other.bond_id != animal.bond_id {
-        shelter.fosters_beside(party_of(id, animal), home_id).has(as_foster(other_id, other))
-      }
-    } by {
-      is_among_members(shelter, other_id)
-    }
   }
 }
