@@ -72,15 +72,34 @@ fn add_fosters(api: web.Client, home_id: Str, count: Int, profile: Str) {
   }
 }
 
-fn fill_largest_home(api: web.Client) {
+fn add_largest_home(api: web.Client) -> Text {
   household = `{"name":"Okafor","separate_rooms":100,"pets":`
     + list_of(50, largest_profile("rabbit"))
     + `,"children":`
     + list_of(50, `{"born":"2020-01-01"}`)
     + "}"
-  id = add_home(api, 50, list_of(30, `{"species":"cat"}`), household)
+  add_home(api, 50, list_of(30, `{"species":"cat"}`), household)
+}
+
+fn fill_largest_home(api: web.Client) {
+  id = add_largest_home(api)
   add_fosters(api, id, 50, largest_profile("cat"))
   _ = api.get("/homes/{id}")
+}
+
+// Fills the last places of such a home with the largest bond, one join at a time.
+fn join_in_largest_home(api: web.Client) {
+  home_id = add_largest_home(api)
+  add_fosters(api, home_id, 38, largest_profile("cat"))
+  ids = List.filled_by(12, _ => api.post_json<Saved>("/animals", largest_profile("cat")).id)
+  _ = api.post("/animals/{ids[0]}/placement", :json(json.object().put("home_id", home_id).finish()))
+  for id in ids[1..] {
+    _ = api.post_json<Saved>(
+      "/animals/{id}/join",
+      json.object().put("companion_id", ids[0]).finish(),
+    )
+    if api.get_json<Placed>("/animals/{id}").home_id != home_id { panic("a join moved nobody") }
+  }
 }
 
 // Places the largest bond, and then moves it to make room for another.
@@ -106,6 +125,7 @@ fn main() {
   api = web.Client { site: web.site(url), auth: web.bearer_from_secret(token, url), timeout: 30s }
   var server = start()
   fill_largest_home(api)
+  join_in_largest_home(api)
 
   // This is a hard case for the search. The dog needs two cats to move, and each of
   // them can, but they both need the only free place.
