@@ -68,3 +68,47 @@ These are as README.md or NOTES.md says, but each could hurt a user. Each was tr
 - A chain of three bonds of twelve among the largest homes, lists of 10,000 animals, and removing a
   home with 3,000 inspections. Other calls stayed quick during four slow searches.
 - README.md's examples, and each thing that it calls proved, against the claims.
+
+## 2027-01-08, again, at 665d89b
+
+No new bug was found. The code hasn't changed since the review above, so its bug is still open.
+
+**That bug also reaches an animal with no bond,** though only in a much larger shelter. Add 500 homes
+that have passed for cats and dogs with 20 places, each with ten bonded pairs of cats, and in turn 500
+for cats alone, each full with 20 unbonded cats. Add one empty home for one cat. A dog's plan should be
+`no_chain`, and got a 504 after 30 s. With half as many homes it took 14 s, and with 800 homes of ten, 5 s.
+
+### For the owner to decide
+
+Each was tried, and each could hurt a user.
+
+1. **A colleague's edit can erase a child without warning.** Ann reads a home that has no children. Bo
+   adds a baby. Ann adds a 15-year-old to the list that she read, and gets a 200. The baby is gone, and a
+   dog with `min_child_age` 12 was then placed there, with a 204 and no concern. README.md does say that
+   a patch replaces a list whole, but staff can't guard against this: replies have no `ETag`, and
+   `If-Match` is ignored.
+2. **A retry that's over a day late can approve a home that has failed.** README.md says that a write
+   with an `Idempotency-Key` is safe to retry, and gives no limit, but a key lasts one day. Ann enters an
+   undated pass under a key, and Bo enters a failure an hour later. Her retry at 23 hours changed nothing.
+   At 25 hours it was saved as a new pass, and the home then took a cat. This was on a simulated clock.
+3. **`GET /healthz` says `ok` while nothing can be saved.** With the data folder replaced under the
+   running server, a write got a 503 and the log said why, but the health check still gave a 200.
+
+### What was tried
+
+- 92,000 plans in 3,200 shelters of 7 to 14 homes, many of them full or overfull, with bonds of up to
+  six, rooms, clashes and marks. Each finding and length agreed with trying every sequence of moves.
+  800 of them needed three moves.
+- 220,000 searches in 1,500 shelters of 120 look-alike homes, for another slow kind. None took a second.
+  Up to 200 slow searches at once got 429s and 504s, but never a wrong finding, and writes stayed quick.
+- Data that was saved by the build from before bonds, after a kill and after a clean stop. It opened
+  unchanged, and kept its keys. The old build refused to open data that has a bond.
+- Each data file removed, cut short or damaged. The server refused to start, or lost nothing, except that
+  a journal that was cut short after a kill lost the changes past the cut, and the log said so. A second
+  server on the same folder was refused, and a folder behind a link worked.
+- Reading homes during 3,400 chains that moved two bonds, paging while animals came and went, and six
+  callers at once under one key. No half-done chain, missed row or double write was seen.
+- Replies of over 3 MB under a key, whole lists of 60 of the largest homes with every animal a concern,
+  cursors from other lists, leap seconds, offsets that cross year 0 or 9999, and odd `STAFF_TOKENS`.
+- Not tried: setting the machine's clock back. As the issue asked, what README.md calls proved wasn't
+  checked again.
