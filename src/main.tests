@@ -7,6 +7,7 @@ import server/request_search
 import server/scenarios {
   Reply, TestClient, anonymous, as_user, kill, served_routes, start, stored_rows, wait,
 }
+import ./animals { Profile, Species }
 import ./chains { Move, Moves, Plan }
 import ./routes_model
 
@@ -1347,6 +1348,83 @@ test "whatever fails, a join is saved whole or not at all, and can be retried" {
     expect all_in(cats + [pip], a) and bond_of(pip) == retried.text_at("id")
     done = animals_and_bonds()
     expect after == done or (reply.end is not :status(200) and after == before)
+  })
+}
+
+fn etag_of(path: Str) -> Text { staff().get(path).header("etag") }
+
+fn if_match(etag: Str, name: Str = "ann") -> TestClient {
+  staff(name).with_header("if-match", etag)
+}
+
+test "a patch from an old list of children doesn't erase the baby that a colleague added" {
+  with_server(() => {
+    a = approved_home(places: 4)
+    (path, first) = ("/homes/{a}", etag_of("/homes/{a}"))
+    with_baby = staff("bob").patch(path, `{"children":[{"born":"2026-10-01"}]}`)
+    second = with_baby.header("etag")
+    expect with_baby.status() == 200 and second != first
+
+    expect if_match(first).patch(path, `{"children":[{"born":"2011-06-01"}]}`).status() == 412
+    expect staff().get(path).json_at("household.children") == `[{"born":"2026-10-01"}]`
+    refused = place(add_animal("dog", restrictions: `{"min_child_age":12}`), a)
+    expect conflict(refused) == "does_not_fit"
+      and refused.json_at("obstacles") == `[{"reason":"child_too_young"}]`
+
+    ann = if_match(second).with_header("idempotency-key", "key")
+    both = `{"children":[{"born":"2026-10-01"},{"born":"2011-06-01"}]}`
+    (saved, repeated) = (ann.patch(path, both), ann.patch(path, both))
+    expect saved.status() == 200 and repeated.status() == 200 and repeated.body == saved.body
+    expect repeated.header("etag") == saved.header("etag") and etag_of(path) == saved.header("etag")
+  })
+}
+
+test "a patch from an old profile doesn't erase a restriction, unless it has no If-Match" {
+  with_server(() => {
+    rex = staff().post("/animals", `{"name":"Rex","species":"dog","size":"small"}`)
+    (path, ann) = ("/animals/{rex.text_at("id")}", if_match(rex.header("etag")))
+    no_rabbits = `{"restrictions":{"not_with":[{"species":"rabbit"}]}}`
+    expect ann.patch(path, `{"restrictions":{"not_with":[{"species":"cat"}]}}`).status() == 200
+    expect ann.patch(path, no_rabbits).status() == 412 and avoided_by(path) == [:cat]
+    for list in ["animals", "homes"] {
+      expect ann.patch("/{list}/nobody", `{"name":"Rex"}`).status() == 404
+    }
+
+    expect ann.patch("/animals/nobody", no_rabbits).status() == 404
+    expect staff().patch(path, no_rabbits).status() == 200 and avoided_by(path) == [:rabbit]
+  })
+}
+
+fn avoided_by(path: Str) -> List<Species> {
+  json.decode<Profile>(staff().get(path).json_at("profile")).restrictions.not_with
+    .map(group => group.species)
+}
+
+test "an ETag outlasts all but an edit, and of ten patches that send it at once, one is saved" {
+  with_server(() => {
+    added = [
+      staff().post("/homes", `{"name":"A"}`),
+      staff().post("/animals", `{"name":"Miso","species":"cat","size":"small"}`),
+    ]
+    (a, miso) = (added[0].text_at("id"), added[1].text_at("id"))
+    expect inspect(a, passed(places: 4)).status() == 201
+    _ = bond([miso, add_animal("cat")])
+    expect place(miso, a).status() == 204
+    mark(miso, true)
+    kill()
+    start([])
+    paths = ["/homes/{a}", "/animals/{miso}"]
+    for i, path in paths { expect etag_of(path) == added[i].header("etag") }
+
+    i = each(0, 1)
+    statuses = simulate(only: [], () => tasks.map_index(10, n => {
+      body = json.object().put("name", "name {n}").finish()
+      if_match(added[i].header("etag")).patch(paths[i], body).status()
+    }))
+
+    winner = statuses.find(200) else panic("none was saved")
+    expect statuses.count(status => status == 412) == 9
+    expect staff().get(paths[i]).text_at(["household.name", "profile.name"][i]) == "name {winner}"
   })
 }
 
