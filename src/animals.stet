@@ -1,5 +1,6 @@
 // What staff record about an animal, and which animals can live together.
 import json { Json }
+import ./revisions { Revision }
 
 pub type Name = Text
   where not it.is_blank() and it.char_count() <= 100, "must have 1 to 100 characters"
@@ -44,6 +45,7 @@ pub data Animal {
   home_id: Text? = none,
   is_settling_in: Bool = false,
   bond_id: Text? = none,
+  revision: Revision = "",  // This is the profile's.
 }
 
 pub type MemberIds = List<Text>

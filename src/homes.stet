@@ -3,6 +3,7 @@ import json { Json }
 import time
 import ./animals { Foster, Name, Party, Profile }
 import ./inspections { Inspection }
+import ./revisions { Revision }
 import ./safety
 
 pub type RoomCount = Int where 0 <= it <= 100
@@ -53,7 +54,8 @@ fn rooms_taken_by(fosters: [Foster]) -> Size {
 }
 
 // `inspection` is the only one that counts. A rule in state.stet keeps it a copy of the latest.
-pub data Home { household: Household, inspection: Inspection? = none }
+// `revision` is the household's.
+pub data Home { household: Household, inspection: Inspection? = none, revision: Revision = "" }
 
 pub type Status = approved | not_inspected | failed_inspection | lapsed
 

@@ -1428,6 +1428,74 @@ test "an ETag outlasts all but an edit, and of ten patches that send it at once,
   })
 }
 
+// There are few rows and names, so that edits often collide, change nothing or undo each other.
+type Row = first_home | second_home | first_animal | second_animal
+type RowName = red | green
+type Condition = unconditional | as_last_seen | as_seen_of(Row)
+
+type Turn = look(Row) | rename(Row, RowName, Condition) | inspect_homes | place_and_mark | restart
+
+type Turns = List<(Bool, Turn)> where it.size <= 24
+
+// `edits` counts the patches that had changed the row by then.
+data Sighting { etag: Text, edits: Int = 0 }
+
+test "a patch with If-Match is saved exactly when its sender has seen every edit" (turns: Turns) {
+  with_server(() => {
+    added = List.filled_by(2, _ => staff().post("/homes", `{"name":"red"}`)) + List.filled_by(
+      2,
+      _ => staff().post("/animals", `{"name":"red","species":"cat","size":"small"}`),
+    )
+    ids = added.map(reply => reply.text_at("id"))
+    paths = List.filled_by(4, at => "/{["homes", "animals"][at / 2]}/{ids[at]}")
+    var names = [RowName.red; 4], edits = [0; 4]
+    var latest = added.map(reply => Sighting { etag: reply.header("etag") })
+    var seen_by = [copy latest, copy latest]
+    for (is_bob, turn) in turns {
+      edit seen = seen_by[Int(is_bob)]
+      name = if is_bob { "bob" } else { "ann" }
+      match turn {
+        :look(row) => seen[Int(row)] = latest[Int(row)]
+        :rename(row, to, condition) => {
+          at = Int(row)
+          source: Row? = match condition {
+            :unconditional => none
+            :as_last_seen => row
+            :as_seen_of(other) => other
+          }
+
+          by = if source is some(its) { if_match(seen[Int(its)].etag, name) } else { staff(name) }
+          reply = by.patch(paths[at], json.object().put("name", to.name).finish())
+          is_up_to_date = source is none or (source == row and seen[at].edits == edits[at])
+          expect reply.status() == if is_up_to_date { 200 } else { 412 }
+          if is_up_to_date {
+            expect (reply.header("etag") == latest[at].etag) == (names[at] == to)
+            if replace(edit names[at], to) != to { edits[at] += 1 }
+            latest[at] = Sighting { etag: reply.header("etag"), edits: edits[at] }
+            seen[at] = latest[at]
+          }
+        }
+        :inspect_homes => for home in ids[..2] { _ = inspect(home, passed()) }
+        :place_and_mark => {
+          _ = try_to_join(ids[3], ids[2])
+          _ = place(ids[2], ids[Int(is_bob)])
+          mark(ids[3], is_bob)
+        }
+        :restart => {
+          kill()
+          start([])
+        }
+      }
+
+      for at, path in paths {
+        shown = staff().get(path)
+        expect shown.header("etag") == latest[at].etag
+        expect shown.text_at(["household.name", "profile.name"][at / 2]) == names[at].name
+      }
+    }
+  })
+}
+
 test "whatever staff do, the routes agree with a plain model" (seed: u64) {
   with_server(() => routes_model.compare(staff(), seed))
 }

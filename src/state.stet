@@ -5,6 +5,7 @@ import ./animals { Animal, Bond, Foster, Party }
 import ./fit { Obstacle }
 import ./homes { Home }
 import ./inspections { Inspection }
+import ./revisions
 import ./safety
 import ./shelter { Entry, Shelter, has_bond, is_in, party_of }
 
@@ -354,5 +355,17 @@ pub State is saved_state.Stored {
 
     kept_filed_by_time = tx.keeps_rule("an inspection is filed under its own time", filed_by_time)
     proved require kept_filed_by_time
+
+    edits_show = homes.all_changes(before.homes, (_, was, row) => {
+      (some(earlier), some(home)) = (was, row) else return true
+      revisions.keeps_up(earlier.household != home.household, earlier.revision, home.revision)
+    })
+      and animals.all_changes(before.animals, (_, was, row) => {
+        (some(earlier), some(animal)) = (was, row) else return true
+        revisions.keeps_up(earlier.profile != animal.profile, earlier.revision, animal.revision)
+      })
+
+    kept_edits_show = tx.keeps_rule("an edit, and nothing else, makes a new revision", edits_show)
+    proved require kept_edits_show
   }
 }

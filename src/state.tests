@@ -140,3 +140,23 @@ test "no inspection is left without a home, or filed under another time" {
     state.inspections.put(("b", now - 1h, "2"), report(:failed, now + 1h))
   })
 }
+
+test "an edit, and nothing else, makes a new revision" {
+  (name, revision) = (each("Okafor", "Moreau"), each("", "1"))
+  expect is_allowed(state => {
+    _ = state.homes.update("b", row => {
+      row.household.name = name
+      row.revision = revision
+    })
+  })
+    == ((name == "Moreau") == (revision == "1"))
+
+  is_loner = each(false, true)
+  expect is_allowed(state => {
+    _ = state.animals.update("dog", row => {
+      row.profile.restrictions.only_animal = is_loner
+      row.revision = revision
+    })
+  })
+    == (is_loner == (revision == "1"))
+}
