@@ -7,6 +7,7 @@ import ./animals { Animal, Profile }
 import ./bonds
 import ./fit { Obstacle }
 import ./paging { Page, Wanted }
+import ./revisions
 import ./state { State, database }
 
 pub fn add_routes(edit router: http.Router<Text>) {
@@ -42,6 +43,11 @@ fn view_of(state: State, id: Str, now: Moment) -> AnimalView {
   }
 }
 
+fn reply_with_etag(status: u16, state: State, id: Str, now: Moment) -> Response {
+  etag = revisions.etag(id, error.found(state.animals.get(id)).revision)
+  http.json_of(status, view_of(state, id, now)).header("etag", etag)
+}
+
 fn list(_: SignedIn<Text>, request: Request, wanted: Wanted) -> Page<AnimalView> {
   now = Clock.now()
   database.read(request, state => {
@@ -60,16 +66,16 @@ fn list_concerns(_: SignedIn<Text>, request: Request, wanted: Wanted) -> Page<An
   })
 }
 
-fn show(_: SignedIn<Text>, request: Request, id: Str) -> AnimalView {
+fn show(_: SignedIn<Text>, request: Request, id: Str) -> Response {
   now = Clock.now()
-  database.read(request, state => view_of(state, id, now))
+  database.read(request, state => reply_with_etag(200, state, id, now))
 }
 
 fn add(staff: SignedIn<Text>, request: Request, profile: Profile) -> Response {
   database.write(request, staff, (state, tx) => {
     id = tx.new_id()
     state.animals.insert(id, Animal { profile })
-    Created(view_of(state, id, tx.now)).respond()
+    reply_with_etag(201, state, id, tx.now)
   })
 }
 
@@ -82,9 +88,12 @@ fn change(
 ) -> Response {
   database.write(request, staff, (state, tx) => {
     var animal = error.found(state.animals.get(id))
-    animal.profile = patch.applied_to(animal.profile)
+    revisions.check_if_match(request, id, animal.revision)
+    profile = patch.applied_to(animal.profile)
+    if profile != animal.profile { animal.revision = revisions.next(animal.revision, edit tx) }
+    animal.profile = profile
     state.animals.put(id, animal)
-    http.json_of(200, view_of(state, id, tx.now))
+    reply_with_etag(200, state, id, tx.now)
   })
 }
 

@@ -168,6 +168,10 @@ pub fn carry_out(edit state: State, newcomer_id: Str, plan: Plan, now: Moment) {
   }
 
   claim identical(state, State { ..old state, animals: state.animals })
+  claim every id: Text {
+    state.animals.row(id)?.profile == (old state).animals.row(id)?.profile
+      and state.animals.row(id)?.revision == (old state).animals.row(id)?.revision
+  }
 
   // This holds of the steps that were done, even if a later one fails.
   claim state.shelter().has_harmed_nobody((old state).shelter(), now)

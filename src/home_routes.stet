@@ -9,6 +9,7 @@ import ./fit { Obstacle }
 import ./homes { Home, Household }
 import ./inspections { Inspection, Notes, Outcome }
 import ./paging { Page, Wanted }
+import ./revisions
 import ./state { State, database }
 
 pub fn add_routes(edit router: http.Router<Text>) {
@@ -46,6 +47,11 @@ fn view_of(state: State, id: Str, now: Moment) -> HomeView {
   }
 }
 
+fn reply_with_etag(status: u16, state: State, id: Str, now: Moment) -> Response {
+  etag = revisions.etag(id, error.found(state.homes.get(id)).revision)
+  http.json_of(status, view_of(state, id, now)).header("etag", etag)
+}
+
 fn list(_: SignedIn<Text>, request: Request, wanted: Wanted) -> Page<HomeView> {
   now = Clock.now()
   database.read(request, state => {
@@ -55,16 +61,16 @@ fn list(_: SignedIn<Text>, request: Request, wanted: Wanted) -> Page<HomeView> {
   })
 }
 
-fn show(_: SignedIn<Text>, request: Request, id: Str) -> HomeView {
+fn show(_: SignedIn<Text>, request: Request, id: Str) -> Response {
   now = Clock.now()
-  database.read(request, state => view_of(state, id, now))
+  database.read(request, state => reply_with_etag(200, state, id, now))
 }
 
 fn add(staff: SignedIn<Text>, request: Request, household: Household) -> Response {
   database.write(request, staff, (state, tx) => {
     id = tx.new_id()
     state.homes.insert(id, Home { household })
-    Created(view_of(state, id, tx.now)).respond()
+    reply_with_etag(201, state, id, tx.now)
   })
 }
 
@@ -77,9 +83,12 @@ fn change(
 ) -> Response {
   database.write(request, staff, (state, tx) => {
     var home = error.found(state.homes.get(id))
-    home.household = patch.applied_to(home.household)
+    revisions.check_if_match(request, id, home.revision)
+    household = patch.applied_to(home.household)
+    if household != home.household { home.revision = revisions.next(home.revision, edit tx) }
+    home.household = household
     state.homes.put(id, home)
-    http.json_of(200, view_of(state, id, tx.now))
+    reply_with_etag(200, state, id, tx.now)
   })
 }
 

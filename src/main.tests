@@ -1496,6 +1496,31 @@ test "a patch with If-Match is saved exactly when its sender has seen every edit
   })
 }
 
+test "If-Match may list several tags or be *, and one that's weak or malformed matches nothing" {
+  with_server(() => {
+    path = "/homes/{approved_home()}"
+    etag = etag_of(path)
+    for wrong in [" ", ",", "W/{etag}", etag.trim_chars(`"`), `""`] {
+      expect if_match(wrong).patch(path, `{"name":"Moreau"}`).status() == 412
+    }
+
+    expect if_match(`"other", ` + etag).patch(path, `{"name":"Moreau"}`).status() == 200
+    expect if_match("*").patch(path, `{"name":"Lindqvist"}`).status() == 200
+  })
+}
+
+test "an ETag never gets staff an old approval, and only If-Match makes a patch conditional" {
+  with_server(() => {
+    home = approved_home()
+    ann = staff().with_header("if-none-match", etag_of("/homes/{home}"))
+    _ = inspect(home, failed)
+    shown = ann.get("/homes/{home}")
+    expect shown.text_at("approval.status") == "failed_inspection"
+    expect shown.header("cache-control").contains("no-store")
+    expect ann.patch("/homes/{home}", `{"name":"Moreau"}`).status() == 200
+  })
+}
+
 test "whatever staff do, the routes agree with a plain model" (seed: u64) {
   with_server(() => routes_model.compare(staff(), seed))
 }

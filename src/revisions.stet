@@ -1,10 +1,38 @@
-// Tells each version of a household or a profile from the others.
+// Tells each version of a household or a profile from the others, so that a patch can be refused if
+// its sender hasn't seen the latest.
+import error
+import server/http { Request }
+import server/saved_state { Tx }
 
-// The id of the last edit, or "" if there has been none. Unlike a count, an id isn't given out again
-// after a restore from a backup. A rule in state.stet keeps it up to date.
+// The id of the last edit, or "" if there has been none. Unlike a count, an id isn't given out
+// again after a restore from a backup. A rule in state.stet keeps it up to date.
 pub type Revision = Text
 
 // A revision only goes up, so even an edit that has been undone is noticed.
 pub fn keeps_up(is_edited: Bool, before: Revision, after: Revision) -> Bool {
   if is_edited { after > before } else { after == before }
+}
+
+pub fn next(current: Revision, edit tx: Tx) -> Revision {
+  claim result > current
+
+  id = tx.new_id()
+  if id <= current { panic("later ids sort after earlier ones") }
+  id
+}
+
+// A row that has never been edited goes by its own id, so no two rows share a tag.
+fn version(id: Str, revision: Revision) -> http.Version {
+  http.Version { tag: if revision.is_empty() { id } else { revision } }
+}
+
+// It doesn't cover the rest of a reply, such as an approval, so it can't be used to answer a 304.
+pub fn etag(id: Str, revision: Revision) -> Text { version(id, revision).etag() }
+
+// Fails with a 412 if the request has an If-Match for another version. Call it inside the write.
+pub fn check_if_match(request: Request, id: Str, revision: Revision) {
+  if request.header("if-match") is none { return }
+  if request.check_preconditions(version(id, revision)) is not :full {
+    fail error.new(412, "This has changed since you read it.", code: "precondition_failed")
+  }
 }

@@ -148,8 +148,7 @@ test "an edit, and nothing else, makes a new revision" {
       row.household.name = name
       row.revision = revision
     })
-  })
-    == ((name == "Moreau") == (revision == "1"))
+  }) == ((name == "Moreau") == (revision == "1"))
 
   is_loner = each(false, true)
   expect is_allowed(state => {
@@ -157,6 +156,5 @@ test "an edit, and nothing else, makes a new revision" {
       row.profile.restrictions.only_animal = is_loner
       row.revision = revision
     })
-  })
-    == (is_loner == (revision == "1"))
+  }) == (is_loner == (revision == "1"))
 }
