@@ -1,7 +1,7 @@
 // Checks that the search's work keeps to the square of the shelter's size. A test measures CPU time
 // by counting steps, so the limit here is the same on every machine.
 import tasks
-import ./animals { Animal, Bond, Restrictions, Species }
+import ./animals { Animal, Bond, Profile, Restrictions, Species }
 import ./bonds
 import ./samples { animal, avoiding, home, now }
 import ./search
@@ -76,4 +76,60 @@ test "it does so with bonds" {
 
   bonds.form(edit state, "new", Bond { animal_ids: ids[..each(2, 3)] })
   expect_quick_search(state)
+}
+
+// Returns the chain for the animal "new", as in "cat>b new>a", if the search ends in time.
+fn plan_within(limit: Duration, state: State) -> Text {
+  tasks.isolated(limits: tasks.Limits { cpu: :total(limit) }, () => {
+    plan = search.shortest_plan(state, "new", now) else return "none"
+    (plan.moves.map(move => "{move.animal_id}>{move.to}") + ["new>{plan.home_id}"]).join(" ")
+  })
+}
+
+fn add_newcomer(edit state: State, profile: Profile, party_size: Size) {
+  ids = List.filled_by(party_size, at => if at == 0 { "new" } else { "mate {at}" })
+  for id in ids { state.animals.put(id, Animal { profile }) }
+  if party_size > 1 { bonds.form(edit state, "new", Bond { animal_ids: ids }) }
+}
+
+fn bond_in_pairs(edit state: State, home_id: Str, count: Int) {
+  for pair in 0..count {
+    animal_ids = List.filled_by(2, at => "{home_id}/{2 * pair + at}")
+    bonds.form(edit state, "{home_id}/{pair}", Bond { animal_ids })
+  }
+}
+
+test "a pair gets its finding in time when a large shelter has one free place" {
+  set_time_limit(120s)
+  var state = State {}
+  (homes, size) = each((400, 10), (1_000, 6), (40, 50))
+  for i in 0..homes {
+    add_home(edit state, "{i}", [:cat], List.filled(size, Species.cat), free_places: 0)
+  }
+
+  add_home(edit state, "spare", [:cat], [], free_places: 1)
+  add_newcomer(edit state, animal(:cat), party_size: 2)
+  expect plan_within(10s, state) == "none"
+
+  add_home(edit state, "w", [:cat, :dog], [:dog], free_places: 1)
+  expect state.animals.update("w/0", dog => { dog.profile.restrictions.only_animal = true })
+  add_home(edit state, "x", [:dog, :rabbit], [:rabbit], free_places: 0)
+  add_home(edit state, "y", [:rabbit, :bird], [:bird], free_places: 0)
+  add_home(edit state, "z", [:bird], [], free_places: 1)
+  expect plan_within(10s, state) == "y/0>z x/0>y w/0>x new>w"
+}
+
+test "so does a dog that could only take the place of a pair" {
+  set_time_limit(120s)
+  var state = State {}
+  for i in 0..1_000 {
+    accepts: List<Species> = if i % 2 == 0 { [:cat, :dog] } else { [:cat] }
+    id = i.zero_pad(3)
+    add_home(edit state, id, accepts, List.filled(20, Species.cat), free_places: 0)
+    if i % 2 == 0 { bond_in_pairs(edit state, id, 10) }
+  }
+
+  add_home(edit state, "spare", [:cat], [], free_places: 1)
+  add_newcomer(edit state, animal(:dog), party_size: 1)
+  expect plan_within(10s, state) == "none"
 }
