@@ -178,10 +178,13 @@ fn some_of<T: Copy + Owned>(edit rng: random.Rng, choices: [T], percent: Int) ->
   chosen
 }
 
-// Returns every size of some species.
+// Returns every size of these species.
+fn kinds_of(chosen: [Species]) -> List<Kind> {
+  chosen.flat_map(one => BodySize.all.map(size => Kind { species: one, size }))
+}
+
 fn some_species(edit rng: random.Rng, percent: Int) -> List<Kind> {
-  some_of(edit rng, species, percent)
-    .flat_map(one => BodySize.all.map(size => Kind { species: one, size }))
+  kinds_of(some_of(edit rng, species, percent))
 }
 
 fn random_animal(edit rng: random.Rng, percent_avoided: Int) -> ModelAnimal {
@@ -295,6 +298,63 @@ pub fn Model.add_bonds(edit self, edit rng: random.Rng) {
   }
 
   for edit site in @homes { site.places += [0, 0, 0, 1][rng.below(4)] }
+}
+
+// A few homes of cats and dogs that are full or nearly so, where bonds are large and rooms are short.
+// Here chains turn on just how many places and rooms each move frees.
+pub fn tight_model(edit rng: random.Rng) -> Model {
+  var model = Model { homes: [], animals: [] }
+  percent_with_room = [0, 30, 100][rng.below(3)]
+  model.add_party(1 + rng.below(4), none, percent_with_room, edit rng)
+  for at in 0..2 + rng.below(3) {
+    for _ in 0..rng.below(4) { model.add_party([1, 1, 2, 3][rng.below(4)], at, percent_with_room, edit rng) }
+    model.homes.push(ModelHome {
+      accepts: if rng.below(4) == 0 { kinds_of([:cat]) } else { kinds_of([:dog, :cat]) },
+      places: max(model.fosters_in(at) + [0, 0, 1, 1, 2][rng.below(5)], 1),
+      rooms: rooms_taken_by(model.animals.filter(one => one.home == at)) + rng.below(2),
+      pets: [],
+    })
+  }
+
+  model
+}
+
+fn Model.add_party(edit self, size: Int, home: Size?, percent_with_room: Int, edit rng: random.Rng) {
+  member = ModelAnimal {
+    kind: Kind { species: species[rng.below(2)], size: :small },
+    avoids: kinds_of(some_of(edit rng, species[..2], 10)),
+    needs_room: rng.below(100) < percent_with_room,
+    home,
+    bond: if size > 1 { @animals.size } else { none },
+  }
+
+  @animals.grow_by(size, member)
+}
+
+// Its animals are all of one or two sorts.
+pub fn Model.add_full_home(edit self, places: Int, edit rng: random.Rng) {
+  at = @homes.size
+  for _ in 0..2 { @add_party(1, at, percent_with_room: 30, edit rng) }
+  @animals.grow_by(places - 2, copy @animals[@animals.size - 1])
+  rooms = rooms_taken_by(@animals.filter(one => one.home == at))
+  @homes.push(ModelHome { accepts: kinds_of(species[..2]), places, rooms, pets: [] })
+}
+
+// Adds homes that are just like this one, with animals that are just like its own.
+pub fn Model.copy_home(edit self, at: Size, copies: Int) {
+  fosters = @animals.filter(one => one.home == at)
+  for _ in 0..copies {
+    first = @animals.size
+    for one in fosters {
+      bond: Int? = one.bond.map(_ => {
+        first + (fosters.find_where(mate => mate.bond == one.bond) else panic("it's one itself"))
+      })
+
+      @animals.push(ModelAnimal { ..one, home: @homes.size, bond })
+    }
+
+    @homes.push(copy @homes[at])
+  }
 }
 
 fn groups_of(kinds: [Kind]) -> List<Group> {

@@ -1,8 +1,12 @@
 // Checks that the search's work keeps to the square of the shelter's size. A test measures CPU time
 // by counting steps, so the limit here is the same on every machine.
+import random
 import tasks
-import ./animals { Animal, Bond, Profile, Restrictions, Species }
+import time
+import ./animals { Animal, BodySize, Bond, Profile, Restrictions, Species }
 import ./bonds
+import ./homes { Child }
+import ./model { tight_model }
 import ./samples { animal, avoiding, home, now }
 import ./search
 import ./state { State }
@@ -132,4 +136,97 @@ test "so does a dog that could only take the place of a pair" {
   add_home(edit state, "spare", [:cat], [], free_places: 1)
   add_newcomer(edit state, animal(:dog), party_size: 1)
   expect plan_within(10s, state) == "none"
+}
+
+// Gives the animals and homes differences that matter to the search, but that open no chain.
+fn vary(edit state: State, edit rng: random.Rng) {
+  for id in state.animals.all().keys() {
+    (size, age) = (BodySize.all[rng.below(3)], rng.below(19))
+    _ = state.animals.update(id, row => {
+      row.profile.size = size
+      row.profile.restrictions.min_child_age = age
+    })
+  }
+
+  for id in state.homes.all().keys() {
+    if rng.below(2) == 0 { continue }
+    born = time.date(now).plus_months(-rng.below(18 * 12)) else panic("that's a date")
+    _ = state.homes.update(id, row => { row.household.children = [Child { born }] })
+  }
+}
+
+// Each of these leaves the newcomer one place short, however the animals are moved.
+type Shortage = of_places | for_a_pair_to_leave | of_rooms | of_moves
+
+type HomeSize = Int where 4 <= it <= 50
+
+const animal_count = 1_000
+const limit_per_animal_and_home = 10us
+
+fn limit_for(state: State) -> Duration {
+  1s + limit_per_animal_and_home * state.animals.size() * state.homes.size()
+}
+
+test "a search of a nearly full shelter does little more than try each animal in each home" (
+  seed: u64,
+  size: HomeSize,
+  shortage: Shortage,
+) {
+  var state = State {}, rng = random.new(seed)
+  for i in 0..animal_count / size {
+    id = "{i}"
+    has_pairs = shortage == :for_a_pair_to_leave and i % 2 == 0
+    accepts: List<Species> = if has_pairs { [:cat, :dog] } else { [:cat] }
+    count = if has_pairs { size - size % 2 } else { size }
+    add_home(edit state, id, accepts, List.filled(count, Species.cat), free_places: 0)
+    if has_pairs { bond_in_pairs(edit state, id, count / 2) }
+  }
+
+  vary(edit state, edit rng)
+  var party_size: Size = 2 + rng.below(2), newcomer = animal(:cat)
+  match shortage {
+    :of_places => add_home(edit state, "spare", [:cat], [], free_places: party_size - 1)
+    :for_a_pair_to_leave => {
+      add_home(edit state, "spare", [:cat], [], free_places: 1)
+      (party_size, newcomer) = (1, animal(:dog))
+    }
+    :of_rooms => {
+      for id in state.animals.all().keys() {
+        _ = state.animals.update(id, row => { row.profile.restrictions.separate_room = true })
+      }
+
+      for id in state.homes.all().keys() {
+        _ = state.homes.update(id, row => { row.household.separate_rooms = size })
+      }
+
+      add_home(edit state, "spare", [:cat], [], free_places: 3)
+      _ = state.homes.update("spare", row => { row.household.separate_rooms = party_size - 1 })
+
+      // Every other home takes the newcomer, but this one has a pet that it can't live with.
+      _ = state.homes.update("spare", row => { row.household.pets = [animal(:dog)] })
+      newcomer = animal(:cat, restrictions: avoiding(:dog))
+    }
+    :of_moves => {
+      add_home(edit state, "spare", [:cat], [], free_places: party_size - 1)
+      add_home(edit state, "x", [:cat, :rabbit], [:rabbit], free_places: 0)
+      add_home(edit state, "y", [:rabbit, :bird], [:bird], free_places: 0)
+      add_home(edit state, "z", [:bird], [], free_places: 1)
+    }
+  }
+
+  add_newcomer(edit state, newcomer, party_size)
+  expect plan_within(limit_for(state), state) == "none"
+}
+
+// The rest of the shelter is small, and can put anything in a chain's way.
+test "so does a search among many homes that are alike" (seed: u64, size: HomeSize) {
+  var rng = random.new(seed)
+  for _ in 0..10 {
+    var model = tight_model(edit rng)
+    model.add_full_home(size, edit rng)
+    model.copy_home(model.homes.size - 1, copies: animal_count / size)
+    state = model.state(now)
+    limits = tasks.Limits { cpu: :total(limit_for(state)) }
+    expect tasks.isolated(limits, () => search.shortest_plan(state, "0", now)) succeeds
+  }
 }
