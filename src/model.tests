@@ -300,14 +300,17 @@ pub fn Model.add_bonds(edit self, edit rng: random.Rng) {
   for edit site in @homes { site.places += [0, 0, 0, 1][rng.below(4)] }
 }
 
-// A few homes of cats and dogs that are full or nearly so, where bonds are large and rooms are short.
-// Here chains turn on just how many places and rooms each move frees.
+// A few homes of cats and dogs that are full or nearly so, where bonds are large and rooms are
+// short. Here chains turn on just how many places and rooms each move frees.
 pub fn tight_model(edit rng: random.Rng) -> Model {
   var model = Model { homes: [], animals: [] }
   percent_with_room = [0, 30, 100][rng.below(3)]
   model.add_party(1 + rng.below(4), none, percent_with_room, edit rng)
   for at in 0..2 + rng.below(3) {
-    for _ in 0..rng.below(4) { model.add_party([1, 1, 2, 3][rng.below(4)], at, percent_with_room, edit rng) }
+    for _ in 0..rng.below(4) {
+      model.add_party([1, 1, 2, 3][rng.below(4)], at, percent_with_room, edit rng)
+    }
+
     model.homes.push(ModelHome {
       accepts: if rng.below(4) == 0 { kinds_of([:cat]) } else { kinds_of([:dog, :cat]) },
       places: max(model.fosters_in(at) + [0, 0, 1, 1, 2][rng.below(5)], 1),
@@ -319,7 +322,13 @@ pub fn tight_model(edit rng: random.Rng) -> Model {
   model
 }
 
-fn Model.add_party(edit self, size: Int, home: Size?, percent_with_room: Int, edit rng: random.Rng) {
+fn Model.add_party(
+  edit self,
+  size: Int,
+  home: Size?,
+  percent_with_room: Int,
+  edit rng: random.Rng,
+) {
   member = ModelAnimal {
     kind: Kind { species: species[rng.below(2)], size: :small },
     avoids: kinds_of(some_of(edit rng, species[..2], 10)),

@@ -109,6 +109,24 @@ test "one move is enough only if it frees both the places and the room that a bo
   }
 }
 
+test "a trade of homes can free more places than either party that leaves had" {
+  var state = State {}
+  state.homes.put("a", home(places: 4, accepts: [:cat, :dog, :rabbit, :bird]))
+  state.homes.put("b", home(places: 2, accepts: [:cat]))
+  state.homes.put("c", home(places: 2, accepts: [:dog, :rabbit]))
+  put(edit state, "rabbit", animal(:rabbit), "c")
+  for species in [Species.cat, :dog] {
+    ids: List<Text> = [species.name, "other {species.name}"]
+    for id in ids { put(edit state, id, animal(species), "a") }
+    bond(edit state, ids)
+  }
+
+  birds: List<Text> = ["new", "mate", "other mate"]
+  for id in birds { put(edit state, id, animal(:bird)) }
+  bond(edit state, birds)
+  expect plan_in(state) == "cat>b rabbit>a dog>c new>a"
+}
+
 test "two parties clash exactly when one of them can't live with a kind in the other" {
   (avoided, other) = (
     Kind { species: each(Species.all), size: each(BodySize.all) },

@@ -1,6 +1,6 @@
 // Compares the search with a model that tries every sequence of moves.
 import random
-import ./model { Model, Twist, twisted_model }
+import ./model { Model, Twist, tight_model, twisted_model }
 import ./samples { now }
 import ./search
 
@@ -60,6 +60,16 @@ test "it does so with bonds and any one thing more" {
   compare_in_shelters(5_000, [each(Twist.all)], at_least: 15, has_bonds: true)
 }
 
+test "it does so where every place and room counts" {
+  set_time_limit(120s)
+  var rng = random.new(1), longest = 0
+  for _ in 0..30_000 {
+    if compare_with_model(tight_model(edit rng)) == 3 { longest += 1 }
+  }
+
+  expect longest > 200
+}
+
 // Unlike the tests above, this one tries new shelters under `stet test --for`.
 test "it does so with any mix of them" (seed: u64, twists: Set<Twist>) {
   var rng = random.new(seed)
@@ -68,5 +78,6 @@ test "it does so with any mix of them" (seed: u64, twists: Set<Twist>) {
     _ = compare_with_model(model)
     model.add_bonds(edit rng)
     _ = compare_with_model(model)
+    _ = compare_with_model(tight_model(edit rng))
   }
 }
