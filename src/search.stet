@@ -5,6 +5,10 @@
 // out of homes that a later step enters. With at most three moves, it also moves nobody twice.
 //
 // What it moves is a party, which is a bond or an animal that has none.
+//
+// A move makes no new place or room, but only passes a free one from the home that it enters to the
+// home that it leaves. So the search traces how many could reach each home, and skips a home that
+// can't get enough. In a nearly full shelter it would otherwise try every way to use one twice.
 import ./animals { Animal, BodySize, Kind, Profile, Species }
 import ./approvals { Approval }
 import ./chains { Move, Origin, Plan, max_moves }
@@ -91,6 +95,18 @@ fn ids_of_party(state: State, id: Str, animal: Animal) -> List<Text> {
 // `when_empty` is the approval that the home would have with none of its fostered animals.
 type Site { id: Text, when_empty: Approval, fosters: List<Size> }
 
+// The most places, or separate rooms, that a home could have free after some number of moves.
+// `sources` are the homes that they could come from, each with how many it has free at the start.
+type Supply { most: Int, sources: List<(Size, Int)> }
+
+fn Supply.new(take sources: List<(Size, Int)>) -> Supply {
+  Supply { most: sources.sum(((_, free)) => free), sources }
+}
+
+fn Supply.at_start(home: Size, free: Int) -> Supply {
+  Supply(if free > 0 { [(home, free)] } else { [] })
+}
+
 // `to` is none while the search hasn't chosen where the party goes.
 type Step { party: Size, to: Size? }
 
@@ -105,6 +121,10 @@ type Search {
   from: Origin,
   parties: List<Party>,
   sites: List<Site>,
+
+  // These are by the number of moves made, and then by home.
+  places: List<List<Supply>> = [],
+  rooms: List<List<Supply>> = [],
 
   // A settling newcomer can only leave while its home is unsafe. If that's just because of other
   // fostered animals, these are their parties, and a chain can't move them all.
@@ -153,6 +173,7 @@ fn Search.run(edit self) -> Plan? {
     // If this finds nobody, every party still has to wait for another, so none can go first.
     if moves == 1 and not @find_open_homes() { return none }
     if moves > 1 { @find_who_can_follow(moves - 1) }
+    if moves == 0 { @count_supplies() } else { @trace_supplies(moves) }
     for to in 0..@sites.size {
       var chain: List<Step> = [Step { party: newcomer, to }]
       if @complete(edit chain, moves) { return @plan_of(chain) }
@@ -187,6 +208,77 @@ fn Search.find_who_can_follow(edit self, moves: Int) {
       break
     }
   }
+}
+
+fn Search.count_supplies(edit self) {
+  var places = List<Supply>(), rooms = List<Supply>()
+  for home, site in @sites {
+    used = @usage_of(site.fosters)
+    places.push(Supply.at_start(home, site.when_empty.places_left - used.places))
+    rooms.push(Supply.at_start(home, site.when_empty.separate_rooms_left - used.rooms))
+  }
+
+  @places.push(places)
+  @rooms.push(rooms)
+}
+
+// Works out each home's supplies after this many moves, from those after one fewer.
+fn Search.trace_supplies(edit self, moves: Int) {
+  largest_party = @parties.map(party => party.ids.size).max() else panic("there's a newcomer")
+  var all_places = List<Supply>(), all_rooms = List<Supply>()
+  for home, site in @sites {
+    leavers = site.fosters.filter(party => @parties[party].waits_for < moves)
+    with_room = leavers.filter(party => @parties[party].needs_room)
+    var places = @traced(@places[moves - 1], home, leavers, moves, enough: largest_party)
+    rooms = @traced(@rooms[moves - 1], home, with_room, moves, enough: max_moves + 1)
+
+    places.most = min(places.most, @places_limited_by_rooms(home, leavers, rooms))
+    places.most = min(places.most, @places_limited_by_moves(home, leavers, moves))
+    all_places.push(places)
+    all_rooms.push(rooms)
+  }
+
+  @places.push(all_places)
+  @rooms.push(all_rooms)
+}
+
+// Adds to a home's supply that of each home where one of its leavers might go as the last of these
+// moves. It stops at `enough` sources, which have more between them than a chain can ask for.
+fn Search.traced(
+  self,
+  before: [Supply],
+  home: Size,
+  leavers: [Size],
+  moves: Int,
+  enough: Int,
+) -> Supply {
+  var sources = copy before[home].sources
+  for to, supply in before {
+    if leavers.is_empty() or sources.size >= enough { break }
+    if supply.sources.all(source => sources.has(source)) { continue }
+    if leavers.any(party => @departures_needed(party, to, [], moves - 1) is not none) {
+      for source in supply.sources { sources.push_unique(source) }
+    }
+  }
+
+  Supply(sources)
+}
+
+// A party that needs a room frees its places only if it gets one in another home. One more can
+// leave by trading homes, but whoever arrives for it takes a place back.
+fn Search.places_limited_by_rooms(self, home: Size, leavers: [Size], rooms: Supply) -> Int {
+  leaving = @usage_of(leavers)
+  without_room = @usage_of(leavers.filter(party => not @parties[party].needs_room))
+  rooms_elsewhere = rooms.most - @rooms[0][home].most
+  freed_with_rooms = max((rooms_elsewhere + 1) * leaving.largest_with_room - 1, 0)
+  @places[0][home].most + without_room.places + freed_with_rooms
+}
+
+// A source that takes all these moves to reach leaves none to spare. So to use one, either just one
+// party leaves the home, or the last to leave trades with another, which takes a place back.
+fn Search.places_limited_by_moves(self, home: Size, leavers: [Size], moves: Int) -> Int {
+  nearer = Supply(@places[moves - 1][home].sources)
+  @usage_of(leavers).largest + max(@places[0][home].most, nearer.most - 1)
 }
 
 // Adds at most `moves` earlier steps to a chain, whose last step comes first, so that every step is
@@ -277,7 +369,9 @@ fn Search.moves_needed(self, chain: [Step], moves: Int) -> Int? {
 // once the `earlier` steps are done. 0 and 1 are exact. Returns none if `moves` more moves can't be
 // enough.
 fn Search.departures_needed(self, party: Size, to: Size, earlier: [Step], moves: Int) -> Int? {
-  (mover, site) = (@parties[party], @sites[to])
+  (mover, site, moves_before) = (@parties[party], @sites[to], earlier.size + moves)
+  if @places[moves_before][to].most < mover.profiles.size { return none }
+  if mover.needs_room and @rooms[moves_before][to].most == 0 { return none }
   if mover.home == to or not mover.profiles.all(profile => site.when_empty.admits(profile)) {
     return none
   }
@@ -327,6 +421,12 @@ fn Usage.add(edit self, party: Party) {
     @rooms += 1
     @largest_with_room = max(@largest_with_room, size)
   }
+}
+
+fn Search.usage_of(self, parties: [Size]) -> Usage {
+  var usage = Usage {}
+  for party in parties { usage.add(@parties[party]) }
+  usage
 }
 
 fn Search.plan_of(self, chain: [Step]) -> Plan {
