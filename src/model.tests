@@ -366,6 +366,21 @@ pub fn Model.copy_home(edit self, at: Size, copies: Int) {
   }
 }
 
+// Changes at most one thing about that home, or about one animal in it.
+pub fn Model.alter_last_home(edit self, edit rng: random.Rng) {
+  edit site = @homes[@homes.size - 1]
+  edit one = @animals[@animals.size - 1]
+  match rng.below(7) {
+    0 => site.places += 1
+    1 => site.rooms += 1
+    2 => site.accepts = kinds_of(species)
+    3 => one.avoids = []
+    4 => one.needs_room = false
+    5 => one.kind.species = :cat
+    else => {}
+  }
+}
+
 fn groups_of(kinds: [Kind]) -> List<Group> {
   species.filter_map(one => {
     sizes = kinds.filter(kind => kind.species == one).map(kind => kind.size)

@@ -53,6 +53,9 @@ type Party {
 
   // Homes that it fits in before anything moves, up to `enough_open_homes`.
   open_homes: List<Size> = [],
+
+  // The last party before it in its home that's just like it, and so might as well leave first.
+  twin: Size? = none,
 }
 
 fn Party.new(state: State, ids: [Text]) -> Party {
@@ -93,7 +96,8 @@ fn ids_of_party(state: State, id: Str, animal: Animal) -> List<Text> {
 }
 
 // `when_empty` is the approval that the home would have with none of its fostered animals.
-type Site { id: Text, when_empty: Approval, fosters: List<Size> }
+// `is_redundant` means that a chain could always use an earlier home that's just like it.
+type Site { id: Text, when_empty: Approval, fosters: List<Size>, is_redundant: Bool = false }
 
 // The most places, or separate rooms, that a home could have free after some number of moves.
 // `sources` are the homes that they could come from, each with how many it has free at the start.
@@ -174,7 +178,9 @@ fn Search.run(edit self) -> Plan? {
     if moves == 1 and not @find_open_homes() { return none }
     if moves > 1 { @find_who_can_follow(moves - 1) }
     if moves == 0 { @count_supplies() } else { @trace_supplies(moves) }
-    for to in 0..@sites.size {
+    if moves == max_moves { @find_look_alikes() }  // Shorter searches are quick without this.
+    for to, site in @sites {
+      if site.is_redundant { continue }
       var chain: List<Step> = [Step { party: newcomer, to }]
       if @complete(edit chain, moves) { return @plan_of(chain) }
     }
@@ -281,6 +287,30 @@ fn Search.places_limited_by_moves(self, home: Size, leavers: [Size], moves: Int)
   @usage_of(leavers).largest + max(@places[0][home].most, nearer.most - 1)
 }
 
+// Parties that differ only in their names can stand in for each other, and so can homes with the
+// same approval and such parties. A chain needs no more such homes than it has steps.
+fn Search.find_look_alikes(edit self) {
+  var looks = Map<(List<Profile>, Bool), Int>(), homes_like = Map<(Approval, List<Int>), Int>()
+  for home, edit site in @sites {
+    var held = List<Int>()
+    for foster in site.fosters {
+      edit party = @parties[foster]
+      unnamed = party.profiles.map(profile => Profile { ..profile, name: "-" })
+      count = looks.size
+      look = looks.get_or_insert((unnamed, party.is_movable), count)
+      party.twin = held.find_last_where(other => other == look).map(at => site.fosters[at])
+      held.push(look)
+    }
+
+    if @parties[newcomer].home == home { continue }
+    held.sort()
+    approval = Approval { ..copy site.when_empty, lapses_at: none }
+    edit seen = homes_like.get_or_insert((approval, held), 0)
+    seen += 1
+    site.is_redundant = seen > max_moves + 1
+  }
+}
+
 // Adds at most `moves` earlier steps to a chain, whose last step comes first, so that every step is
 // allowed. If it can't, it returns false and leaves the chain as it was.
 fn Search.complete(self, edit chain: List<Step>, moves: Int) -> Bool {
@@ -291,6 +321,7 @@ fn Search.complete(self, edit chain: List<Step>, moves: Int) -> Bool {
     if entered[..index].has(home) { continue }
     for party in @sites[home].fosters {
       if @parties[party].waits_for >= moves or is_moved(party, chain) { continue }
+      if @parties[party].twin is some(twin) and not is_moved(twin, chain) { continue }
       chain.push(Step { party, to: none })
 
       // allow(may-not-terminate): `moves` goes down each time, and no step is added once it's 0
@@ -323,8 +354,8 @@ fn Search.choose_home(self, edit chain: List<Step>, entered: [Size], moves: Int)
 
   // For a home that the chain doesn't enter yet, that has to be a move that it can spare.
   if needed == moves { return false }
-  for to in 0..@sites.size {
-    if @try_home(edit chain, to, moves) { return true }
+  for to, site in @sites {
+    if not site.is_redundant and @try_home(edit chain, to, moves) { return true }
   }
 
   false

@@ -45,6 +45,24 @@ test "a settling animal anywhere along the way stops a chain" {
   expect plan_in(state) == "none"
 }
 
+type Difference = mark | need | approval
+
+test "a home isn't passed over for many before it that are almost the same" {
+  var state = row_of_homes(3), decoy = home(places: 1), cat = Animal { profile: animal(:cat) }
+  match each(Difference.all) {
+    :mark => cat.is_settling_in = true
+    :need => cat.profile.needs = [:recovery]
+    :approval => decoy = home(places: 1, accepts: [:cat])
+  }
+
+  for i in 1..=5 {
+    state.homes.put("-{i}", decoy)
+    state.animals.put("cat {i}", Animal { ..cat, home_id: "-{i}" })
+  }
+
+  expect plan_in(state) == "rodent>3 rabbit>2 cat>1 new>0"
+}
+
 test "several animals may leave one home, but not for the same last place" {
   var state = State {}
   state.homes.put("a", home(places: 2))

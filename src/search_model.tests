@@ -70,6 +70,22 @@ test "it does so where every place and room counts" {
   expect longest > 200
 }
 
+test "it does so among homes that are alike, or differ in one thing" {
+  set_time_limit(120s)
+  var rng = random.new(1), longest = 0
+  for _ in 0..5_000 {
+    var model = tight_model(edit rng)
+    at = rng.below(model.homes.size)
+    if model.animals.size + 5 * model.fosters_in(at) > 20 { continue }  // The model is too slow.
+    model.homes[at].places = max(model.fosters_in(at), 1)
+    model.copy_home(at, copies: 5)
+    model.alter_last_home(edit rng)
+    if compare_with_model(model) == 3 { longest += 1 }
+  }
+
+  expect longest > 25
+}
+
 // Unlike the tests above, this one tries new shelters under `stet test --for`.
 test "it does so with any mix of them" (seed: u64, twists: Set<Twist>) {
   var rng = random.new(seed)

@@ -220,6 +220,14 @@ test "a search of a nearly full shelter does little more than try each animal in
 
 // The rest of the shelter is small, and can put anything in a chain's way.
 test "so does a search among many homes that are alike" (seed: u64, size: HomeSize) {
+  search_among_look_alikes(seed, size)
+}
+
+test "it does so where enough places are free, but can't be used together" {
+  search_among_look_alikes(1_208_662_053_180, size: 4)
+}
+
+fn search_among_look_alikes(seed: u64, size: HomeSize) {
   var rng = random.new(seed)
   for _ in 0..10 {
     var model = tight_model(edit rng)
