@@ -1351,6 +1351,66 @@ test "whatever fails, a join is saved whole or not at all, and can be retried" {
   })
 }
 
+fn join_from(from: Str, animal: Str, companion: Str, by: TestClient = staff()) -> Reply {
+  body = json.object().put("companion_id", companion).put("from", from).finish()
+  by.post("/animals/{animal}/join", body)
+}
+
+test "a join with `from` doesn't take an animal from the home that a colleague chose" {
+  with_server(() => {
+    (a, b) = (approved_home(places: 4), approved_home(places: 4))
+    (miso, pip, tofu) = (foster_in(a), foster_in(b), add_animal("cat"))
+    for from in ["shelter", a, "nowhere"] {
+      expect conflict(join_from(from, pip, miso)) == "not_there"
+    }
+
+    null_from = `{"from":null,"companion_id":"` + miso + `"}`
+    expect staff().post("/animals/{pip}/join", null_from).status() == 400
+    expect home_of(pip) == b and staff().get("/bonds").int_at("items.size") == 0
+
+    expect join_from(b, pip, miso).status() == 200 and all_in([miso, pip], a)
+    expect conflict(join_from(b, pip, miso)) == "not_there"
+    expect conflict(try_to_join(pip, miso)) == "already_bonded"
+    joined = join_from("shelter", tofu, miso)
+    expect joined.status() == 200 and joined.json_at("animal_ids") == json.encode([miso, pip, tofu])
+  })
+}
+
+test "a join's `from` is judged before any other 409, but after a 404 or a 400" {
+  with_server(() => {
+    (a, cats, pip) = (approved_home(places: 12), add_cats(12), foster_in(approved_home()))
+    _ = bond(cats)
+    expect place(cats[0], a).status() == 204
+    mark(pip, each(true, false))
+    for companion in ["nobody", cats[0], foster_in(approved_home(places: 1))] {
+      expect conflict(join_from("shelter", pip, companion)) == "not_there"
+    }
+
+    expect join_from("shelter", "nobody", pip).status() == 404
+    expect join_from("shelter", pip, pip).status() == 400
+  })
+}
+
+test "when a join and a colleague both take an animal from the shelter, only one does" {
+  with_server(() => {
+    (a, b) = (approved_home(), approved_home())
+    (miso, pip) = (foster_in(a), add_animal("cat"))
+    statuses = simulate(only: [], () => tasks.map_index(2, i => {
+      if i == 0 {
+        join_from("shelter", pip, miso).status()
+      } else {
+        send(pip, json.encode(Plan { from: :shelter, home_id: b }), staff("bob")).status()
+      }
+    }))
+
+    if statuses == [200, 409] {
+      expect all_in([miso, pip], a)
+    } else {
+      expect statuses == [409, 204] and home_of(pip) == b and bond_of(pip) is none
+    }
+  })
+}
+
 fn etag_of(path: Str) -> Text { staff().get(path).header("etag") }
 
 fn if_match(etag: Str, name: Str = "ann") -> TestClient {
