@@ -5,6 +5,7 @@ import server/http { Created, Reply, Request, Response, SignedIn }
 import server/verbs { Verbs }
 import ./animals { Bond, MemberIds }
 import ./bonds
+import ./chains { Origin }
 import ./paging { Page, Wanted }
 import ./placement_routes
 import ./placements
@@ -45,13 +46,23 @@ fn add(staff: SignedIn<Text>, request: Request, new: NewBond) -> Response {
   })
 }
 
-data Joining is Json { companion_id: Text }
+data Joining { companion_id: Text, from: Origin? = none }
+
+// As in a plan, a null is refused, since it might be meant as the shelter.
+Joining is Json { null_is_none = false }
 
 fn join(staff: SignedIn<Text>, request: Request, id: Str, wanted: Joining) -> Response {
   database.write(request, staff, (state, tx) => {
     if not state.animals.has(id) { fail error.not_found() }
     if wanted.companion_id == id { fail error.bad_request("An animal can't join itself.") }
-    bond_id = bonds.join(edit state, id, wanted.companion_id, tx.new_id(), tx.now) catch e {
+    bond_id = bonds.join(
+      edit state,
+      id,
+      wanted.from,
+      wanted.companion_id,
+      tx.new_id(),
+      tx.now,
+    ) catch e {
       match e {
         bonds.Refusal(refusal) => fail conflict(refusal)
         placements.Refusal(refusal) => return placement_routes.refused(refusal)
@@ -64,6 +75,7 @@ fn join(staff: SignedIn<Text>, request: Request, id: Str, wanted: Joining) -> Re
 
 fn conflict(refusal: bonds.Refusal) -> error.Error {
   match refusal {
+    :not_there => error.conflict("The animal isn't where the join says.", code: "not_there")
     :no_such_animal => error.conflict("There's no such animal.", code: "no_such_animal")
     :already_bonded => error.conflict("An animal is already in a bond.", code: "already_bonded")
     :not_together => error.conflict("The animals aren't all in one place.", code: "not_together")

@@ -1,5 +1,6 @@
 // Makes, grows and ends bonds. Only a join moves anybody.
 import ./animals { Animal, Bond }
+import ./chains { Origin }
 import ./placements
 import ./safety
 import ./shelter { Shelter, has_bond, party_of }
@@ -7,7 +8,7 @@ import ./state { State }
 
 const max_members = 12  // as MemberIds allows
 
-pub type Refusal = no_such_animal | already_bonded | not_together | bond_full
+pub type Refusal = not_there | no_such_animal | already_bonded | not_together | bond_full
 
 spec fn first_refusal(state: State, ids: [Text]) -> Refusal? {
   if any id in ids { state.animals.row(id) is none } { return :no_such_animal }
@@ -64,7 +65,13 @@ pub fn form(edit state: State, id: Str, bond: Bond) {
   set_bond(edit state, bond.animal_ids, id)
 }
 
-spec fn first_join_refusal(start: Shelter, animal_id: Str, companion_id: Str) -> Refusal? {
+spec fn first_join_refusal(
+  start: Shelter,
+  animal_id: Str,
+  from: Origin?,
+  companion_id: Str,
+) -> Refusal? {
+  if chains.is_elsewhere(start, animal_id, from) { return :not_there }
   companion = start.animal(companion_id) else return :no_such_animal
   if start.animal(animal_id)?.bond_id is not none { return :already_bonded }
   if start.members(party_of(companion_id, companion)).size >= 12 { return :bond_full }
@@ -72,11 +79,12 @@ spec fn first_join_refusal(start: Shelter, animal_id: Str, companion_id: Str) ->
 }
 
 // Moves an animal in with a companion, and adds it to the companion's bond, which is made under
-// `new_id` if there's none. Returns the bond's id. Fails with the first Refusal that applies, or
-// else with the move's.
+// `new_id` if there's none. Without `from`, the animal is taken from wherever it is. Returns the
+// bond's id. Fails with the first Refusal that applies, or else with the move's.
 pub fn join(
   edit state: State,
   animal_id: Str,
+  from: Origin?,
   companion_id: Str,
   new_id: Str,
   now: Moment,
@@ -84,7 +92,7 @@ pub fn join(
   require state.animals.has(animal_id), animal_id != companion_id
 
   spec start = (old state).shelter()
-  claim if first_join_refusal(start, animal_id, companion_id) is some(reason) {
+  claim if first_join_refusal(start, animal_id, from, companion_id) is some(reason) {
     fails Refusal(refusal) and refusal == reason
   } else if start.may_move_in_with(animal_id, companion_id, now) {
     succeeds
@@ -146,6 +154,14 @@ pub fn join(
   // The harms. A settling animal isn't taken from a safe home.
   claim if start.must_stay(animal_id, now) {
     state.animals.row(animal_id)?.home_id == (old state).animals.row(animal_id)?.home_id
+  }
+
+  // With `from`, nobody is taken from anywhere else.
+  claim every id: Text {
+    was_at = (old state).animals.row(id)?.home_id
+    if from is some(origin) and state.animals.row(id)?.home_id != was_at {
+      if origin is :home(home_id) { was_at == some(home_id) } else { was_at is none }
+    }
   }
 
   // One that arrives has no concern, doesn't overfill the home, and gets along with everyone there

@@ -4,7 +4,7 @@ import ./model { Model, Twist, twisted_model }
 import ./samples { now }
 
 fn refusal_of(edit state: State, who: Size, companion: Size) -> Text? {
-  _ = join(edit state, "{who}", "{companion}", "-1", now) catch e {
+  _ = join(edit state, "{who}", none, "{companion}", "-1", now) catch e {
     return match e {
       Refusal(refusal) => refusal.name
       placements.Refusal(:settling_in) => "settling_in"

@@ -16,7 +16,7 @@ pub Move is Json { mates as "with" }
 
 pub type Moves = List<Move> where it.size <= max_moves, "must list at most 3 moves"
 
-// Where a newcomer lives. It's written as "shelter", or as the home's id, which is never a word.
+// Where an animal lives. It's written as "shelter", or as the home's id, which is never a word.
 pub type Origin = shelter | home(Text)
 
 pub Origin is Shown, FromText {
@@ -74,13 +74,13 @@ spec fn are_allowed(start: Shelter, moves: [Move], now: Moment) -> Bool {
   every at in 0..moves.size { may_make_room(after(start, moves[..at]), moves[at], now) }
 }
 
-// Whether the newcomer is somewhere other than where the plan says.
-spec fn is_elsewhere(shelter: Shelter, newcomer_id: Str, plan: Plan) -> Bool {
-  newcomer = shelter.animal(newcomer_id) else return false
-  match plan.from {
+// Whether the animal is somewhere other than where a plan or a join says.
+pub spec fn is_elsewhere(shelter: Shelter, animal_id: Str, from: Origin?) -> Bool {
+  animal = shelter.animal(animal_id) else return false
+  match from {
     none => false
-    some(:shelter) => newcomer.home_id is not none
-    some(:home(id)) => not is_in(newcomer, id)
+    some(:shelter) => animal.home_id is not none
+    some(:home(id)) => not is_in(animal, id)
   }
 }
 
@@ -99,7 +99,7 @@ spec fn Plan.lists(self, newcomer_id: Str, id: Text) -> Bool {
 
 pub spec fn may_carry_out(start: Shelter, newcomer_id: Str, plan: Plan, now: Moment) -> Bool {
   are_allowed(start, plan.moves, now)
-    and not is_elsewhere(after(start, plan.moves), newcomer_id, plan)
+    and not is_elsewhere(after(start, plan.moves), newcomer_id, plan.from)
     and not has_other_mates(after(start, plan.moves), newcomer_id, plan)
     and after(start, plan.moves).may_move(newcomer_id, plan.home_id, now)
 }
@@ -144,7 +144,7 @@ spec fn is_first_fault(
   are_allowed(start, plan.moves[..done], now)
     and if done < plan.moves.size {
       is_reason(refused.refusal, shelter, plan.moves[done], now)
-    } else if is_elsewhere(shelter, newcomer_id, plan) {
+    } else if is_elsewhere(shelter, newcomer_id, plan.from) {
       refused.refusal is :not_there
     } else if has_other_mates(shelter, newcomer_id, plan) {
       refused.refusal is :bond_changed

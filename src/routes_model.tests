@@ -5,7 +5,7 @@ import json { Json }
 import random
 import server/scenarios { TestClient, kill, start, wait }
 import ./animals { Profile }
-import ./chains { Plan }
+import ./chains { Origin, Plan }
 import ./homes { Household, Status }
 import ./model { Model, ModelAnimal, ModelHome, Standing, Twist, twisted_model }
 
@@ -69,7 +69,7 @@ pub fn compare(staff: TestClient, seed: u64) {
       :lapse => trial.wait_for_lapses()
       :follow_plan => trial.follow_plan(who)
       :bond => trial.bond(trial.draw_members(who, edit rng))
-      :join => trial.join(who, rng.below(trial.animal_ids.size))
+      :join => trial.join(who, trial.draw_origin(who, edit rng), rng.below(trial.animal_ids.size))
       :end_bond => trial.end_bond(who)
       :crash => {
         kill()
@@ -118,6 +118,19 @@ fn Trial.draw_members(self, who: Size, edit rng: random.Rng) -> List<Size> {
   }
 
   members
+}
+
+fn Trial.origin_of(self, who: Size) -> Origin {
+  if @model.animals[who].home is some(at) { :home(@home_ids[at]) } else { :shelter }
+}
+
+// It's left out, or right, or where any one of the animals is.
+fn Trial.draw_origin(self, who: Size, edit rng: random.Rng) -> Origin? {
+  match rng.below(3) {
+    0 => none
+    1 => @origin_of(who)
+    else => @origin_of(rng.below(@animal_ids.size))
+  }
 }
 
 // ## Steps
@@ -206,11 +219,14 @@ fn Trial.bond(edit self, members: [Size]) {
   }
 }
 
-fn Trial.join(edit self, who: Size, companion: Size) {
-  body = json.object().put("companion_id", @animal_ids[companion]).finish()
-  reply = @staff.post("{@path_of(who)}/join", body)
+fn Trial.join(edit self, who: Size, from: Origin?, companion: Size) {
+  var body = json.object().put("companion_id", @animal_ids[companion])
+  if from is some(origin) { body = body.put("from", origin) }
+  reply = @staff.post("{@path_of(who)}/join", body.finish())
   if who == companion {
     expect reply.status() == 400
+  } else if from is some(origin) and origin != @origin_of(who) {
+    expect reply.status() == 409 and reply.text_at("error") == "not_there"
   } else if @model.join_refusal(who, companion) is some(code) {
     expect reply.status() == 409 and reply.text_at("error") == code
   } else {
