@@ -181,8 +181,10 @@ pub fn join(
       }
   }
 
+  animal = state.animals.get(animal_id) else panic("the caller has found it")
+  if from is some(origin) and Origin.of(animal) != origin { fail Refusal.not_there }
   companion = state.animals.get(companion_id) else fail Refusal.no_such_animal
-  if state.animals.get(animal_id)?.bond_id is not none { fail Refusal.already_bonded }
+  if animal.bond_id is not none { fail Refusal.already_bonded }
   if state.party_members(companion_id).size >= max_members { fail Refusal.bond_full }
   if state.bonds.has(new_id) or not state.bonded_by(new_id).is_empty() {
     panic("a new id isn't in use")
