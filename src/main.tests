@@ -1581,6 +1581,38 @@ test "an ETag never gets staff an old approval, and only If-Match makes a patch 
   })
 }
 
+fn inspection_count(home: Str) -> Int {
+  staff().get("/homes/{home}/inspections").int_at("items.size")
+}
+
+test "a retried pass doesn't approve a home that has since failed, until its key is seven days old" {
+  with_server(() => {
+    a = add_home(`{"name":"A"}`)
+    (ann, path) = (staff().with_header("idempotency-key", "key"), "/homes/{a}/inspections")
+    report = json.object().put("outcome", tree_of(passed())).finish()
+    (first_used, first) = (Clock.now(), ann.post(path, report))
+    expect first.status() == 201
+    wait(1h)
+    expect inspect(a, failed).status() == 201
+
+    for (age, restarts) in [(25h, false), (167h, true), (168h - 1m, false)] {
+      wait(first_used + age - Clock.now())
+      if restarts {
+        kill()
+        start([])
+      }
+
+      repeated = ann.post(path, report)
+      expect repeated.status() == 201 and repeated.body == first.body
+      expect inspection_count(a) == 2 and status_of(a) == "failed_inspection"
+    }
+
+    // The repeats haven't made the key last longer.
+    wait(2m)
+    expect ann.post(path, report).status() == 201 and inspection_count(a) == 3
+  })
+}
+
 test "whatever staff do, the routes agree with a plain model" (seed: u64) {
   with_server(() => routes_model.compare(staff(), seed))
 }
