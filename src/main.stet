@@ -22,6 +22,12 @@ fn add_routes(edit router: http.Router<Text>) {
   router.health("/healthz", () => true)
 }
 
+// The store allows a caller 100,000 keys by default, for keys that last one day.
+const store_options = saved_state.Options {
+  idempotency_key_ttl: 24h * 7,
+  max_idempotency_keys_per_caller: 100_000 * 7,
+}
+
 // STAFF_TOKENS has a name:token pair for each member of staff, HOSTS lists the names that the
 // server answers to, and DATA is the folder for its data.
 fn main() {
@@ -33,7 +39,7 @@ fn main() {
 
   // Check the settings first, since opening the data may upgrade it, and that can't be undone.
   http_config.validate(host)
-  with saved_state.Store = database.open() {
+  with saved_state.Store = database.open(store_options) {
     cores.each(config.core_count(port), _ => {
       http.serve(
         host,
