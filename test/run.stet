@@ -84,7 +84,11 @@ fn add_largest_home(api: web.Client) -> Text {
 fn fill_largest_home(api: web.Client) {
   id = add_largest_home(api)
   add_fosters(api, id, 50, largest_profile("cat"))
-  _ = api.get("/homes/{id}")
+  etag = api.get("/homes/{id}").header("etag") else panic("a home has no ETag")
+  pets: Text = `{"pets":` + list_of(50, largest_profile("ferret")) + "}"
+  patch = web.Request { method: "PATCH", headers: [("if-match", etag)], body: :json(pets) }
+  if api.send("/homes/{id}", patch).status() != 200 { panic("a fresh ETag was refused") }
+  if api.send("/homes/{id}", patch).status() != 412 { panic("an old ETag wasn't refused") }
 }
 
 // Fills the last places of such a home with the largest bond, one join at a time.
@@ -120,6 +124,23 @@ fn move_largest_bonds(api: web.Client) {
   }
 }
 
+// A pair needs two places, and the largest homes have only one between them until the second round.
+fn search_nearly_full_homes(api: web.Client) {
+  (rodents, rodent) = (`[{"species":"rodent"}]`, `{"name":"Pip","species":"rodent","size":"small"}`)
+  for _ in 0..40 { add_fosters(api, add_home(api, 50, rodents), 50, rodent) }
+  ids = List.filled_by(2, _ => api.post_json<Saved>("/animals", rodent).id)
+  _ = api.post_json<Saved>("/bonds", json.object().put("animal_ids", ids).finish())
+  for finding in ["no_chain", "fits_after_moves"] {
+    _ = add_home(api, 1, rodents)
+    began = Clock.monotonic()
+    if api.get_json<Proposal>("/animals/{ids[0]}/plan").finding != finding {
+      panic("a pair got the wrong finding")
+    }
+
+    if Clock.monotonic() - began > 10s { panic("a pair's search took too long") }
+  }
+}
+
 fn main() {
   url = settings.url("URL") else panic("URL isn't set")
   api = web.Client { site: web.site(url), auth: web.bearer_from_secret(token, url), timeout: 30s }
@@ -147,6 +168,7 @@ fn main() {
   _ = api.post("/animals/{dog}/placement", :json(json.encode(proposal.plan)))
 
   move_largest_bonds(api)
+  search_nearly_full_homes(api)
 
   // The placement is really on the disk.
   _ = exec.stop(server, :kill, 0s)
