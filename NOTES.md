@@ -2,11 +2,8 @@
 
 ## Open questions
 
-- Should a join ever get past rules 1, 2 and 5? Its ticket says that the animal then lives where the
-  companion does, and names no refusal for a home that doesn't suit it, or for a settling animal. The
-  rules are kept, so those joins get `does_not_fit` or `settling_in`. That goes even for a kitten that
-  was born in the home: if the home is full, or isn't approved for its needs, the kitten stays at the
-  shelter on paper until an inspection covers it.
+- Should `If-Match: *` be refused? In HTTP it matches any version, so it's accepted, and such a patch
+  is no safer than one without the header. Rule 14 is taken to be about patches that name an `ETag`.
 
 ## Rules that must always hold
 
@@ -28,6 +25,8 @@
 11. A bond excuses nothing but its members' clashes with each other, and their sharing a room.
 12. A join moves nobody but the animal that joins.
 13. A join is recorded whole or not at all.
+14. A patch with `If-Match` never overwrites a change that its sender hasn't seen.
+15. A join with `from` never takes the animal from anywhere else.
 
 ## Other rules
 
@@ -68,10 +67,16 @@
   join between two that are already in the same place.
 - A join into a home judges only the animal that arrives, as a member of the bond. The companion's
   mark or concerns don't stop it. Its obstacles have no `animal_id`, and its 409 has no `step`.
+- A join's `not_there` comes after its 404 and its 400s, including the one for joining itself.
 - A join whose body can't be read gets its 400 before any 404, as on the other routes. An unknown
   `:id` that's also the `companion_id` gets the 404.
 - `bond_id` is shown wherever `home_id` is. A home's short list of `fosters` has neither.
 - A member's concerns are its own, with no `animal_id`. It has `no_separate_room` only if it needs a
   room itself.
+- A patch that changes nothing keeps the `ETag`. An edit that's later undone doesn't bring it back.
+- `If-Match` may list several tags. One that's blank, weak or unquoted matches nothing. Only a patch
+  looks at it, and a read never gets a 304.
+- A repeat under an `Idempotency-Key` gets the first reply, whatever its `If-Match`. Repeats don't make
+  a key last longer. One member of staff may have 700,000 keys at a time, and then gets a 429.
 - A home may have up to 50 places, 50 pets, 50 children and 100 separate rooms. A list may have 30
   groups or 20 needs, a name 100 characters, and an inspection's notes 4,000.
