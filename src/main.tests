@@ -110,18 +110,21 @@ test "a restriction that's misspelled or means nothing is refused, and not ignor
 const failed = `{"result":"failed"}`
 
 const cats_alone = `[{"species":"cat"}]`
+const cats_and_dogs = `[{"species":"cat"},{"species":"dog"}]`
 
 fn passed(
   places: Int = 2,
   lapses_at: Str = "2028-03-01T00:00:00Z",
-  accepts: Str = `[{"species":"cat"},{"species":"dog"}]`,
+  accepts: Str = cats_and_dogs,
+  needs: [Text] = [],
 ) -> Text {
-  json.object()
+  var grant = json.object()
     .put("result", "passed")
     .put("lapses_at", lapses_at)
     .put("places", places)
     .put("accepts", tree_of(accepts))
-    .finish()
+  if not needs.is_empty() { grant = grant.put("needs", needs) }
+  grant.finish()
 }
 
 fn inspect(home: Str, outcome: Str, at: Str? = none) -> Reply {
@@ -237,14 +240,14 @@ test "an inspection with impossible times is refused" {
   })
 }
 
-fn approved_home(places: Int = 2) -> Text {
+fn approved_home(places: Int = 2, accepts: Str = cats_and_dogs) -> Text {
   home = add_home(`{"name":"Okafor"}`)
-  expect inspect(home, passed(places)).status() == 201
+  expect inspect(home, passed(places, accepts: accepts)).status() == 201
   home
 }
 
 fn place(animal: Str, home: Str, by: TestClient = staff()) -> Reply {
-  by.post("/animals/{animal}/placement", json.object().put("home_id", home).finish())
+  send(animal, json.object().put("home_id", home).finish(), by)
 }
 
 fn home_of(animal: Str) -> Text? {
@@ -259,16 +262,16 @@ test "a placement keeps out those whom the animal can't live with, until it leav
       (approved_home(), add_animal("cat", restrictions: no_dogs), add_animal("dog"))
     expect staff().get("/animals/{dog}/homes").json_at("items.0.fits") == "true"
     expect place(cat, home).status() == 204 and home_of(cat) == home
-    expect place(cat, home).text_at("error") == "already_there"
-    expect place(dog, "nowhere").text_at("error") == "no_such_home"
-    expect staff().delete("/homes/{home}").text_at("error") == "has_animals"
+    expect conflict(place(cat, home)) == "already_there"
+    expect conflict(place(dog, "nowhere")) == "no_such_home"
+    expect conflict(staff().delete("/homes/{home}")) == "has_animals"
 
     why = `[{"reason":"not_tolerated_by","name":"a cat","is_pet":false}]`
     expect staff().get("/animals/{dog}/homes").json_at("items.0.obstacles") == why
     refused = place(dog, home)
     expect refused.status() == 409 and refused.json_at("obstacles") == why
 
-    expect staff().delete("/animals/{cat}/placement").status() == 204 and home_of(cat) is none
+    expect bring_back(cat).status() == 204 and home_of(cat) is none
     expect place(dog, home).status() == 204
     expect place(cat, home).text_at("obstacles.0.reason") == "cannot_live_with"
   })
@@ -295,10 +298,11 @@ test "an animal that's settling in stays until its mark is cleared, even in a cr
   with_server(() => {
     (home, other, cat) = (approved_home(), approved_home(), add_animal("cat"))
     mark(cat, true)
-    expect place(cat, home).status() == 204 and place(add_animal("cat"), home).status() == 204
+    expect place(cat, home).status() == 204
+    _ = foster_in(home)
     _ = inspect(home, passed(places: 1))
-    expect place(cat, other).text_at("error") == "settling_in"
-    expect staff().delete("/animals/{cat}/placement").text_at("error") == "settling_in"
+    expect conflict(place(cat, other)) == "settling_in"
+    expect conflict(bring_back(cat)) == "settling_in"
     mark(cat, false)
     expect place(cat, other).status() == 204
   })
@@ -345,7 +349,7 @@ test "a fostered animal becomes a concern when its household changes, until that
   with_server(() => {
     (home, cat) = (approved_home(), add_animal("cat", restrictions: no_dogs))
     _ = place(cat, home)
-    _ = place(add_animal("cat"), home)
+    _ = foster_in(home)
     expect staff().get("/concerns").int_at("items.size") == 0
 
     changed =
@@ -390,14 +394,12 @@ data Crowded { home: Text, spare: Text, resident: Text, newcomer: Text }
 
 fn Crowded.new() -> Crowded {
   (home, spare) = (approved_home(places: 1), approved_home(places: 1))
-  (resident, newcomer) = (add_animal("cat"), add_animal("dog"))
-  expect place(resident, home).status() == 204
-  Crowded { home, spare, resident, newcomer }
+  Crowded { home, spare, resident: foster_in(home), newcomer: add_animal("dog") }
 }
 
 fn Crowded.carry_out(self, by: TestClient = staff()) -> Reply {
   plan = Plan { moves: [Move { animal_id: @resident, from: @home, to: @spare }], home_id: @home }
-  by.post("/animals/{@newcomer}/placement", json.encode(plan))
+  send(@newcomer, json.encode(plan), by)
 }
 
 fn Crowded.is_done(self) -> Bool { home_of(@resident) == @spare and home_of(@newcomer) == @home }
@@ -406,7 +408,7 @@ fn Crowded.is_untouched(self) -> Bool { home_of(@resident) == @home and home_of(
 test "a chain whose last step is refused moves nobody" {
   with_server(() => {
     crowded = Crowded()
-    _ = staff().patch("/animals/{crowded.newcomer}", `{"needs":["recovery"]}`)
+    set_needs(crowded.newcomer, ["recovery"])
     refused = crowded.carry_out()
     expect refused.int_at("step") == 2 and refused.text_at("obstacles.0.need") == "recovery"
     expect crowded.is_untouched()
@@ -417,7 +419,7 @@ test "a chain of four moves is refused" {
   with_server(() => {
     moves = [`{"animal_id":"a","from":"b","to":"c"}`; 4].join(",")
     body = `{"home_id":"b","moves":[` + moves + "]}"
-    expect staff().post("/animals/{add_animal("cat")}/placement", body).status() == 400
+    expect send(add_animal("cat"), body).status() == 400
   })
 }
 
@@ -457,7 +459,7 @@ test "staff are offered a chain for an animal that fits nowhere, and can carry i
     (cat, dog) =
       (add_animal("cat", restrictions: no_dogs), add_animal("dog", "large", `{"min_child_age":10}`))
     _ = staff().patch("/homes/{spare}", `{"children":[{"born":"2024-01-01"}]}`)
-    expect proposal_for(dog).text_at("finding") == "fits_now"
+    expect finding_for(dog) == "fits_now"
     _ = place(cat, home)
 
     proposal = proposal_for(dog)
@@ -475,11 +477,11 @@ test "staff are offered a chain for an animal that fits nowhere, and can carry i
     // The mark also stops a plan that was made before it.
     mark(cat, true)
     expect proposal_for(dog).body == `{"finding":"no_chain","plan":null}`
-    expect proposal_for(cat).text_at("finding") == "settling_in"
-    expect staff().post("/animals/{dog}/placement", plan).text_at("error") == "settling_in"
+    expect finding_for(cat) == "settling_in"
+    expect conflict(send(dog, plan)) == "settling_in"
 
     mark(cat, false)
-    expect staff().post("/animals/{dog}/placement", plan).status() == 204
+    expect send(dog, plan).status() == 204
     expect home_of(cat) == spare and home_of(dog) == home
     expect proposal_for("nobody").status() == 404
   })
@@ -490,10 +492,7 @@ fn send(animal: Str, plan: Str, by: TestClient = staff()) -> Reply {
 }
 
 // Describes a 409, as in "not_there at step 2".
-fn refusal(reply: Reply) -> Text {
-  expect reply.status() == 409
-  "{reply.text_at("error")} at step {reply.int_at("step")}"
-}
+fn refusal(reply: Reply) -> Text { "{conflict(reply)} at step {reply.int_at("step")}" }
 
 fn offers(proposal: Reply, finding: Str, from: Str, home: Str) -> Bool {
   proposal.text_at("finding") == finding
@@ -521,10 +520,8 @@ test "an old plan doesn't take an animal from the home that a colleague chose" {
 data Overtaken { a: Text, b: Text, c: Text, miso: Text, rex: Text, proposal: Reply }
 
 fn Overtaken.new() -> Overtaken {
-  (a, b) = (approved_home(places: 1), approved_home())
-  expect inspect(b, passed(accepts: cats_alone)).status() == 201
-  (miso, rex) = (add_animal("cat"), add_animal("dog"))
-  expect place(miso, a).status() == 204
+  (a, b) = (approved_home(places: 1), approved_home(accepts: cats_alone))
+  (miso, rex) = (foster_in(a), add_animal("dog"))
   proposal = proposal_for(rex)
   c = approved_home()
   expect place(rex, c, staff("bob")).status() == 204
@@ -551,7 +548,7 @@ test "an old plan makes none of its moves, unless it's sent without `from`" {
 test "an old plan is refused at the first of its steps that fails" {
   with_server(() => {
     Overtaken { miso, rex, proposal, .. } = Overtaken()
-    expect staff().delete("/animals/{miso}/placement").status() == 204
+    expect bring_back(miso).status() == 204
     expect refusal(send(rex, proposal.json_at("plan"))) == "not_there at step 1"
   })
 }
@@ -613,7 +610,7 @@ test "a settling animal can leave a home that has lost its only separate room" {
   with_server(() => {
     (a, b) = (home_with_rooms(1), home_with_rooms(1))
     miso = settling_cat_with_room_in(a)
-    expect proposal_for(miso).text_at("finding") == "settling_in"
+    expect finding_for(miso) == "settling_in"
     set_rooms(a, 0)
     expect concerns_of(miso) == lacks_room
     proposal = proposal_for(miso)
@@ -622,7 +619,7 @@ test "a settling animal can leave a home that has lost its only separate room" {
     expect send(miso, proposal.json_at("plan")).status() == 204
     expect home_of(miso) == b and concerns_of(miso) == "[]"
     expect staff().get("/animals/{miso}").json_at("is_settling_in") == "true"
-    expect proposal_for(miso).text_at("finding") == "settling_in"
+    expect finding_for(miso) == "settling_in"
   })
 }
 
@@ -632,8 +629,8 @@ test "a settling animal can be brought back from a home whose pets take every se
     miso = settling_cat_with_room_in(a)
     rabbit = `{"name":"Bun","species":"rabbit","size":"small","restrictions":` + needs_room + "}"
     expect staff().patch("/homes/{a}", `{"pets":[` + rabbit + "]}").status() == 200
-    expect proposal_for(miso).text_at("finding") == "no_chain"
-    expect staff().delete("/animals/{miso}/placement").status() == 204 and home_of(miso) is none
+    expect finding_for(miso) == "no_chain"
+    expect bring_back(miso).status() == 204 and home_of(miso) is none
   })
 }
 
@@ -644,9 +641,8 @@ test "a settling animal stays if its home has a separate room that another foste
     expect place(tofu, a).status() == 204
     set_rooms(a, 1)
     expect concerns_of(miso) == lacks_room and concerns_of(tofu) == lacks_room
-    expect proposal_for(miso).text_at("finding") == "settling_in"
-    refused = staff().delete("/animals/{miso}/placement")
-    expect refused.status() == 409 and refused.text_at("error") == "settling_in"
+    expect finding_for(miso) == "settling_in"
+    expect conflict(bring_back(miso)) == "settling_in"
     expect offers(proposal_for(tofu), "fits_now", from: a, home: b)
   })
 }
@@ -657,7 +653,7 @@ test "a settling animal that has lost its room is still never one of a chain's m
     expect inspect(b, passed(accepts: cats_alone)).status() == 201
     (miso, rex) = (settling_cat_with_room_in(a), add_animal("dog"))
     set_rooms(a, 0)
-    expect proposal_for(rex).text_at("finding") == "no_chain"
+    expect finding_for(rex) == "no_chain"
     plan = Plan { moves: [Move { animal_id: miso, from: a, to: b }], home_id: a }
     expect refusal(send(rex, json.encode(plan))) == "settling_in at step 1"
   })
@@ -960,12 +956,6 @@ test "a bond with a marked member is never one of a chain's moves, even from an 
   })
 }
 
-fn home_for(accepts: Str, places: Int) -> Text {
-  home = add_home(`{"name":"Okafor"}`)
-  expect inspect(home, passed(places, accepts: accepts)).status() == 201
-  home
-}
-
 fn finding_for(animal: Str) -> Text { proposal_for(animal).text_at("finding") }
 
 fn goes_with(proposal: Reply, mates: [Text]) -> Bool {
@@ -987,7 +977,7 @@ test "a pair of loners is offered the home with two places, and clash there once
     expect offers(proposal, "fits_now", from: "shelter", home: b) and goes_with(proposal, [miso])
     expect send(tofu, proposal.json_at("plan")).status() == 204 and all_in([miso, tofu], b)
     expect concerns_of(miso) == "[]" and concerns_of(tofu) == "[]"
-    expect staff().get("/homes/{b}").int_at("approval.places_left") == 0
+    expect places_left_in(b) == 0
 
     expect staff().delete("/bonds/{pair}").status() == 204 and all_in([miso, tofu], b)
     for cat in [miso, tofu] {
@@ -1002,10 +992,10 @@ test "a chain moves a pair together or not at all" {
     (a, cats, rex) = (approved_home(), add_cats(2).reversed(), add_animal("dog"))
     _ = bond(cats)
     expect place(cats[0], a).status() == 204
-    for _ in 0..2 { _ = home_for(cats_alone, places: 1) }
+    for _ in 0..2 { _ = approved_home(places: 1, accepts: cats_alone) }
     expect finding_for(rex) == "no_chain"
 
-    d = home_for(cats_alone, places: 2)
+    d = approved_home(places: 2, accepts: cats_alone)
     proposal = proposal_for(rex)
     expect offers(proposal, "fits_after_moves", from: "shelter", home: a)
       and goes_with(proposal, [])
@@ -1022,7 +1012,7 @@ test "a chain moves a pair together or not at all" {
 
 test "moving a bond is one of a chain's three moves, however many go" {
   with_server(() => {
-    (a, b) = (approved_home(places: 4), home_for(`[{"species":"dog"}]`, places: 4))
+    (a, b) = (approved_home(places: 4), approved_home(places: 4, accepts: `[{"species":"dog"}]`))
     dogs = List.filled_by(4, _ => foster_in(a, "dog"))
     (miso, tofu) = (add_animal("cat"), add_animal("cat", restrictions: no_dogs))
     _ = bond([miso, tofu])
@@ -1059,9 +1049,7 @@ test "a plan is refused once a bond has been made or ended since it was offered"
 test "a settling bond gets a plan once its home is unsafe for any member, but never makes room" {
   with_server(() => {
     (a, b) = (approved_home(), add_home(`{"name":"Lindqvist"}`))
-    expect inspect(b, passed(accepts: cats_alone).trim_suffix("}") + `,"needs":["medication"]}`)
-        .status()
-      == 201
+    expect inspect(b, passed(accepts: cats_alone, needs: ["medication"])).status() == 201
     (miso, tofu, rex) = (foster_in(a), foster_in(a), add_animal("dog"))
     _ = bond([miso, tofu])
     mark(miso, true)
@@ -1078,8 +1066,10 @@ test "a settling bond gets a plan once its home is unsafe for any member, but ne
   })
 }
 
-fn try_to_join(animal: Str, companion: Str, by: TestClient = staff()) -> Reply {
-  by.post("/animals/{animal}/join", json.object().put("companion_id", companion).finish())
+fn try_to_join(animal: Str, companion: Str, by: TestClient = staff(), from: Str? = none) -> Reply {
+  var body = json.object().put("companion_id", companion)
+  if from is some(origin) { body = body.put("from", origin) }
+  by.post("/animals/{animal}/join", body.finish())
 }
 
 // Returns the id of the bond, which has to have these members afterward.
@@ -1351,27 +1341,22 @@ test "whatever fails, a join is saved whole or not at all, and can be retried" {
   })
 }
 
-fn join_from(from: Str, animal: Str, companion: Str, by: TestClient = staff()) -> Reply {
-  body = json.object().put("companion_id", companion).put("from", from).finish()
-  by.post("/animals/{animal}/join", body)
-}
-
 test "a join with `from` doesn't take an animal from the home that a colleague chose" {
   with_server(() => {
     (a, b) = (approved_home(places: 4), approved_home(places: 4))
     (miso, pip, tofu) = (foster_in(a), foster_in(b), add_animal("cat"))
     for from in ["shelter", a, "nowhere"] {
-      expect conflict(join_from(from, pip, miso)) == "not_there"
+      expect conflict(try_to_join(pip, miso, from: from)) == "not_there"
     }
 
     null_from = `{"from":null,"companion_id":"` + miso + `"}`
     expect staff().post("/animals/{pip}/join", null_from).status() == 400
     expect home_of(pip) == b and staff().get("/bonds").int_at("items.size") == 0
 
-    expect join_from(b, pip, miso).status() == 200 and all_in([miso, pip], a)
-    expect conflict(join_from(b, pip, miso)) == "not_there"
+    expect try_to_join(pip, miso, from: b).status() == 200 and all_in([miso, pip], a)
+    expect conflict(try_to_join(pip, miso, from: b)) == "not_there"
     expect conflict(try_to_join(pip, miso)) == "already_bonded"
-    joined = join_from("shelter", tofu, miso)
+    joined = try_to_join(tofu, miso, from: "shelter")
     expect joined.status() == 200 and joined.json_at("animal_ids") == json.encode([miso, pip, tofu])
   })
 }
@@ -1383,11 +1368,11 @@ test "a join's `from` is judged before any other 409, but after a 404 or a 400" 
     expect place(cats[0], a).status() == 204
     mark(pip, each(true, false))
     for companion in ["nobody", cats[0], foster_in(approved_home(places: 1))] {
-      expect conflict(join_from("shelter", pip, companion)) == "not_there"
+      expect conflict(try_to_join(pip, companion, from: "shelter")) == "not_there"
     }
 
-    expect join_from("shelter", "nobody", pip).status() == 404
-    expect join_from("shelter", pip, pip).status() == 400
+    expect try_to_join("nobody", pip, from: "shelter").status() == 404
+    expect try_to_join(pip, pip, from: "shelter").status() == 400
   })
 }
 
@@ -1397,7 +1382,7 @@ test "when a join and a colleague both take an animal from the shelter, only one
     (miso, pip) = (foster_in(a), add_animal("cat"))
     statuses = simulate(only: [], () => tasks.map_index(2, i => {
       if i == 0 {
-        join_from("shelter", pip, miso).status()
+        try_to_join(pip, miso, from: "shelter").status()
       } else {
         send(pip, json.encode(Plan { from: :shelter, home_id: b }), staff("bob")).status()
       }
