@@ -22,13 +22,29 @@ fn staff(name: Str = "ann") -> TestClient {
   as_user(name).with_header("authorization", "Bearer [REDACTED]{name}")
 }
 
+// The server gets no chance to stop cleanly.
+fn restart() {
+  kill()
+  start([])
+}
+
+// Ann and Bob each make a call at the same time, and the test is run for the orders that they could
+// be handled in. Returns Ann's status, and then Bob's.
+fn race(
+  anns_call: concurrent fn(TestClient) -> Reply,
+  bobs_call: concurrent fn(TestClient) -> Reply,
+) -> List<Int> {
+  simulate(only: [], () => tasks.map_index(2, i => {
+    if i == 0 { anns_call(staff("ann")).status() } else { bobs_call(staff("bob")).status() }
+  }))
+}
+
 test "staff can add a home, and it survives a crash" {
   with_server(() => {
     household = `{"name":"Okafor","children":[{"born":"2020-05-01"}]}`
     expect anonymous().post("/homes", household).status() == 401
     expect staff().post("/homes", household).text_at("household.name") == "Okafor"
-    kill()
-    start([])
+    restart()
     expect staff().get("/homes").text_at("items.0.household.children.0.born") == "2020-05-01"
   })
 }
@@ -172,10 +188,7 @@ test "of inspections with the same time, the last one entered counts, even after
       recorded = inspect(home, passed(places), "2027-02-01T10:00:00Z")
       expect recorded.int_at("approval.places_left") == places
       expect staff().get("/homes/{home}/inspections").int_at("items.0.outcome.places") == places
-      if places == 5 {
-        kill()
-        start([])
-      }
+      if places == 5 { restart() }
     }
 
     _ = staff().delete("/homes/{home}")
@@ -279,12 +292,9 @@ test "a placement keeps out those whom the animal can't live with, until it leav
 
 test "when a cat and a dog that clash are sent to a home at once, only one gets in" {
   with_server(() => {
-    home = approved_home()
-    pair = [(add_animal("cat", restrictions: no_dogs), "ann"), (add_animal("dog"), "bob")]
-    statuses = simulate(only: [], () => {
-      tasks.map_index(2, i => place(pair[i].0, home, staff(pair[i].1)).status())
-    })
-
+    (home, cat, dog) =
+      (approved_home(), add_animal("cat", restrictions: no_dogs), add_animal("dog"))
+    statuses = race(ann => place(cat, home, ann), bob => place(dog, home, bob))
     expect statuses.has(204) and statuses.has(409)
   })
 }
@@ -426,14 +436,7 @@ test "a chain of four moves is refused" {
 test "when a chain and a placement want the same place, only one gets it" {
   with_server(() => {
     (crowded, rival) = (Crowded(), add_animal("cat"))
-    statuses = simulate(only: [], () => tasks.map_index(2, i => {
-      if i == 0 {
-        crowded.carry_out().status()
-      } else {
-        place(rival, crowded.spare, staff("bob")).status()
-      }
-    }))
-
+    statuses = race(ann => crowded.carry_out(ann), bob => place(rival, crowded.spare, bob))
     if statuses == [204, 409] {
       expect crowded.is_done() and home_of(rival) is none
     } else {
@@ -533,8 +536,7 @@ test "an old plan makes none of its moves, unless it's sent without `from`" {
     Overtaken { a, b, c, miso, rex, proposal } = Overtaken()
     expect refusal(send(rex, proposal.json_at("plan"))) == "not_there at step 2"
     expect home_of(miso) == a and home_of(rex) == c
-    kill()
-    start([])
+    restart()
     expect home_of(miso) == a and home_of(rex) == c
 
     moves: Moves = [Move { animal_id: miso, from: a, to: b }]
@@ -573,10 +575,7 @@ test "when a plan and a colleague both place an animal from the shelter, only on
       proposal_for(rex).json_at("plan"),
       json.encode(Plan { from: :shelter, home_id: homes[1] }),
     ]
-    statuses = simulate(only: [], () => {
-      tasks.map_index(2, i => send(rex, plans[i], staff(["ann", "bob"][i])).status())
-    })
-
+    statuses = race(ann => send(rex, plans[0], ann), bob => send(rex, plans[1], bob))
     winner = statuses.find(204) else panic("neither was placed")
     expect statuses.has(409) and home_of(rex) == homes[winner]
   })
@@ -697,8 +696,7 @@ test "animals that are together can be bonded, until only one of them is left" {
     expect conflict(try_to_bond([tofu, pip])) == "already_bonded"
     expect conflict(try_to_bond([tofu, pip, "nobody"])) == "no_such_animal"
 
-    kill()
-    start([])
+    restart()
     listed = staff().get("/bonds")
     expect listed.int_at("items.size") == 1 and listed.text_at("items.0.id") == pair
     expect listed.json_at("items.0") == staff().get("/bonds/{pair}").body
@@ -733,10 +731,7 @@ test "bonds are listed in pages, and can be ended" {
 test "when two bonds want the same animal at once, only one gets it" {
   with_server(() => {
     cats = add_cats(3)
-    statuses = simulate(only: [], () => {
-      tasks.map_index(2, i => try_to_bond(cats[i..i + 2], staff(["ann", "bob"][i])).status())
-    })
-
+    statuses = race(ann => try_to_bond(cats[..2], ann), bob => try_to_bond(cats[1..], bob))
     expect statuses.has(201) and statuses.has(409)
   })
 }
@@ -861,10 +856,7 @@ test "a settling bond can leave a crowded home only once it has too few places f
 test "when one cat is placed as it's bonded to another, they aren't left bonded and apart" {
   with_server(() => {
     (home, cats) = (approved_home(), add_cats(2))
-    statuses = simulate(only: [], () => tasks.map_index(2, i => {
-      if i == 0 { try_to_bond(cats).status() } else { place(cats[0], home, staff("bob")).status() }
-    }))
-
+    statuses = race(ann => try_to_bond(cats, ann), bob => place(cats[0], home, bob))
     if statuses == [201, 204] {
       expect all_in(cats, home)
     } else {
@@ -1162,8 +1154,7 @@ test "kittens join a fostered mother who hates cats, and share her room" {
     litter = join(tofu, miso, [miso, tofu])
     expect join(pip, tofu, [miso, tofu, pip]) == litter
 
-    kill()
-    start([])
+    restart()
     expect all_in(cats, a) and cats.all(cat => bond_of(cat) == litter and concerns_of(cat) == "[]")
     expect places_left_in(a) == 1
     expect staff().get("/homes/{a}").int_at("approval.separate_rooms_left") == 0
@@ -1295,10 +1286,8 @@ test "when two animals join at once, they end up in one bond, or only one gets t
     places = each(2, 3)
     a = approved_home(places)
     (miso, kittens) = (foster_in(a), add_cats(2))
-    statuses = simulate(only: [], () => {
-      tasks.map_index(2, i => try_to_join(kittens[i], miso, staff(["ann", "bob"][i])).status())
-    })
-
+    statuses =
+      race(ann => try_to_join(kittens[0], miso, ann), bob => try_to_join(kittens[1], miso, bob))
     expect statuses.sorted() == if places == 3 { [200, 200] } else { [200, 409] }
     for i, kitten in kittens {
       has_joined = statuses[i] == 200
@@ -1315,10 +1304,7 @@ test "when a companion is moved as an animal joins it, they end up together" {
   with_server(() => {
     (a, b) = (approved_home(), approved_home())
     (miso, tofu) = (foster_in(a), add_animal("cat"))
-    statuses = simulate(only: [], () => tasks.map_index(2, i => {
-      if i == 0 { try_to_join(tofu, miso).status() } else { place(miso, b, staff("bob")).status() }
-    }))
-
+    statuses = race(ann => try_to_join(tofu, miso, ann), bob => place(miso, b, bob))
     expect statuses == [200, 204] and all_in([miso, tofu], b)
   })
 }
@@ -1380,14 +1366,10 @@ test "when a join and a colleague both take an animal from the shelter, only one
   with_server(() => {
     (a, b) = (approved_home(), approved_home())
     (miso, pip) = (foster_in(a), add_animal("cat"))
-    statuses = simulate(only: [], () => tasks.map_index(2, i => {
-      if i == 0 {
-        try_to_join(pip, miso, from: "shelter").status()
-      } else {
-        send(pip, json.encode(Plan { from: :shelter, home_id: b }), staff("bob")).status()
-      }
-    }))
-
+    statuses = race(
+      ann => try_to_join(pip, miso, ann, from: "shelter"),
+      bob => send(pip, json.encode(Plan { from: :shelter, home_id: b }), bob),
+    )
     if statuses == [200, 409] {
       expect all_in([miso, pip], a)
     } else {
@@ -1456,8 +1438,7 @@ test "an ETag outlasts all but an edit, and of ten patches that send it at once,
     _ = bond([miso, add_animal("cat")])
     expect place(miso, a).status() == 204
     mark(miso, true)
-    kill()
-    start([])
+    restart()
     paths = ["/homes/{a}", "/animals/{miso}"]
     for i, path in paths { expect etag_of(path) == added[i].header("etag") }
 
@@ -1526,10 +1507,7 @@ test "a patch with If-Match is saved exactly when its sender has seen every edit
           _ = place(ids[2], ids[Int(is_bob)])
           mark(ids[3], is_bob)
         }
-        :restart => {
-          kill()
-          start([])
-        }
+        :restart => restart()
       }
 
       for at, path in paths {
@@ -1582,10 +1560,7 @@ test "a retried pass doesn't approve a home that has since failed, until its key
 
     for (age, restarts) in [(25h, false), (167h, true), (168h - 1m, false)] {
       wait(first_used + age - Clock.now())
-      if restarts {
-        kill()
-        start([])
-      }
+      if restarts { restart() }
 
       repeated = ann.post(path, report)
       expect repeated.status() == 201 and repeated.body == first.body
