@@ -4,39 +4,24 @@ import json
 import tasks
 import server/access_test { Customer }
 import server/request_search
-import server/scenarios {
-  Reply, TestClient, anonymous, as_user, kill, served_routes, start, stored_rows, wait,
-}
+import server/scenarios { Reply, anonymous, kill, served_routes, start, stored_rows, wait }
 import ./animals { Profile, Species }
 import ./chains { Move, Moves, Plan }
 import ./routes_model
+import ./scenes/steps {
+  Crowded, add_animal, add_cats, add_home, all_in, animals_and_bonds, approved_home, bond, bond_of,
+  bring_back, cats_alone, concerns_of, conflict, etag_of, failed, finding_for, foster_in, goes_with,
+  home_of, home_with_rooms, if_match, inspect, inspection_count, join, lacks_room, mark, needs_room,
+  no_dogs, offers, only_animal, passed, place, places_left_in, proposal_for, race, refusal,
+  refused_join, restart, restrict, send, set_needs, set_rooms, staff, status_of, tree_of,
+  try_to_bond, try_to_join,
+}
 
 with scenarios
 
 fn with_server(scene: fn()) {
   tokens = "STAFF_TOKENS=ann:[REDACTED]ann,bob:[REDACTED]bob"
   scenarios.run(main, settings: [tokens], scene)
-}
-
-fn staff(name: Str = "ann") -> TestClient {
-  as_user(name).with_header("authorization", "Bearer [REDACTED]{name}")
-}
-
-// The server gets no chance to stop cleanly.
-fn restart() {
-  kill()
-  start([])
-}
-
-// Ann and Bob each make a call at the same time, and the test is run for the orders that they could
-// be handled in. Returns Ann's status, and then Bob's.
-fn race(
-  anns_call: concurrent fn(TestClient) -> Reply,
-  bobs_call: concurrent fn(TestClient) -> Reply,
-) -> List<Int> {
-  simulate(only: [], () => tasks.map_index(2, i => {
-    if i == 0 { anns_call(staff("ann")).status() } else { bobs_call(staff("bob")).status() }
-  }))
 }
 
 test "staff can add a home, and it survives a crash" {
@@ -62,8 +47,6 @@ test "a household that makes no sense is refused" {
   })
 }
 
-fn add_home(household: Str) -> Text { staff().post("/homes", household).text_at("id") }
-
 test "a change to a household keeps what it doesn't mention" {
   with_server(() => {
     home = add_home(`{"name":"Okafor","children":[{"born":"2020-05-01"}]}`)
@@ -86,16 +69,6 @@ test "homes are listed in pages, and can be removed" {
     expect staff().delete("/homes/{ids[0]}").status() == 404
     expect staff().get("/homes/{ids[0]}").status() == 404
   })
-}
-
-fn tree_of(text: Str) -> json.Tree {
-  json.try_decode<json.Tree>(text) else panic("a test's own JSON is valid")
-}
-
-fn add_animal(species: Str, size: Str = "small", restrictions: Str = `{}`) -> Text {
-  profile = json.object().put("name", "a {species}").put("species", species).put("size", size)
-  body = profile.put("restrictions", tree_of(restrictions)).finish()
-  staff().post("/animals", body).text_at("id")
 }
 
 test "a new restriction is added to an animal's others, and the animal can be removed" {
@@ -122,34 +95,6 @@ test "a restriction that's misspelled or means nothing is refused, and not ignor
     expect staff().patch("/animals/{add_animal("cat")}", change).status() == 400
   })
 }
-
-const failed = `{"result":"failed"}`
-
-const cats_alone = `[{"species":"cat"}]`
-const cats_and_dogs = `[{"species":"cat"},{"species":"dog"}]`
-
-fn passed(
-  places: Int = 2,
-  lapses_at: Str = "2028-03-01T00:00:00Z",
-  accepts: Str = cats_and_dogs,
-  needs: [Text] = [],
-) -> Text {
-  var grant = json.object()
-    .put("result", "passed")
-    .put("lapses_at", lapses_at)
-    .put("places", places)
-    .put("accepts", tree_of(accepts))
-  if not needs.is_empty() { grant = grant.put("needs", needs) }
-  grant.finish()
-}
-
-fn inspect(home: Str, outcome: Str, at: Str? = none) -> Reply {
-  var report = json.object().put("outcome", tree_of(outcome))
-  if at is some(time) { report = report.put("inspected_at", time) }
-  staff().post("/homes/{home}/inspections", report.finish())
-}
-
-fn status_of(home: Str) -> Text { staff().get("/homes/{home}").text_at("approval.status") }
 
 test "a home is approved from its inspection until that lapses" {
   with_server(() => {
@@ -216,6 +161,7 @@ test "staff are told that a failure doesn't count, and can enter it again so tha
 
 // There are few values, so that ties and exact repeats are common.
 type Day = Int where 1 <= it <= 3
+
 data Visit { is_to_first_home: Bool, has_passed: Bool, day: Day? }
 
 test "each inspection's reply says whether the home now goes by it" (visits: List<Visit>) {
@@ -253,22 +199,6 @@ test "an inspection with impossible times is refused" {
   })
 }
 
-fn approved_home(places: Int = 2, accepts: Str = cats_and_dogs) -> Text {
-  home = add_home(`{"name":"Okafor"}`)
-  expect inspect(home, passed(places, accepts: accepts)).status() == 201
-  home
-}
-
-fn place(animal: Str, home: Str, by: TestClient = staff()) -> Reply {
-  send(animal, json.object().put("home_id", home).finish(), by)
-}
-
-fn home_of(animal: Str) -> Text? {
-  json.decode<Text?>(staff().get("/animals/{animal}").json_at("home_id"))
-}
-
-const no_dogs = `{"not_with":[{"species":"dog"}]}`
-
 test "a placement keeps out those whom the animal can't live with, until it leaves" {
   with_server(() => {
     (home, cat, dog) =
@@ -297,11 +227,6 @@ test "when a cat and a dog that clash are sent to a home at once, only one gets 
     statuses = race(ann => place(cat, home, ann), bob => place(dog, home, bob))
     expect statuses.has(204) and statuses.has(409)
   })
-}
-
-fn mark(animal: Str, is_settling_in: Bool) {
-  body = json.object().put("is_settling_in", is_settling_in).finish()
-  expect staff().put("/animals/{animal}/settling-in", body).status() == 200
 }
 
 test "an animal that's settling in stays until its mark is cleared, even in a crowded home" {
@@ -399,22 +324,6 @@ test "an inspection that lapses while the server is down still counts" {
   })
 }
 
-// Two homes with one place each, of which `home` has `resident`, and a plan to swap in a newcomer.
-data Crowded { home: Text, spare: Text, resident: Text, newcomer: Text }
-
-fn Crowded.new() -> Crowded {
-  (home, spare) = (approved_home(places: 1), approved_home(places: 1))
-  Crowded { home, spare, resident: foster_in(home), newcomer: add_animal("dog") }
-}
-
-fn Crowded.carry_out(self, by: TestClient = staff()) -> Reply {
-  plan = Plan { moves: [Move { animal_id: @resident, from: @home, to: @spare }], home_id: @home }
-  send(@newcomer, json.encode(plan), by)
-}
-
-fn Crowded.is_done(self) -> Bool { home_of(@resident) == @spare and home_of(@newcomer) == @home }
-fn Crowded.is_untouched(self) -> Bool { home_of(@resident) == @home and home_of(@newcomer) is none }
-
 test "a chain whose last step is refused moves nobody" {
   with_server(() => {
     crowded = Crowded()
@@ -454,8 +363,6 @@ test "whatever fails, a chain is saved whole or not at all, and can be retried" 
   })
 }
 
-fn proposal_for(animal: Str) -> Reply { staff().get("/animals/{animal}/plan") }
-
 test "staff are offered a chain for an animal that fits nowhere, and can carry it out" {
   with_server(() => {
     (home, spare) = (approved_home(), approved_home())
@@ -488,19 +395,6 @@ test "staff are offered a chain for an animal that fits nowhere, and can carry i
     expect home_of(cat) == spare and home_of(dog) == home
     expect proposal_for("nobody").status() == 404
   })
-}
-
-fn send(animal: Str, plan: Str, by: TestClient = staff()) -> Reply {
-  by.post("/animals/{animal}/placement", plan)
-}
-
-// Describes a 409, as in "not_there at step 2".
-fn refusal(reply: Reply) -> Text { "{conflict(reply)} at step {reply.int_at("step")}" }
-
-fn offers(proposal: Reply, finding: Str, from: Str, home: Str) -> Bool {
-  proposal.text_at("finding") == finding
-    and proposal.text_at("plan.from") == from
-    and proposal.text_at("plan.home_id") == home
 }
 
 test "an old plan doesn't take an animal from the home that a colleague chose" {
@@ -581,29 +475,12 @@ test "when a plan and a colleague both place an animal from the shelter, only on
   })
 }
 
-const needs_room = `{"separate_room":true}`
-
-fn set_rooms(home: Str, count: Int) {
-  body = json.object().put("separate_rooms", count).finish()
-  expect staff().patch("/homes/{home}", body).status() == 200
-}
-
-fn home_with_rooms(count: Int, places: Int = 2) -> Text {
-  home = approved_home(places)
-  set_rooms(home, count)
-  home
-}
-
 fn settling_cat_with_room_in(home: Str) -> Text {
   cat = add_animal("cat", restrictions: needs_room)
   expect place(cat, home).status() == 204
   mark(cat, true)
   cat
 }
-
-fn concerns_of(animal: Str) -> Text { staff().get("/animals/{animal}").json_at("concerns") }
-
-const lacks_room = `[{"reason":"no_separate_room"}]`
 
 test "a settling animal can leave a home that has lost its only separate room" {
   with_server(() => {
@@ -658,33 +535,6 @@ test "a settling animal that has lost its room is still never one of a chain's m
   })
 }
 
-fn try_to_bond(ids: [Text], by: TestClient = staff()) -> Reply {
-  by.post("/bonds", json.object().put("animal_ids", ids).finish())
-}
-
-fn bond(ids: [Text]) -> Text {
-  made = try_to_bond(ids)
-  expect made.status() == 201 and made.json_at("animal_ids") == json.encode(ids)
-  made.text_at("id")
-}
-
-fn bond_of(animal: Str) -> Text? {
-  json.decode<Text?>(staff().get("/animals/{animal}").json_at("bond_id"))
-}
-
-fn conflict(reply: Reply) -> Text {
-  expect reply.status() == 409
-  reply.text_at("error")
-}
-
-fn add_cats(count: Size) -> List<Text> { List.filled_by(count, _ => add_animal("cat")) }
-
-fn foster_in(home: Str, species: Str = "cat") -> Text {
-  animal = add_animal(species)
-  expect place(animal, home).status() == 204
-  animal
-}
-
 test "animals that are together can be bonded, until only one of them is left" {
   with_server(() => {
     (miso, tofu, pip) = (add_animal("cat"), add_animal("cat"), foster_in(approved_home()))
@@ -736,15 +586,6 @@ test "when two bonds want the same animal at once, only one gets it" {
   })
 }
 
-const only_animal = `{"only_animal":true}`
-
-fn restrict(animal: Str, restrictions: Str) {
-  body = json.object().put("restrictions", tree_of(restrictions)).finish()
-  expect staff().patch("/animals/{animal}", body).status() == 200
-}
-
-fn bring_back(animal: Str) -> Reply { staff().delete("/animals/{animal}/placement") }
-
 test "a bond excuses its members' clashes and lets them share a room, but not with a third" {
   with_server(() => {
     a = home_with_rooms(1, places: 3)
@@ -775,13 +616,6 @@ test "one settling member holds its bond, until the home is unsafe for any of th
     restrict(tofu, needs_room)
     expect bring_back(miso).status() == 204
   })
-}
-
-fn all_in(animals: [Text], home: Text?) -> Bool { animals.all(animal => home_of(animal) == home) }
-
-fn set_needs(animal: Str, needs: [Text]) {
-  expect staff().patch("/animals/{animal}", json.object().put("needs", needs).finish()).status()
-    == 200
 }
 
 test "a mother who hates cats is placed with her litter in one room, or none of them is" {
@@ -948,12 +782,6 @@ test "a bond with a marked member is never one of a chain's moves, even from an 
   })
 }
 
-fn finding_for(animal: Str) -> Text { proposal_for(animal).text_at("finding") }
-
-fn goes_with(proposal: Reply, mates: [Text]) -> Bool {
-  proposal.json_at("plan.with") == json.encode(mates)
-}
-
 test "a pair of loners is offered the home with two places, and clash there once their bond ends" {
   with_server(() => {
     (a, b) = (approved_home(places: 1), approved_home())
@@ -1058,22 +886,6 @@ test "a settling bond gets a plan once its home is unsafe for any member, but ne
   })
 }
 
-fn try_to_join(animal: Str, companion: Str, by: TestClient = staff(), from: Str? = none) -> Reply {
-  var body = json.object().put("companion_id", companion)
-  if from is some(origin) { body = body.put("from", origin) }
-  by.post("/animals/{animal}/join", body.finish())
-}
-
-// Returns the id of the bond, which has to have these members afterward.
-fn join(animal: Str, companion: Str, members: [Text]) -> Text {
-  joined = try_to_join(animal, companion)
-  expect joined.status() == 200 and joined.json_at("animal_ids") == json.encode(members)
-  id = joined.text_at("id")
-  expect joined.body == staff().get("/bonds/{id}").body
-  expect members.all(member => bond_of(member) == id)
-  id
-}
-
 test "an animal can join a companion that it already shares a full home with" {
   with_server(() => {
     a = approved_home(places: 2)
@@ -1142,8 +954,6 @@ test "a plan is refused once the bond has grown since it was offered" {
   })
 }
 
-fn places_left_in(home: Str) -> Int { staff().get("/homes/{home}").int_at("approval.places_left") }
-
 test "kittens join a fostered mother who hates cats, and share her room" {
   with_server(() => {
     a = home_with_rooms(1, places: 4)
@@ -1180,17 +990,6 @@ test "an animal that joins a bond at the shelter comes back from its home" {
     expect join(pip, miso, [miso, tofu, pip]) == pair
     expect all_in([miso, tofu, pip], none) and places_left_in(a) == 4
   })
-}
-
-fn animals_and_bonds() -> Text { staff().get("/animals").body + staff().get("/bonds").body }
-
-// Returns the obstacles, once it's clear that the refusal changed nothing.
-fn refused_join(animal: Str, companion: Str, code: Str) -> Text {
-  before = animals_and_bonds()
-  refused = try_to_join(animal, companion)
-  expect conflict(refused) == code
-  expect animals_and_bonds() == before
-  refused.json_at("obstacles")
 }
 
 test "a join gets no animal into a home that doesn't suit it" {
@@ -1378,12 +1177,6 @@ test "when a join and a colleague both take an animal from the shelter, only one
   })
 }
 
-fn etag_of(path: Str) -> Text { staff().get(path).header("etag") }
-
-fn if_match(etag: Str, name: Str = "ann") -> TestClient {
-  staff(name).with_header("if-match", etag)
-}
-
 test "a patch from an old list of children doesn't erase the baby that a colleague added" {
   with_server(() => {
     a = approved_home(places: 4)
@@ -1458,9 +1251,7 @@ test "an ETag outlasts all but an edit, and of ten patches that send it at once,
 type Row = first_home | second_home | first_animal | second_animal
 type RowName = red | green
 type Condition = unconditional | as_last_seen | as_seen_of(Row)
-
 type Turn = look(Row) | rename(Row, RowName, Condition) | inspect_homes | place_and_mark | restart
-
 type Turns = List<(Bool, Turn)> where it.size <= 24
 
 // `edits` counts the patches that had changed the row by then.
@@ -1542,10 +1333,6 @@ test "an ETag never gets staff an old approval, and only If-Match makes a patch 
     expect shown.header("cache-control").contains("no-store")
     expect ann.patch("/homes/{home}", `{"name":"Moreau"}`).status() == 200
   })
-}
-
-fn inspection_count(home: Str) -> Int {
-  staff().get("/homes/{home}/inspections").int_at("items.size")
 }
 
 test "a retried pass doesn't approve a home that has since failed, until its key is seven days old" {
