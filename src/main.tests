@@ -4,7 +4,7 @@ import json
 import tasks
 import server/access_test { Customer }
 import server/request_search
-import server/scenarios { Reply, anonymous, kill, served_routes, start, stored_rows, wait }
+import server/scenarios { Reply, anonymous, served_routes, wait }
 import ./animals { Profile, Species }
 import ./chains { Move, Moves, Plan }
 import ./routes_model
@@ -19,214 +19,9 @@ import ./scenes/steps {
 
 with scenarios
 
-fn with_server(scene: fn()) {
+pub fn with_server(scene: fn()) {
   tokens = "STAFF_TOKENS=ann:[REDACTED]ann,bob:[REDACTED]bob"
   scenarios.run(main, settings: [tokens], scene)
-}
-
-test "staff can add a home, and it survives a crash" {
-  with_server(() => {
-    household = `{"name":"Okafor","children":[{"born":"2020-05-01"}]}`
-    expect anonymous().post("/homes", household).status() == 401
-    expect staff().post("/homes", household).text_at("household.name") == "Okafor"
-    restart()
-    expect staff().get("/homes").text_at("items.0.household.children.0.born") == "2020-05-01"
-  })
-}
-
-test "a household that makes no sense is refused" {
-  with_server(() => {
-    household = each(
-      `{"name":" "}`,
-      `{"name":"Okafor","separate_rooms":-1}`,
-      `{"name":"Okafor","children":[{"born":"2020-02-30"}]}`,
-      `{"name":"Okafor","kids":[]}`,
-      `{"name":"Okafor","pets":[{"name":"Rex","species":"dog"}]}`,
-    )
-    expect staff().post("/homes", household).status() == 400
-  })
-}
-
-test "a change to a household keeps what it doesn't mention" {
-  with_server(() => {
-    home = add_home(`{"name":"Okafor","children":[{"born":"2020-05-01"}]}`)
-    expect staff().patch("/homes/{home}", `{"separate_rooms":2}`).status() == 200
-    expect staff().patch("/homes/{home}", `{"separate_rooms":-2}`).status() == 400
-    shown = staff("bob").get("/homes/{home}")
-    expect shown.int_at("household.separate_rooms") == 2
-    expect shown.int_at("household.children.size") == 1
-  })
-}
-
-test "homes are listed in pages, and can be removed" {
-  with_server(() => {
-    ids = List.filled_by(3, _ => add_home(`{"name":"Okafor"}`))
-    first = staff().get("/homes?limit=2")
-    second = staff().get("/homes?limit=2&from={first.text_at("next")}")
-    expect first.int_at("items.size") == 2 and second.text_at("items.0.id") == ids[2]
-    expect second.json_at("next") == "null"
-    expect staff().delete("/homes/{ids[0]}").status() == 204
-    expect staff().delete("/homes/{ids[0]}").status() == 404
-    expect staff().get("/homes/{ids[0]}").status() == 404
-  })
-}
-
-test "a new restriction is added to an animal's others, and the animal can be removed" {
-  with_server(() => {
-    cat = add_animal("cat", restrictions: `{"not_with":[{"species":"dog"}]}`)
-    expect staff().patch("/animals/{cat}", `{"restrictions":{"min_child_age":8}}`).status() == 200
-    shown = staff().get("/animals/{cat}")
-    expect shown.int_at("profile.restrictions.min_child_age") == 8
-    expect shown.json_at("profile.restrictions.not_with.0.sizes") == `["small","medium","large"]`
-    expect staff().get("/animals").text_at("items.0.id") == cat
-    expect staff().delete("/animals/{cat}").status() == 204
-    expect staff().get("/animals/{cat}").status() == 404
-  })
-}
-
-test "a restriction that's misspelled or means nothing is refused, and not ignored" {
-  with_server(() => {
-    change = each(
-      `{"restrictions":{"notwith":[{"species":"dog"}]}}`,
-      `{"restrictions":{"not_with":[{"species":"dogs"}]}}`,
-      `{"restrictions":{"not_with":[{"species":"dog","sizes":[]}]}}`,
-      `{"restrictions":{"min_child_age":19}}`,
-    )
-    expect staff().patch("/animals/{add_animal("cat")}", change).status() == 400
-  })
-}
-
-test "a home is approved from its inspection until that lapses" {
-  with_server(() => {
-    home = add_home(`{"name":"Okafor"}`)
-    expect status_of(home) == "not_inspected"
-    expect inspect(home, passed(lapses_at: "2027-03-01T11:00:00Z")).status() == 201
-    wait(1h)
-    expect status_of(home) == "approved"
-    wait(1h)
-    expect status_of(home) == "lapsed"
-  })
-}
-
-test "the latest inspection counts, in whatever order they're entered" {
-  with_server(() => {
-    home = add_home(`{"name":"Okafor"}`)
-    _ = inspect(home, failed, "2027-02-01T10:00:00Z")
-    _ = inspect(home, passed(), "2027-01-01T10:00:00Z")
-    expect status_of(home) == "failed_inspection"
-    _ = inspect(home, passed(places: 3), "2027-02-01T10:00:00Z")  // a correction
-    expect status_of(home) == "approved"
-
-    history = staff().get("/homes/{home}/inspections")
-    expect history.int_at("items.size") == 3 and history.int_at("items.0.outcome.places") == 3
-    expect history.text_at("items.2.recorded_by") == "ann"
-    _ = staff().delete("/homes/{home}")
-    expect stored_rows("inspections").is_empty()
-  })
-}
-
-test "of inspections with the same time, the last one entered counts, even after a restart" {
-  with_server(() => {
-    (home, other) = (add_home(`{"name":"Okafor"}`), add_home(`{"name":"Lindqvist"}`))
-    _ = inspect(other, failed, "2027-02-20T10:00:00Z")
-    for places in [3, 1, 5, 2, 4] {
-      recorded = inspect(home, passed(places), "2027-02-01T10:00:00Z")
-      expect recorded.int_at("approval.places_left") == places
-      expect staff().get("/homes/{home}/inspections").int_at("items.0.outcome.places") == places
-      if places == 5 { restart() }
-    }
-
-    _ = staff().delete("/homes/{home}")
-    expect staff().get("/homes/{other}/inspections").int_at("items.size") == 1
-  })
-}
-
-fn counts(recorded: Reply) -> Bool {
-  expect recorded.status() == 201
-  json.decode<Bool>(recorded.json_at("counts"))
-}
-
-test "staff are told that a failure doesn't count, and can enter it again so that it does" {
-  with_server(() => {
-    (home, other) = (add_home(`{"name":"Okafor"}`), add_home(`{"name":"Lindqvist"}`))
-    expect counts(inspect(home, passed()))
-    expect not counts(inspect(home, failed, "{Clock.now() - 3h}")) and status_of(home) == "approved"
-    expect counts(inspect(home, failed)) and status_of(home) == "failed_inspection"
-
-    for outcome in [passed(), failed] {
-      expect counts(inspect(other, outcome, "2027-02-01T10:00:00Z"))
-    }
-  })
-}
-
-// There are few values, so that ties and exact repeats are common.
-type Day = Int where 1 <= it <= 3
-
-data Visit { is_to_first_home: Bool, has_passed: Bool, day: Day? }
-
-test "each inspection's reply says whether the home now goes by it" (visits: List<Visit>) {
-  with_server(() => {
-    homes = List.filled_by(2, _ => add_home(`{"name":"Okafor"}`))
-    var latest_days = [0; 2]
-    for visit in visits {
-      at = Int(visit.is_to_first_home)
-      status_before = status_of(homes[at])
-      time = visit.day.map(day => "2027-02-0{day}T10:00:00Z")
-      recorded = inspect(homes[at], if visit.has_passed { passed() } else { copy failed }, time)
-
-      // One without a time is dated now, which is after all of those days.
-      day: Int = visit.day else 4
-      expect counts(recorded) == (day >= latest_days[at])
-      latest_days[at] = max(latest_days[at], day)
-      its_status = if visit.has_passed { "approved" } else { "failed_inspection" }
-      expect status_of(homes[at]) == if counts(recorded) { its_status } else { status_before }
-
-      // The rest of the reply is the home as it's shown elsewhere.
-      shown = staff().get("/homes/{homes[at]}").body
-      expect recorded.body == shown.trim_suffix("}") + `,"counts":` + "{counts(recorded)}}"
-    }
-  })
-}
-
-test "an inspection with impossible times is refused" {
-  with_server(() => {
-    home = add_home(`{"name":"Okafor"}`)
-    expect inspect(home, passed(), "2028-01-01T10:00:00Z").text_at("error") == "in_the_future"
-    expect inspect(home, passed(lapses_at: "2027-01-01T00:00:00Z")).text_at("error")
-      == "lapses_too_soon"
-    expect inspect("nowhere", passed()).status() == 404
-    expect status_of(home) == "not_inspected"
-  })
-}
-
-test "a placement keeps out those whom the animal can't live with, until it leaves" {
-  with_server(() => {
-    (home, cat, dog) =
-      (approved_home(), add_animal("cat", restrictions: no_dogs), add_animal("dog"))
-    expect staff().get("/animals/{dog}/homes").json_at("items.0.fits") == "true"
-    expect place(cat, home).status() == 204 and home_of(cat) == home
-    expect conflict(place(cat, home)) == "already_there"
-    expect conflict(place(dog, "nowhere")) == "no_such_home"
-    expect conflict(staff().delete("/homes/{home}")) == "has_animals"
-
-    why = `[{"reason":"not_tolerated_by","name":"a cat","is_pet":false}]`
-    expect staff().get("/animals/{dog}/homes").json_at("items.0.obstacles") == why
-    refused = place(dog, home)
-    expect refused.status() == 409 and refused.json_at("obstacles") == why
-
-    expect bring_back(cat).status() == 204 and home_of(cat) is none
-    expect place(dog, home).status() == 204
-    expect place(cat, home).text_at("obstacles.0.reason") == "cannot_live_with"
-  })
-}
-
-test "when a cat and a dog that clash are sent to a home at once, only one gets in" {
-  with_server(() => {
-    (home, cat, dog) =
-      (approved_home(), add_animal("cat", restrictions: no_dogs), add_animal("dog"))
-    statuses = race(ann => place(cat, home, ann), bob => place(dog, home, bob))
-    expect statuses.has(204) and statuses.has(409)
-  })
 }
 
 test "an animal that's settling in stays until its mark is cleared, even in a crowded home" {
@@ -257,70 +52,6 @@ test "an animal that's settling in can be taken out of a home that has become un
 
     expect place(cat, other).status() == 204
     expect staff().get("/animals/{cat}").json_at("is_settling_in") == "true"
-  })
-}
-
-test "the approval follows each placement and each change to the household" {
-  with_server(() => {
-    (home, cat) = (approved_home(), add_animal("cat", restrictions: no_dogs))
-    expect staff().get("/homes/{home}").int_at("approval.accepts.size") == 2
-    _ = place(cat, home)
-    shown = staff().get("/homes/{home}")
-    expect shown.json_at("approval.accepts")
-      == `[{"species":"cat","sizes":["small","medium","large"]}]`
-    expect shown.int_at("approval.places_left") == 1 and shown.text_at("fosters.0.id") == cat
-
-    changed = staff().patch("/homes/{home}", `{"children":[{"born":"2021-03-02"}]}`)
-    expect changed.int_at("approval.youngest_child_age") == 5
-    _ = staff().delete("/animals/{cat}")
-    wait(24h)
-    shown_later = staff().get("/homes/{home}")
-    expect shown_later.int_at("approval.youngest_child_age") == 6
-    expect shown_later.int_at("approval.accepts.size") == 2
-  })
-}
-
-test "a fostered animal becomes a concern when its household changes, until that's undone" {
-  with_server(() => {
-    (home, cat) = (approved_home(), add_animal("cat", restrictions: no_dogs))
-    _ = place(cat, home)
-    _ = foster_in(home)
-    expect staff().get("/concerns").int_at("items.size") == 0
-
-    changed =
-      staff().patch("/homes/{home}", `{"pets":[{"name":"Rex","species":"dog","size":"large"}]}`)
-    why = `[{"reason":"cannot_live_with","name":"Rex","is_pet":true}]`
-    expect changed.json_at("fosters.0.concerns") == why
-    concerns = staff().get("/concerns")
-    expect concerns.int_at("items.size") == 1 and concerns.text_at("items.0.id") == cat
-
-    _ = staff().patch("/homes/{home}", `{"pets":[]}`)
-    expect staff().get("/concerns").int_at("items.size") == 0
-  })
-}
-
-test "a new restriction makes a concern of both animals that it's about" {
-  with_server(() => {
-    (home, cat, dog) = (approved_home(), add_animal("cat"), add_animal("dog"))
-    for animal in [cat, dog] { _ = place(animal, home) }
-    changed = staff().patch("/animals/{cat}", `{"restrictions":{"only_animal":true}}`)
-    expect changed.text_at("concerns.0.reason") == "cannot_live_with"
-    expect staff().get("/animals/{dog}").text_at("concerns.0.reason") == "not_tolerated_by"
-  })
-}
-
-test "an inspection that lapses while the server is down still counts" {
-  with_server(() => {
-    (home, cat) = (add_home(`{"name":"Okafor"}`), add_animal("cat"))
-    _ = inspect(home, passed(lapses_at: "2027-03-02T00:00:00Z"))
-    expect place(cat, home).status() == 204
-    kill()
-    wait(24h)
-    start([])
-    expect staff().get("/concerns").text_at("items.0.concerns.0.reason") == "lapsed"
-    expect place(add_animal("cat"), home).text_at("obstacles.0.reason") == "lapsed"
-    _ = inspect(home, passed())
-    expect staff().get("/concerns").int_at("items.size") == 0
   })
 }
 
@@ -992,57 +723,6 @@ test "an animal that joins a bond at the shelter comes back from its home" {
   })
 }
 
-test "a join gets no animal into a home that doesn't suit it" {
-  with_server(() => {
-    a = approved_home(places: 4)
-    (miso, rex, kitten) = (foster_in(a), foster_in(a, "dog"), add_animal("cat"))
-    if each(true, false) { _ = bond([miso, foster_in(a)]) }
-    why = match each(0..9) {
-      0 => {
-        _ = inspect(a, failed)
-        `{"reason":"failed_inspection"}`
-      }
-      1 => {
-        _ = inspect(a, passed(places: 4, lapses_at: "2027-03-01T10:00:00Z"))
-        wait(1h)
-        `{"reason":"lapsed"}`
-      }
-      2 => {
-        _ = staff().patch("/animals/{kitten}", `{"species":"rabbit"}`)
-        `{"reason":"kind_not_approved"}`
-      }
-      3 => {
-        set_needs(kitten, ["bottle_feeding"])
-        `{"reason":"need_not_approved","need":"bottle_feeding"}`
-      }
-      4 => {
-        _ = staff().patch("/homes/{a}", `{"children":[{"born":"2024-01-01"}]}`)
-        restrict(kitten, `{"min_child_age":8}`)
-        `{"reason":"child_too_young"}`
-      }
-      5 => {
-        restrict(kitten, no_dogs)
-        `{"reason":"cannot_live_with","name":"a dog","is_pet":false}`
-      }
-      6 => {
-        restrict(rex, only_animal)
-        `{"reason":"not_tolerated_by","name":"a dog","is_pet":false}`
-      }
-      7 => {
-        _ = inspect(a, passed(places: 4 - places_left_in(a)))
-        `{"reason":"full"}`
-      }
-      else => {
-        set_rooms(a, 1)
-        for animal in [rex, kitten] { restrict(animal, needs_room) }
-        `{"reason":"no_separate_room"}`
-      }
-    }
-
-    expect refused_join(kitten, miso, "does_not_fit") == "[{why}]"
-  })
-}
-
 test "a companion's mark or concern doesn't stop a join, and the animal keeps its own mark" {
   with_server(() => {
     a = approved_home()
@@ -1320,18 +1000,6 @@ test "If-Match may list several tags or be *, and one that's weak or malformed m
 
     expect if_match(`"other", ` + etag).patch(path, `{"name":"Moreau"}`).status() == 200
     expect if_match("*").patch(path, `{"name":"Lindqvist"}`).status() == 200
-  })
-}
-
-test "an ETag never gets staff an old approval, and only If-Match makes a patch conditional" {
-  with_server(() => {
-    home = approved_home()
-    ann = staff().with_header("if-none-match", etag_of("/homes/{home}"))
-    _ = inspect(home, failed)
-    shown = ann.get("/homes/{home}")
-    expect shown.text_at("approval.status") == "failed_inspection"
-    expect shown.header("cache-control").contains("no-store")
-    expect ann.patch("/homes/{home}", `{"name":"Moreau"}`).status() == 200
   })
 }
 
