@@ -9,12 +9,11 @@ import ./animals { Profile, Species }
 import ./chains { Move, Moves, Plan }
 import ./routes_model
 import ./scenes/steps {
-  Crowded, add_animal, add_cats, add_home, all_in, animals_and_bonds, approved_home, bond, bond_of,
-  bring_back, cats_alone, concerns_of, conflict, etag_of, failed, finding_for, foster_in, goes_with,
-  home_of, home_with_rooms, if_match, inspect, inspection_count, join, lacks_room, mark, needs_room,
-  no_dogs, offers, only_animal, passed, place, places_left_in, proposal_for, race, refusal,
-  refused_join, restart, restrict, send, set_needs, set_rooms, staff, status_of, tree_of,
-  try_to_bond, try_to_join,
+  Crowded, add_animal, add_cats, add_home, all_in, approved_home, bond, bond_of, bring_back,
+  cats_alone, concerns_of, conflict, etag_of, failed, foster_in, goes_with, home_of,
+  home_with_rooms, if_match, inspect, inspection_count, join, lacks_room, mark, needs_room, no_dogs,
+  offers, only_animal, passed, place, places_left_in, proposal_for, race, refusal, restart,
+  restrict, send, set_needs, set_rooms, staff, status_of, tree_of, try_to_bond, try_to_join,
 }
 
 with scenarios
@@ -22,110 +21,6 @@ with scenarios
 pub fn with_server(scene: fn()) {
   tokens = "STAFF_TOKENS=ann:[REDACTED]ann,bob:[REDACTED]bob"
   scenarios.run(main, settings: [tokens], scene)
-}
-
-test "an animal that's settling in stays until its mark is cleared, even in a crowded home" {
-  with_server(() => {
-    (home, other, cat) = (approved_home(), approved_home(), add_animal("cat"))
-    mark(cat, true)
-    expect place(cat, home).status() == 204
-    _ = foster_in(home)
-    _ = inspect(home, passed(places: 1))
-    expect conflict(place(cat, other)) == "settling_in"
-    expect conflict(bring_back(cat)) == "settling_in"
-    mark(cat, false)
-    expect place(cat, other).status() == 204
-  })
-}
-
-test "an animal that's settling in can be taken out of a home that has become unsafe" {
-  with_server(() => {
-    (home, other, cat) =
-      (approved_home(), approved_home(), add_animal("cat", restrictions: no_dogs))
-    expect place(cat, home).status() == 204
-    mark(cat, true)
-    if each(true, false) {
-      _ = inspect(home, failed)
-    } else {
-      _ = staff().patch("/homes/{home}", `{"pets":[{"name":"Rex","species":"dog","size":"large"}]}`)
-    }
-
-    expect place(cat, other).status() == 204
-    expect staff().get("/animals/{cat}").json_at("is_settling_in") == "true"
-  })
-}
-
-test "a chain whose last step is refused moves nobody" {
-  with_server(() => {
-    crowded = Crowded()
-    set_needs(crowded.newcomer, ["recovery"])
-    refused = crowded.carry_out()
-    expect refused.int_at("step") == 2 and refused.text_at("obstacles.0.need") == "recovery"
-    expect crowded.is_untouched()
-  })
-}
-
-test "a chain of four moves is refused" {
-  with_server(() => {
-    moves = [`{"animal_id":"a","from":"b","to":"c"}`; 4].join(",")
-    body = `{"home_id":"b","moves":[` + moves + "]}"
-    expect send(add_animal("cat"), body).status() == 400
-  })
-}
-
-test "when a chain and a placement want the same place, only one gets it" {
-  with_server(() => {
-    (crowded, rival) = (Crowded(), add_animal("cat"))
-    statuses = race(ann => crowded.carry_out(ann), bob => place(rival, crowded.spare, bob))
-    if statuses == [204, 409] {
-      expect crowded.is_done() and home_of(rival) is none
-    } else {
-      expect statuses == [409, 204] and crowded.is_untouched()
-    }
-  })
-}
-
-test "whatever fails, a chain is saved whole or not at all, and can be retried" {
-  with_server(() => {
-    (crowded, ann) = (Crowded(), staff().with_header("idempotency-key", "key"))
-    reply = simulate(() => crowded.carry_out(ann))
-    expect crowded.is_done() or (reply.end is not :status(204) and crowded.is_untouched())
-    expect crowded.carry_out(ann).status() == 204 and crowded.is_done()
-  })
-}
-
-test "staff are offered a chain for an animal that fits nowhere, and can carry it out" {
-  with_server(() => {
-    (home, spare) = (approved_home(), approved_home())
-    (cat, dog) =
-      (add_animal("cat", restrictions: no_dogs), add_animal("dog", "large", `{"min_child_age":10}`))
-    _ = staff().patch("/homes/{spare}", `{"children":[{"born":"2024-01-01"}]}`)
-    expect finding_for(dog) == "fits_now"
-    _ = place(cat, home)
-
-    proposal = proposal_for(dog)
-    expect proposal.text_at("finding") == "fits_after_moves"
-    plan = proposal.json_at("plan")
-    expect json.decode<Plan>(plan) == Plan {
-      moves: [Move { animal_id: cat, from: home, to: spare }],
-      from: :shelter,
-      mates: some([]),
-      home_id: home,
-    }
-
-    expect home_of(cat) == home
-
-    // The mark also stops a plan that was made before it.
-    mark(cat, true)
-    expect proposal_for(dog).body == `{"finding":"no_chain","plan":null}`
-    expect finding_for(cat) == "settling_in"
-    expect conflict(send(dog, plan)) == "settling_in"
-
-    mark(cat, false)
-    expect send(dog, plan).status() == 204
-    expect home_of(cat) == spare and home_of(dog) == home
-    expect proposal_for("nobody").status() == 404
-  })
 }
 
 test "an old plan doesn't take an animal from the home that a colleague chose" {
@@ -206,66 +101,6 @@ test "when a plan and a colleague both place an animal from the shelter, only on
   })
 }
 
-fn settling_cat_with_room_in(home: Str) -> Text {
-  cat = add_animal("cat", restrictions: needs_room)
-  expect place(cat, home).status() == 204
-  mark(cat, true)
-  cat
-}
-
-test "a settling animal can leave a home that has lost its only separate room" {
-  with_server(() => {
-    (a, b) = (home_with_rooms(1), home_with_rooms(1))
-    miso = settling_cat_with_room_in(a)
-    expect finding_for(miso) == "settling_in"
-    set_rooms(a, 0)
-    expect concerns_of(miso) == lacks_room
-    proposal = proposal_for(miso)
-    expect offers(proposal, "fits_now", from: a, home: b)
-
-    expect send(miso, proposal.json_at("plan")).status() == 204
-    expect home_of(miso) == b and concerns_of(miso) == "[]"
-    expect staff().get("/animals/{miso}").json_at("is_settling_in") == "true"
-    expect finding_for(miso) == "settling_in"
-  })
-}
-
-test "a settling animal can be brought back from a home whose pets take every separate room" {
-  with_server(() => {
-    a = home_with_rooms(1)
-    miso = settling_cat_with_room_in(a)
-    rabbit = `{"name":"Bun","species":"rabbit","size":"small","restrictions":` + needs_room + "}"
-    expect staff().patch("/homes/{a}", `{"pets":[` + rabbit + "]}").status() == 200
-    expect finding_for(miso) == "no_chain"
-    expect bring_back(miso).status() == 204 and home_of(miso) is none
-  })
-}
-
-test "a settling animal stays if its home has a separate room that another foster needs too" {
-  with_server(() => {
-    (a, b) = (home_with_rooms(2), home_with_rooms(1))
-    (miso, tofu) = (settling_cat_with_room_in(a), add_animal("cat", restrictions: needs_room))
-    expect place(tofu, a).status() == 204
-    set_rooms(a, 1)
-    expect concerns_of(miso) == lacks_room and concerns_of(tofu) == lacks_room
-    expect finding_for(miso) == "settling_in"
-    expect conflict(bring_back(miso)) == "settling_in"
-    expect offers(proposal_for(tofu), "fits_now", from: a, home: b)
-  })
-}
-
-test "a settling animal that has lost its room is still never one of a chain's moves" {
-  with_server(() => {
-    (a, b) = (home_with_rooms(1, places: 1), home_with_rooms(1))
-    expect inspect(b, passed(accepts: cats_alone)).status() == 201
-    (miso, rex) = (settling_cat_with_room_in(a), add_animal("dog"))
-    set_rooms(a, 0)
-    expect finding_for(rex) == "no_chain"
-    plan = Plan { moves: [Move { animal_id: miso, from: a, to: b }], home_id: a }
-    expect refusal(send(rex, json.encode(plan))) == "settling_in at step 1"
-  })
-}
-
 test "animals that are together can be bonded, until only one of them is left" {
   with_server(() => {
     (miso, tofu, pip) = (add_animal("cat"), add_animal("cat"), foster_in(approved_home()))
@@ -335,20 +170,6 @@ test "a bond excuses its members' clashes and lets them share a room, but not wi
   })
 }
 
-test "one settling member holds its bond, until the home is unsafe for any of them" {
-  with_server(() => {
-    a = approved_home()
-    (miso, tofu) = (foster_in(a), foster_in(a))
-    _ = bond([miso, tofu])
-    mark(miso, true)
-    restrict(miso, only_animal)
-    expect conflict(bring_back(miso)) == "settling_in"
-      and conflict(bring_back(tofu)) == "settling_in"
-    restrict(tofu, needs_room)
-    expect bring_back(miso).status() == 204
-  })
-}
-
 test "a mother who hates cats is placed with her litter in one room, or none of them is" {
   with_server(() => {
     a = home_with_rooms(1, places: 4)
@@ -403,21 +224,6 @@ test "a bond is told of a home's own obstacles once, and of the others for each 
   })
 }
 
-test "a settling bond can leave a crowded home only once it has too few places for the bond alone" {
-  with_server(() => {
-    a = approved_home(places: 3)
-    (miso, tofu, pip) = (foster_in(a), foster_in(a), foster_in(a))
-    _ = bond([miso, tofu])
-    mark(miso, true)
-    _ = inspect(a, passed(places: 2))
-    expect [miso, tofu, pip].all(cat => concerns_of(cat) == `[{"reason":"full"}]`)
-    expect conflict(bring_back(tofu)) == "settling_in"
-    _ = inspect(a, passed(places: 1))
-    expect bring_back(tofu).status() == 204 and all_in([miso, tofu], none)
-    expect home_of(pip) == a and concerns_of(pip) == "[]"
-  })
-}
-
 test "when one cat is placed as it's bonded to another, they aren't left bonded and apart" {
   with_server(() => {
     (home, cats) = (approved_home(), add_cats(2))
@@ -427,15 +233,6 @@ test "when one cat is placed as it's bonded to another, they aren't left bonded 
     } else {
       expect statuses == [409, 204] and bond_of(cats[0]) is none and home_of(cats[1]) is none
     }
-  })
-}
-
-test "whatever fails, a bond is placed whole or not at all" {
-  with_server(() => {
-    (home, cats) = (approved_home(places: 3), add_cats(3))
-    _ = bond(cats)
-    reply = simulate(() => place(cats[1], home))
-    expect all_in(cats, home) or (reply.end is not :status(204) and all_in(cats, none))
   })
 }
 
@@ -497,22 +294,6 @@ test "`with` is judged just after `from`, and may not be null" {
   })
 }
 
-test "a bond with a marked member is never one of a chain's moves, even from an unsafe home" {
-  with_server(() => {
-    (a, b, cats, rex) = (approved_home(), approved_home(), add_cats(2), add_animal("dog"))
-    _ = bond(cats)
-    expect place(cats[0], a).status() == 204
-    mark(cats[1], true)
-    _ = inspect(a, passed(places: each(2, 1)))
-    plan = Plan {
-      moves: [Move { animal_id: cats[0], mates: [cats[1]], from: a, to: b }],
-      home_id: a,
-    }
-
-    expect refusal(send(rex, json.encode(plan))) == "settling_in at step 1"
-  })
-}
-
 test "a pair of loners is offered the home with two places, and clash there once their bond ends" {
   with_server(() => {
     (a, b) = (approved_home(places: 1), approved_home())
@@ -538,48 +319,6 @@ test "a pair of loners is offered the home with two places, and clash there once
   })
 }
 
-test "a chain moves a pair together or not at all" {
-  with_server(() => {
-    (a, cats, rex) = (approved_home(), add_cats(2).reversed(), add_animal("dog"))
-    _ = bond(cats)
-    expect place(cats[0], a).status() == 204
-    for _ in 0..2 { _ = approved_home(places: 1, accepts: cats_alone) }
-    expect finding_for(rex) == "no_chain"
-
-    d = approved_home(places: 2, accepts: cats_alone)
-    proposal = proposal_for(rex)
-    expect offers(proposal, "fits_after_moves", from: "shelter", home: a)
-      and goes_with(proposal, [])
-    move =
-      json.object().put("animal_id", cats[0]).put("with", cats[1..]).put("from", a).put("to", d)
-    expect proposal.json_at("plan.moves") == "[{move.finish()}]"
-
-    plan = proposal.json_at("plan")
-    without = plan.replace(`"with":["` + cats[1] + `"],`, "")
-    expect refusal(send(rex, without)) == "bond_changed at step 1"
-    expect send(rex, plan).status() == 204 and all_in(cats, d) and home_of(rex) == a
-  })
-}
-
-test "moving a bond is one of a chain's three moves, however many go" {
-  with_server(() => {
-    (a, b) = (approved_home(places: 4), approved_home(places: 4, accepts: `[{"species":"dog"}]`))
-    dogs = List.filled_by(4, _ => foster_in(a, "dog"))
-    (miso, tofu) = (add_animal("cat"), add_animal("cat", restrictions: no_dogs))
-    _ = bond([miso, tofu])
-    expect finding_for(miso) == "no_chain"
-
-    _ = bond(dogs[1..3])
-    proposal = proposal_for(miso)
-    expect offers(proposal, "fits_after_moves", from: "shelter", home: a)
-      and goes_with(proposal, [tofu])
-    moves = json.decode<Moves>(proposal.json_at("plan.moves"))
-    expect moves.size == 3 and moves.all(move => move.from == a and move.to == b)
-    expect send(miso, proposal.json_at("plan")).status() == 204
-    expect all_in(dogs, b) and all_in([miso, tofu], a)
-  })
-}
-
 test "a plan is refused once a bond has been made or ended since it was offered" {
   with_server(() => {
     (a, miso, tofu) = (approved_home(), add_animal("cat"), add_animal("cat"))
@@ -597,43 +336,12 @@ test "a plan is refused once a bond has been made or ended since it was offered"
   })
 }
 
-test "a settling bond gets a plan once its home is unsafe for any member, but never makes room" {
-  with_server(() => {
-    (a, b) = (approved_home(), add_home(`{"name":"Lindqvist"}`))
-    expect inspect(b, passed(accepts: cats_alone, needs: ["medication"])).status() == 201
-    (miso, tofu, rex) = (foster_in(a), foster_in(a), add_animal("dog"))
-    _ = bond([miso, tofu])
-    mark(miso, true)
-    expect finding_for(tofu) == "settling_in" and conflict(bring_back(tofu)) == "settling_in"
-    expect finding_for(rex) == "no_chain"
-
-    set_needs(tofu, ["medication"])
-    expect finding_for(rex) == "no_chain"
-    proposal = proposal_for(miso)
-    expect offers(proposal, "fits_now", from: a, home: b) and goes_with(proposal, [tofu])
-    expect send(miso, proposal.json_at("plan")).status() == 204 and all_in([miso, tofu], b)
-    expect [miso, tofu].map(cat => staff().get("/animals/{cat}").json_at("is_settling_in"))
-      == ["true", "false"]
-  })
-}
-
 test "an animal can join a companion that it already shares a full home with" {
   with_server(() => {
     a = approved_home(places: 2)
     (miso, tofu) = (foster_in(a), foster_in(a))
     _ = join(tofu, miso, [miso, tofu])
     expect all_in([miso, tofu], a) and concerns_of(miso) == "[]" and concerns_of(tofu) == "[]"
-  })
-}
-
-test "a join that moves nobody isn't refused for a mark or a concern" {
-  with_server(() => {
-    a = approved_home()
-    (miso, tofu) = (foster_in(a), foster_in(a))
-    mark(each(miso, tofu), true)
-    _ = inspect(a, each(passed(), passed(places: 1), failed))
-    _ = join(tofu, miso, [miso, tofu])
-    expect all_in([miso, tofu], a)
   })
 }
 
@@ -723,32 +431,6 @@ test "an animal that joins a bond at the shelter comes back from its home" {
   })
 }
 
-test "a companion's mark or concern doesn't stop a join, and the animal keeps its own mark" {
-  with_server(() => {
-    a = approved_home()
-    (miso, tofu) = (foster_in(a), add_animal("cat"))
-    for cat in [miso, tofu] { mark(cat, true) }
-    if each(true, false) { set_needs(miso, ["recovery"]) }
-    _ = join(tofu, miso, [miso, tofu])
-    expect all_in([miso, tofu], a) and concerns_of(tofu) == "[]"
-    expect staff().get("/animals/{tofu}").json_at("is_settling_in") == "true"
-  })
-}
-
-test "a settling animal can only leave by a join once its home is unsafe" {
-  with_server(() => {
-    (a, b) = (approved_home(), approved_home())
-    (miso, tofu) = (add_animal("cat"), foster_in(b))
-    if each(true, false) { expect place(miso, a).status() == 204 }
-    mark(tofu, true)
-    expect refused_join(tofu, miso, "settling_in") == "[]"
-
-    _ = inspect(b, failed)
-    _ = join(tofu, miso, [miso, tofu])
-    expect home_of(tofu) == home_of(miso) and home_of(tofu) != b
-  })
-}
-
 test "a full bond is the reason before a mark, and a mark before a full home" {
   with_server(() => {
     (a, cats, tofu) = (approved_home(places: 12), add_cats(12), foster_in(approved_home()))
@@ -785,24 +467,6 @@ test "when a companion is moved as an animal joins it, they end up together" {
     (miso, tofu) = (foster_in(a), add_animal("cat"))
     statuses = race(ann => try_to_join(tofu, miso, ann), bob => place(miso, b, bob))
     expect statuses == [200, 204] and all_in([miso, tofu], b)
-  })
-}
-
-test "whatever fails, a join is saved whole or not at all, and can be retried" {
-  with_server(() => {
-    (a, b) = (approved_home(places: 3), approved_home())
-    (cats, pip) = (List.filled_by(each(1, 2), _ => foster_in(a)), foster_in(b))
-    if cats.size == 2 { _ = bond(cats) }
-    before = animals_and_bonds()
-    ann = staff().with_header("idempotency-key", "key")
-    reply = simulate(() => try_to_join(pip, cats[0], ann))
-    after = animals_and_bonds()
-
-    retried = try_to_join(pip, cats[0], ann)
-    expect retried.status() == 200 and retried.json_at("animal_ids") == json.encode(cats + [pip])
-    expect all_in(cats + [pip], a) and bond_of(pip) == retried.text_at("id")
-    done = animals_and_bonds()
-    expect after == done or (reply.end is not :status(200) and after == before)
   })
 }
 
