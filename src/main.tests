@@ -1,16 +1,12 @@
-// These tests run the real server on a simulated network, disk and clock, which starts on
-// 2027-03-01 just after 09:00 UTC.
-import json
-import tasks
+// A scene runs the real server on a simulated network, disk and clock, which starts on 2027-03-01
+// just after 09:00 UTC. The scenes here range over all the routes. Those about one of the rules in
+// NOTES.md are in scenes/, where each file begins by naming its rules.
 import server/access_test { Customer }
 import server/request_search
-import server/scenarios { anonymous, served_routes, wait }
-import ./animals { Profile, Species }
+import server/scenarios { anonymous, served_routes }
 import ./routes_model
 import ./scenes/steps {
-  Crowded, add_animal, add_cats, add_home, approved_home, bond, conflict, etag_of, failed, if_match,
-  inspect, inspection_count, mark, no_dogs, passed, place, restart, staff, status_of, tree_of,
-  try_to_join,
+  Crowded, add_animal, add_cats, approved_home, bond, mark, no_dogs, place, staff, try_to_join,
 }
 
 with scenarios
@@ -20,181 +16,11 @@ pub fn with_server(scene: fn()) {
   scenarios.run(main, settings: [tokens], scene)
 }
 
-test "a patch from an old list of children doesn't erase the baby that a colleague added" {
-  with_server(() => {
-    a = approved_home(places: 4)
-    (path, first) = ("/homes/{a}", etag_of("/homes/{a}"))
-    with_baby = staff("bob").patch(path, `{"children":[{"born":"2026-10-01"}]}`)
-    second = with_baby.header("etag")
-    expect with_baby.status() == 200 and second != first
-
-    expect if_match(first).patch(path, `{"children":[{"born":"2011-06-01"}]}`).status() == 412
-    expect staff().get(path).json_at("household.children") == `[{"born":"2026-10-01"}]`
-    refused = place(add_animal("dog", restrictions: `{"min_child_age":12}`), a)
-    expect conflict(refused) == "does_not_fit"
-      and refused.json_at("obstacles") == `[{"reason":"child_too_young"}]`
-
-    ann = if_match(second).with_header("idempotency-key", "key")
-    both = `{"children":[{"born":"2026-10-01"},{"born":"2011-06-01"}]}`
-    (saved, repeated) = (ann.patch(path, both), ann.patch(path, both))
-    expect saved.status() == 200 and repeated.status() == 200 and repeated.body == saved.body
-    expect repeated.header("etag") == saved.header("etag") and etag_of(path) == saved.header("etag")
-  })
-}
-
-test "a patch from an old profile doesn't erase a restriction, unless it has no If-Match" {
-  with_server(() => {
-    rex = staff().post("/animals", `{"name":"Rex","species":"dog","size":"small"}`)
-    (path, ann) = ("/animals/{rex.text_at("id")}", if_match(rex.header("etag")))
-    no_rabbits = `{"restrictions":{"not_with":[{"species":"rabbit"}]}}`
-    expect ann.patch(path, `{"restrictions":{"not_with":[{"species":"cat"}]}}`).status() == 200
-    expect ann.patch(path, no_rabbits).status() == 412 and avoided_by(path) == [:cat]
-    for list in ["animals", "homes"] {
-      expect ann.patch("/{list}/nobody", `{"name":"Rex"}`).status() == 404
-    }
-
-    expect ann.patch("/animals/nobody", no_rabbits).status() == 404
-    expect staff().patch(path, no_rabbits).status() == 200 and avoided_by(path) == [:rabbit]
-  })
-}
-
-fn avoided_by(path: Str) -> List<Species> {
-  json.decode<Profile>(staff().get(path).json_at("profile")).restrictions.not_with
-    .map(group => group.species)
-}
-
-test "an ETag outlasts all but an edit, and of ten patches that send it at once, one is saved" {
-  with_server(() => {
-    added = [
-      staff().post("/homes", `{"name":"A"}`),
-      staff().post("/animals", `{"name":"Miso","species":"cat","size":"small"}`),
-    ]
-    (a, miso) = (added[0].text_at("id"), added[1].text_at("id"))
-    expect inspect(a, passed(places: 4)).status() == 201
-    _ = bond([miso, add_animal("cat")])
-    expect place(miso, a).status() == 204
-    mark(miso, true)
-    restart()
-    paths = ["/homes/{a}", "/animals/{miso}"]
-    for i, path in paths { expect etag_of(path) == added[i].header("etag") }
-
-    i = each(0, 1)
-    statuses = simulate(only: [], () => tasks.map_index(10, n => {
-      body = json.object().put("name", "name {n}").finish()
-      if_match(added[i].header("etag")).patch(paths[i], body).status()
-    }))
-
-    winner = statuses.find(200) else panic("none was saved")
-    expect statuses.count(status => status == 412) == 9
-    expect staff().get(paths[i]).text_at(["household.name", "profile.name"][i]) == "name {winner}"
-  })
-}
-
-// There are few rows and names, so that edits often collide, change nothing or undo each other.
-type Row = first_home | second_home | first_animal | second_animal
-type RowName = red | green
-type Condition = unconditional | as_last_seen | as_seen_of(Row)
-type Turn = look(Row) | rename(Row, RowName, Condition) | inspect_homes | place_and_mark | restart
-type Turns = List<(Bool, Turn)> where it.size <= 24
-
-// `edits` counts the patches that had changed the row by then.
-data Sighting { etag: Text, edits: Int = 0 }
-
-test "a patch with If-Match is saved exactly when its sender has seen every edit" (turns: Turns) {
-  with_server(() => {
-    added = List.filled_by(2, _ => staff().post("/homes", `{"name":"red"}`)) + List.filled_by(
-      2,
-      _ => staff().post("/animals", `{"name":"red","species":"cat","size":"small"}`),
-    )
-    ids = added.map(reply => reply.text_at("id"))
-    paths = List.filled_by(4, at => "/{["homes", "animals"][at / 2]}/{ids[at]}")
-    var names = [RowName.red; 4], edits = [0; 4]
-    var latest = added.map(reply => Sighting { etag: reply.header("etag") })
-    var seen_by = [copy latest, copy latest]
-    for (is_bob, turn) in turns {
-      edit seen = seen_by[Int(is_bob)]
-      name = if is_bob { "bob" } else { "ann" }
-      match turn {
-        :look(row) => seen[Int(row)] = latest[Int(row)]
-        :rename(row, to, condition) => {
-          at = Int(row)
-          source: Row? = match condition {
-            :unconditional => none
-            :as_last_seen => row
-            :as_seen_of(other) => other
-          }
-
-          by = if source is some(its) { if_match(seen[Int(its)].etag, name) } else { staff(name) }
-          reply = by.patch(paths[at], json.object().put("name", to.name).finish())
-          is_up_to_date = source is none or (source == row and seen[at].edits == edits[at])
-          expect reply.status() == if is_up_to_date { 200 } else { 412 }
-          if is_up_to_date {
-            expect (reply.header("etag") == latest[at].etag) == (names[at] == to)
-            if replace(edit names[at], to) != to { edits[at] += 1 }
-            latest[at] = Sighting { etag: reply.header("etag"), edits: edits[at] }
-            seen[at] = latest[at]
-          }
-        }
-        :inspect_homes => for home in ids[..2] { _ = inspect(home, passed()) }
-        :place_and_mark => {
-          _ = try_to_join(ids[3], ids[2])
-          _ = place(ids[2], ids[Int(is_bob)])
-          mark(ids[3], is_bob)
-        }
-        :restart => restart()
-      }
-
-      for at, path in paths {
-        shown = staff().get(path)
-        expect shown.header("etag") == latest[at].etag
-        expect shown.text_at(["household.name", "profile.name"][at / 2]) == names[at].name
-      }
-    }
-  })
-}
-
-test "If-Match may list several tags or be *, and one that's weak or malformed matches nothing" {
-  with_server(() => {
-    path = "/homes/{approved_home()}"
-    etag = etag_of(path)
-    for wrong in [" ", ",", "W/{etag}", etag.trim_chars(`"`), `""`] {
-      expect if_match(wrong).patch(path, `{"name":"Moreau"}`).status() == 412
-    }
-
-    expect if_match(`"other", ` + etag).patch(path, `{"name":"Moreau"}`).status() == 200
-    expect if_match("*").patch(path, `{"name":"Lindqvist"}`).status() == 200
-  })
-}
-
-test "a retried pass doesn't approve a home that has since failed, until its key is seven days old" {
-  with_server(() => {
-    a = add_home(`{"name":"A"}`)
-    (ann, path) = (staff().with_header("idempotency-key", "key"), "/homes/{a}/inspections")
-    report = json.object().put("outcome", tree_of(passed())).finish()
-    (first_used, first) = (Clock.now(), ann.post(path, report))
-    expect first.status() == 201
-    wait(1h)
-    expect inspect(a, failed).status() == 201
-
-    for (age, restarts) in [(25h, false), (167h, true), (168h - 1m, false)] {
-      wait(first_used + age - Clock.now())
-      if restarts { restart() }
-
-      repeated = ann.post(path, report)
-      expect repeated.status() == 201 and repeated.body == first.body
-      expect inspection_count(a) == 2 and status_of(a) == "failed_inspection"
-    }
-
-    // The repeats haven't made the key last longer.
-    wait(2m)
-    expect ann.post(path, report).status() == 201 and inspection_count(a) == 3
-  })
-}
-
 test "whatever staff do, the routes agree with a plain model" (seed: u64) {
   with_server(() => routes_model.compare(staff(), seed))
 }
 
+// Rule 7: only staff can see or change anything.
 test "every route but the health check turns away a stranger" {
   with_server(() => {
     for (method, pattern) in served_routes() {
