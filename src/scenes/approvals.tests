@@ -3,7 +3,7 @@ import server/scenarios { kill, start, wait }
 import ../main { with_server }
 import ./steps {
   add_animal, add_home, approved_home, etag_of, failed, foster_in, inspect, no_dogs, passed, place,
-  staff,
+  set_needs, staff,
 }
 
 with scenarios
@@ -81,5 +81,22 @@ test "an ETag never gets staff an old approval, and only If-Match makes a patch 
     expect shown.text_at("approval.status") == "failed_inspection"
     expect shown.header("cache-control").contains("no-store")
     expect ann.patch("/homes/{home}", `{"name":"Moreau"}`).status() == 200
+  })
+}
+
+test "a page of concerns skips the animals that have none" {
+  with_server(() => {
+    a = approved_home(places: 4)
+    cats = List.filled_by(4, _ => foster_in(a))
+    for cat in [cats[1], cats[3]] { set_needs(cat, ["recovery"]) }
+    first = staff().get("/concerns?limit=1")
+    expect first.int_at("items.size") == 1 and first.text_at("items.0.id") == cats[1]
+    second = staff().get("/concerns?limit=1&from={first.text_at("next")}")
+    expect second.int_at("items.size") == 1 and second.text_at("items.0.id") == cats[3]
+    expect second.json_at("next") == "null"
+
+    for (limit, status) in [(200, 200), (0, 400), (201, 400)] {
+      expect staff().get("/concerns?limit={limit}").status() == status
+    }
   })
 }

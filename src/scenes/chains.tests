@@ -107,3 +107,20 @@ test "when a chain and a placement want the same place, only one gets it" {
     }
   })
 }
+
+test "a plan reserves nothing, and is judged again when it's sent" {
+  with_server(() => {
+    (a, b) = (approved_home(places: 4), approved_home(places: 4))
+    (miso, rex) = (add_animal("cat", restrictions: no_dogs), add_animal("dog"))
+    (for_rex, for_miso) = (proposal_for(rex), proposal_for(miso))
+    expect offers(for_rex, "fits_now", from: "shelter", home: a)
+    expect offers(for_miso, "fits_now", from: "shelter", home: a)
+
+    expect send(miso, for_miso.json_at("plan")).status() == 204
+    refused = send(rex, for_rex.json_at("plan"))
+    expect refusal(refused) == "does_not_fit at step 1"
+    expect refused.json_at("obstacles")
+      == `[{"reason":"not_tolerated_by","name":"a cat","is_pet":false}]`
+    expect offers(proposal_for(rex), "fits_now", from: "shelter", home: b)
+  })
+}

@@ -1,11 +1,12 @@
 // Rules 1 and 2: an animal is only sent to a home that suits it, and whose animals it gets along
 // with.
+import time
 import server/scenarios { wait }
 import ../main { with_server }
 import ./steps {
-  add_animal, approved_home, bond, bring_back, conflict, failed, foster_in, home_of, inspect,
-  needs_room, no_dogs, only_animal, passed, place, places_left_in, race, refused_join, restrict,
-  set_needs, set_rooms, staff,
+  add_animal, add_home, approved_home, bond, bring_back, conflict, failed, foster_in, home_of,
+  inspect, needs_room, no_dogs, only_animal, passed, place, places_left_in, race, refused_join,
+  restrict, set_needs, set_rooms, staff, status_of,
 }
 
 with scenarios
@@ -88,5 +89,37 @@ test "a join gets no animal into a home that doesn't suit it" {
     }
 
     expect refused_join(kitten, miso, "does_not_fit") == "[{why}]"
+  })
+}
+
+test "a child who was born on February 29 is old enough from March 1, by UTC" {
+  with_server(() => {
+    a = add_home(`{"name":"A","children":[{"born":"2020-02-29"}]}`)
+    _ = inspect(a, passed(places: 4, lapses_at: "2035-01-01T00:00:00Z"))
+    rex = add_animal("dog", restrictions: `{"min_child_age":9}`)
+    eve = time.parse("2029-02-28T23:59:00Z") else panic("that's a time")
+    wait(eve - Clock.now())
+    expect staff().get("/homes/{a}").int_at("approval.youngest_child_age") == 8
+    refused = place(rex, a)
+    expect conflict(refused) == "does_not_fit"
+    expect refused.json_at("obstacles") == `[{"reason":"child_too_young"}]`
+
+    wait(2m)
+    expect staff().get("/homes/{a}").int_at("approval.youngest_child_age") == 9
+    expect place(rex, a).status() == 204
+  })
+}
+
+test "a pet's needs and min_child_age keep nobody out, and it takes no place" {
+  with_server(() => {
+    a = add_home(
+      `{"name":"A","children":[{"born":"2026-10-01"}],"pets":[{"name":"Bun",`
+        + `"species":"rabbit","size":"small","needs":["medication"],`
+        + `"restrictions":{"min_child_age":18}}]}`
+    )
+    _ = inspect(a, passed(places: 4))
+    _ = foster_in(a)
+    expect status_of(a) == "approved" and places_left_in(a) == 3
+    expect staff().get("/concerns").int_at("items.size") == 0
   })
 }

@@ -2,7 +2,9 @@
 import json
 import server/scenarios { Reply, stored_rows, wait }
 import ../main { with_server }
-import ./steps { add_home, failed, inspect, passed, restart, staff, status_of }
+import ./steps {
+  add_home, approved_home, failed, inspect, passed, restart, staff, status_of, tree_of,
+}
 
 with scenarios
 
@@ -106,5 +108,20 @@ test "an inspection with impossible times is refused" {
       == "lapses_too_soon"
     expect inspect("nowhere", passed()).status() == 404
     expect status_of(home) == "not_inspected"
+  })
+}
+
+test "an inspection may have 1 to 50 places, and notes of 4,000 characters" {
+  with_server(() => {
+    a = approved_home(places: 4)
+    for places in [0, 51] { expect inspect(a, passed(places)).status() == 400 }
+    for (length, status) in [(4_001, 400), (4_000, 201)] {
+      report = json.object().put("outcome", tree_of(failed)).put("notes", "é".repeat(length))
+      expect staff().post("/homes/{a}/inspections", report.finish()).status() == status
+    }
+
+    history = staff().get("/homes/{a}/inspections")
+    expect history.int_at("items.size") == 2
+    expect history.text_at("items.0.notes") == "é".repeat(4_000)
   })
 }

@@ -104,6 +104,16 @@ test "If-Match may list several tags or be *, and one that's weak or malformed m
   })
 }
 
+test "only a patch looks at If-Match" {
+  with_server(() => {
+    path = "/animals/{add_animal("cat")}"
+    ann = if_match(etag_of(path))
+    expect staff().patch(path, `{"name":"Tofu"}`).status() == 200
+    expect ann.put("{path}/settling-in", `{"is_settling_in":true}`).status() == 200
+    expect ann.delete(path).status() == 204
+  })
+}
+
 test "a patch with If-Match is saved exactly when its sender has seen every edit" (turns: Turns) {
   with_server(() => {
     added = List.filled_by(2, _ => staff().post("/homes", `{"name":"red"}`)) + List.filled_by(

@@ -1,7 +1,8 @@
 // Staff add, change, list and remove homes and animals, and input that makes no sense is refused.
+import json
 import server/scenarios { anonymous }
 import ../main { with_server }
-import ./steps { add_animal, add_home, restart, staff }
+import ./steps { add_animal, add_home, restart, staff, tree_of }
 
 with scenarios
 
@@ -74,5 +75,22 @@ test "a restriction that's misspelled or means nothing is refused, and not ignor
       `{"restrictions":{"min_child_age":19}}`,
     )
     expect staff().patch("/animals/{add_animal("cat")}", change).status() == 400
+  })
+}
+
+test "a household that's over a limit is refused, and isn't saved" {
+  with_server(() => {
+    child = tree_of(`{"born":"2020-05-01"}`)
+    pet = tree_of(`{"name":"Rex","species":"dog","size":"large"}`)
+    for household in [
+      json.object().put("name", "a".repeat(101)).finish(),
+      json.object().put("name", "A").put("separate_rooms", 101).finish(),
+      json.object().put("name", "A").put("children", List.filled(51, child)).finish(),
+      json.object().put("name", "A").put("pets", List.filled(51, pet)).finish(),
+    ] {
+      expect staff().post("/homes", household).status() == 400
+    }
+
+    expect staff().get("/homes").int_at("items.size") == 0
   })
 }

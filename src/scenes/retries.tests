@@ -3,7 +3,7 @@ import json
 import server/scenarios { wait }
 import ../main { with_server }
 import ./steps {
-  add_home, failed, inspect, inspection_count, passed, restart, staff, status_of, tree_of,
+  add_home, conflict, failed, inspect, inspection_count, passed, restart, staff, status_of, tree_of,
 }
 
 with scenarios
@@ -30,5 +30,20 @@ test "a retried pass doesn't approve a home that has since failed, until its key
     // The repeats haven't made the key last longer.
     wait(2m)
     expect ann.post(path, report).status() == 201 and inspection_count(a) == 3
+  })
+}
+
+test "a key serves one write, whose repeat gets the first reply even once the animal has gone" {
+  with_server(() => {
+    ann = staff().with_header("idempotency-key", "key")
+    miso = `{"name":"Miso","species":"cat","size":"small"}`
+    first = ann.post("/animals", miso)
+    expect first.status() == 201
+    expect conflict(ann.post("/animals", miso.replace("Miso", "Tofu"))) == "key_reused"
+
+    expect staff().delete("/animals/{first.text_at("id")}").status() == 204
+    repeated = ann.post("/animals", miso)
+    expect repeated.status() == 201 and repeated.body == first.body
+    expect staff().get("/animals").int_at("items.size") == 0
   })
 }
