@@ -1,6 +1,8 @@
 // Tries joins in small, crowded shelters, and compares each with the model.
 import random
-import ./model { Model, Twist, twisted_model }
+import ./model { Model }
+import ./model_draws { Twist, add_bonds, twisted_model }
+import ./model_state { state_of }
 import ./samples { now }
 
 fn refusal_of(edit state: State, who: Size, companion: Size) -> Text? {
@@ -24,7 +26,7 @@ fn check_join(before: Model, start: State, who: Size, companion: Size) -> Text {
   if refusal is some(code) { return code }
 
   after = before.with_joined(who, companion, new_bond: -1)
-  expect state.animals.all().to_list() == after.state(now).animals.all().to_list()
+  expect state.animals.all().to_list() == state_of(after, now).animals.all().to_list()
 
   // The harms: nobody has a new concern, and no arrival gives a settling party a reason to leave.
   has_moved = after.animals[who].home != before.animals[who].home
@@ -47,8 +49,8 @@ test "every join agrees with the model, and harms nobody" {
   var rng = random.new(1), endings = Map<Text, Int>()
   for _ in 0..1_000 {
     var model = twisted_model(edit rng, [Twist.all[rng.below(Twist.all.size)]])
-    model.add_bonds(edit rng)
-    start = model.state(now)
+    add_bonds(edit model, edit rng)
+    start = state_of(model, now)
     for who in 0..model.animals.size {
       for companion in 0..model.animals.size {
         if who != companion { endings.increment(check_join(model, start, who, companion)) }

@@ -7,7 +7,9 @@ import server/scenarios { TestClient, kill, start, wait }
 import ./animals { Profile }
 import ./chains { Origin, Plan }
 import ./homes { Household, Status }
-import ./model { Model, ModelAnimal, ModelHome, Standing, Twist, twisted_model }
+import ./model { Model, ModelAnimal, ModelHome, Standing }
+import ./model_draws { Twist, twisted_model }
+import ./model_state { home_of, profile_of }
 
 // The server's ids are in the order of the model's lists, which is the order that it lists them in.
 type Trial {
@@ -136,7 +138,9 @@ fn Trial.draw_origin(self, who: Size, edit rng: random.Rng) -> Origin? {
 // ## Steps
 
 fn Trial.add_home(edit self, site: ModelHome) {
-  @home_ids.push(@staff.post("/homes", json.encode(site.home(Clock.now()).household)).text_at("id"))
+  @home_ids.push(
+    @staff.post("/homes", json.encode(home_of(site, Clock.now()).household)).text_at("id")
+  )
   @model.homes.push(site)
   @inspect(@home_ids.size - 1, site)
 }
@@ -149,7 +153,7 @@ fn Trial.change_household(edit self, at: Size, like: ModelHome) {
     child_ages: like.child_ages,
   }
 
-  household = json.encode(site.home(Clock.now()).household)
+  household = json.encode(home_of(site, Clock.now()).household)
   expect @staff.patch("/homes/{@home_ids[at]}", household).status() == 200
   @model.homes[at] = site
 }
@@ -164,7 +168,7 @@ fn Trial.inspect(edit self, at: Size, like: ModelHome) {
   }
 
   inspection =
-    site.home(Clock.now(), soon: 30m).inspection else panic("this one has been inspected")
+    home_of(site, Clock.now(), soon: 30m).inspection else panic("this one has been inspected")
   report = json.object().put("outcome", inspection.outcome).finish()
   expect @staff.post("/homes/{@home_ids[at]}/inspections", report).status() == 201
   @model.homes[at] = site
@@ -179,7 +183,7 @@ fn Trial.wait_for_lapses(edit self) {
 }
 
 fn Trial.add_animal(edit self, animal: ModelAnimal) {
-  @animal_ids.push(@staff.post("/animals", json.encode(animal.profile())).text_at("id"))
+  @animal_ids.push(@staff.post("/animals", json.encode(profile_of(animal))).text_at("id"))
   @model.animals.push(animal)
   if animal.is_settling_in { @mark(@animal_ids.size - 1, true) }
 }
@@ -187,7 +191,7 @@ fn Trial.add_animal(edit self, animal: ModelAnimal) {
 fn Trial.path_of(self, who: Size) -> Text { "/animals/{@animal_ids[who]}" }
 
 fn Trial.change_animal(edit self, who: Size, like: ModelAnimal) {
-  expect @staff.patch(@path_of(who), json.encode(like.profile())).status() == 200
+  expect @staff.patch(@path_of(who), json.encode(profile_of(like))).status() == 200
   was = @model.animals[who]
   @model.animals[who] = ModelAnimal {
     ..like,
@@ -322,7 +326,7 @@ fn Trial.check_animals(self, shown: Size) {
   expect seen.map(one => one.id) == @animal_ids
   expect json.decode<SeenAnimal>(@staff.get(@path_of(shown)).body) == seen[shown]
   for who, animal in @model.animals {
-    expect seen[who].profile == animal.profile()
+    expect seen[who].profile == profile_of(animal)
     expect seen[who].home_id.map(id => position(@home_ids, id)) == animal.home
     expect seen[who].bond_id == animal.bond.map(bond => @bond_ids[bond])
     expect seen[who].is_settling_in == animal.is_settling_in
@@ -357,7 +361,7 @@ fn Trial.check_homes(self, shown: Size) {
     status = status_for(site.standing)
     places_left = if status == :approved { max(site.places - @model.fosters_in(at), 0) } else { 0 }
     expect seen[at].approval == SeenApproval { status, places_left }
-    expect seen[at].household == site.home(Clock.now()).household
+    expect seen[at].household == home_of(site, Clock.now()).household
     expect seen[at].fosters.size == @model.fosters_in(at)
     for foster in seen[at].fosters {
       who = position(@animal_ids, foster.id)

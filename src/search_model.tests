@@ -1,6 +1,8 @@
 // Compares the search with a model that tries every sequence of moves.
 import random
-import ./model { Model, Twist, tight_model, twisted_model }
+import ./model { Model }
+import ./model_draws { Twist, add_bonds, alter_last_home, copy_home, tight_model, twisted_model }
+import ./model_state { state_of }
 import ./samples { now }
 import ./search
 
@@ -8,7 +10,7 @@ fn index_of(id: Str) -> Size { id.to_int() else panic("the model's ids are numbe
 
 // Returns how many moves the search's plan has.
 fn compare_with_model(take model: Model) -> Int? {
-  plan = search.shortest_plan(model.state(now), "0", now)
+  plan = search.shortest_plan(state_of(model, now), "0", now)
   expect plan.map(found => Int(found.moves.size)) == model.fewest_moves()
   found = try plan
   for move in found.moves {
@@ -27,7 +29,7 @@ fn compare_in_shelters(count: Int, twists: [Twist], at_least: Int, has_bonds: Bo
   var rng = random.new(1), by_length = [0; 4], impossible = 0
   for _ in 0..count {
     var model = twisted_model(edit rng, twists)
-    if has_bonds { model.add_bonds(edit rng) }
+    if has_bonds { add_bonds(edit model, edit rng) }
     if compare_with_model(model) is some(moves) { by_length[moves] += 1 } else { impossible += 1 }
   }
 
@@ -78,8 +80,8 @@ test "it does so among homes that are alike, or differ in one thing" {
     at = rng.below(model.homes.size)
     if model.animals.size + 5 * model.fosters_in(at) > 20 { continue }  // The model is too slow.
     model.homes[at].places = max(model.fosters_in(at), 1)
-    model.copy_home(at, copies: 5)
-    model.alter_last_home(edit rng)
+    copy_home(edit model, at, copies: 5)
+    alter_last_home(edit model, edit rng)
     if compare_with_model(model) == 3 { longest += 1 }
   }
 
@@ -92,7 +94,7 @@ test "it does so with any mix of them" (seed: u64, twists: Set<Twist>) {
   for _ in 0..10 {
     var model = twisted_model(edit rng, twists.keys())
     _ = compare_with_model(model)
-    model.add_bonds(edit rng)
+    add_bonds(edit model, edit rng)
     _ = compare_with_model(model)
     _ = compare_with_model(tight_model(edit rng))
   }

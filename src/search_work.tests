@@ -6,7 +6,8 @@ import time
 import ./animals { Animal, BodySize, Bond, Profile, Restrictions, Species }
 import ./bonds
 import ./homes { Child }
-import ./model { tight_model }
+import ./model_draws { add_full_home, copy_home, tight_model }
+import ./model_state { state_of }
 import ./samples { animal, avoiding, home, now }
 import ./search
 import ./state { State }
@@ -231,9 +232,9 @@ fn search_among_look_alikes(seed: u64, size: HomeSize) {
   var rng = random.new(seed)
   for _ in 0..10 {
     var model = tight_model(edit rng)
-    model.add_full_home(size, edit rng)
-    model.copy_home(model.homes.size - 1, copies: animal_count / size)
-    state = model.state(now)
+    add_full_home(edit model, size, edit rng)
+    copy_home(edit model, model.homes.size - 1, copies: animal_count / size)
+    state = state_of(model, now)
     limits = tasks.Limits { cpu: :total(limit_for(state)) }
     expect tasks.isolated(limits, () => search.shortest_plan(state, "0", now)) succeeds
   }
