@@ -1,34 +1,22 @@
-import tasks
 import time
-import ./animals { Animal, Bond, Group, Groups, Restrictions, Species }
-import ./homes { Child, Household }
-import ./samples { animal, avoiding, home, now }
-
-fn put(edit state: State, id: Str, take profile: Profile, take home_id: Text? = none) {
-  state.animals.put(id, Animal { profile, home_id })
-}
-
-fn settle(edit state: State, id: Str) {
-  expect state.animals.update(id, row => { row.is_settling_in = true })
-}
-
-// Describes the plan for the animal "new", as in "cat>b new>a".
-fn plan_in(state: State) -> Text {
-  plan = shortest_plan(state, "new", now) else return "none"
-  (plan.moves.map(move => "{move.animal_id}>{move.to}") + ["new>{plan.home_id}"]).join(" ")
+import ./animals { Animal, Group, Groups, Restrictions, Species }
+import ./homes { Child }
+import ./samples { animal, avoiding, now }
+import ./search_samples {
+  add_animal, add_home, add_newcomer, add_party, bond, plan_in, plan_within, settle,
 }
 
 // Each home has one place, and takes its own animal and the one from the home before it. So the
 // newcomer only gets in if they all move along.
 fn row_of_homes(moves: Int) -> State {
   var state = State {}
-  put(edit state, "new", animal(Species.all[0]))
+  add_newcomer(edit state, animal(Species.all[0]))
   for i in 0..moves {
-    state.homes.put("{i}", home(places: 1, accepts: Species.all[i..i + 2]))
-    put(edit state, Species.all[i + 1].name, animal(Species.all[i + 1]), "{i}")
+    add_home(edit state, "{i}", places: 1, accepts: Species.all[i..i + 2])
+    add_animal(edit state, Species.all[i + 1].name, animal(Species.all[i + 1]), "{i}")
   }
 
-  state.homes.put("{moves}", home(places: 1, accepts: [Species.all[moves]]))
+  add_home(edit state, "{moves}", places: 1, accepts: [Species.all[moves]])
   state
 }
 
@@ -48,16 +36,14 @@ test "a settling animal anywhere along the way stops a chain" {
 type Difference = mark | need | approval
 
 test "a home isn't passed over for many before it that are almost the same" {
-  var state = row_of_homes(3), decoy = home(places: 1), cat = Animal { profile: animal(:cat) }
-  match each(Difference.all) {
-    :mark => cat.is_settling_in = true
-    :need => cat.profile.needs = [:recovery]
-    :approval => decoy = home(places: 1, accepts: [:cat])
-  }
-
+  var state = row_of_homes(3), cat = animal(:cat)
+  difference = each(Difference.all)
+  accepts: List<Species> = if difference == :approval { [:cat] } else { [:dog, :cat] }
+  if difference == :need { cat.needs = [:recovery] }
   for i in 1..=5 {
-    state.homes.put("-{i}", decoy)
-    state.animals.put("cat {i}", Animal { ..cat, home_id: "-{i}" })
+    add_home(edit state, "-{i}", places: 1, accepts: accepts)
+    add_animal(edit state, "cat {i}", cat, "-{i}")
+    if difference == :mark { settle(edit state, "cat {i}") }
   }
 
   expect plan_in(state) == "rodent>3 rabbit>2 cat>1 new>0"
@@ -65,58 +51,48 @@ test "a home isn't passed over for many before it that are almost the same" {
 
 test "several animals may leave one home, but not for the same last place" {
   var state = State {}
-  state.homes.put("a", home(places: 2))
-  state.homes.put("b", home(places: 1, accepts: [:cat]))
-  for id in ["x", "y"] { put(edit state, id, animal(:cat), "a") }
-  put(edit state, "new", animal(:dog, restrictions: Restrictions { only_animal: true }))
+  add_home(edit state, "a", places: 2)
+  add_home(edit state, "b", places: 1, accepts: [:cat])
+  for id in ["x", "y"] { add_animal(edit state, id, animal(:cat), "a") }
+  add_newcomer(edit state, animal(:dog, restrictions: Restrictions { only_animal: true }))
   expect plan_in(state) == "none"
-  state.homes.put("b", home(places: 2, accepts: [:cat]))
+  add_home(edit state, "b", places: 2, accepts: [:cat])
   expect plan_in(state) == "y>b x>b new>a"
 }
 
 test "two animals can trade homes only if one of them can arrive first" {
   var state = State {}
-  state.homes.put("a", home(places: 2, accepts: [:dog, :cat, :rabbit]))
-  state.homes.put("b", home(places: 1, accepts: [:cat, :rabbit]))
-  put(edit state, "cat", animal(:cat, restrictions: avoiding(:dog)), "a")
-  put(edit state, "rabbit", animal(:rabbit), "b")
-  put(edit state, "new", animal(:dog))
+  add_home(edit state, "a", places: 2, accepts: [:dog, :cat, :rabbit])
+  add_home(edit state, "b", places: 1, accepts: [:cat, :rabbit])
+  add_animal(edit state, "cat", animal(:cat, restrictions: avoiding(:dog)), "a")
+  add_animal(edit state, "rabbit", animal(:rabbit), "b")
+  add_newcomer(edit state, animal(:dog))
   expect plan_in(state) == "rabbit>a cat>b new>a"
-  put(edit state, "rabbit", animal(:rabbit, restrictions: avoiding(:cat)), "b")
+  add_animal(edit state, "rabbit", animal(:rabbit, restrictions: avoiding(:cat)), "b")
   expect plan_in(state) == "none"
 }
 
 test "a chain doesn't take away a settling newcomer's only reason to leave" {
   var state = State {}
-  state.homes.put("a", home(places: 2, accepts: [:dog, :cat, :rabbit]))
-  state.homes.put("b", home(places: 1, accepts: [:dog, :rabbit]))
-  state.homes.put("c", home(places: 1, accepts: [:cat]))
-  put(edit state, "new", animal(:dog, restrictions: avoiding(:cat)), "a")
-  put(edit state, "cat", animal(:cat), "a")
-  put(edit state, "rabbit", animal(:rabbit), "b")
+  add_home(edit state, "a", places: 2, accepts: [:dog, :cat, :rabbit])
+  add_home(edit state, "b", places: 1, accepts: [:dog, :rabbit])
+  add_home(edit state, "c", places: 1, accepts: [:cat])
+  add_newcomer(edit state, animal(:dog, restrictions: avoiding(:cat)), home_id: "a")
+  add_animal(edit state, "cat", animal(:cat), "a")
+  add_animal(edit state, "rabbit", animal(:rabbit), "b")
   expect plan_in(state) == "cat>c rabbit>a new>b"
   settle(edit state, "new")
   expect plan_in(state) == "none"
 }
 
-fn bond(edit state: State, take animal_ids: List<Text>) {
-  for id in animal_ids {
-    expect state.animals.update(id, row => { row.bond_id = animal_ids[0] })
-  }
-
-  state.bonds.put(copy animal_ids[0], Bond { animal_ids })
-}
-
 test "one move is enough only if it frees both the places and the room that a bond needs" {
   var state = State {}
   apart = Restrictions { separate_room: true }
-  one_room = Household { name: "Okafor", separate_rooms: 1 }
-  state.homes.put("a", home(places: 3, household: one_room))
-  state.homes.put("b", home(places: 3, accepts: [:cat], household: one_room))
-  for id in ["new", "mate"] { put(edit state, id, animal(:dog, restrictions: apart)) }
-  bond(edit state, ["new", "mate"])
-  put(edit state, "x", animal(:cat, restrictions: apart), "a")
-  for id in ["y", "z"] { put(edit state, id, animal(:cat), "a") }
+  add_home(edit state, "a", places: 3, rooms: 1)
+  add_home(edit state, "b", places: 3, accepts: [:cat], rooms: 1)
+  add_newcomer(edit state, animal(:dog, restrictions: apart), party_size: 2)
+  add_animal(edit state, "x", animal(:cat, restrictions: apart), "a")
+  for id in ["y", "z"] { add_animal(edit state, id, animal(:cat), "a") }
 
   if each(true, false) {
     bond(edit state, ["z", "x"])
@@ -129,19 +105,13 @@ test "one move is enough only if it frees both the places and the room that a bo
 
 test "a trade of homes can free more places than either party that leaves had" {
   var state = State {}
-  state.homes.put("a", home(places: 4, accepts: [:cat, :dog, :rabbit, :bird]))
-  state.homes.put("b", home(places: 2, accepts: [:cat]))
-  state.homes.put("c", home(places: 2, accepts: [:dog, :rabbit]))
-  put(edit state, "rabbit", animal(:rabbit), "c")
-  for species in [Species.cat, :dog] {
-    ids: List<Text> = [species.name, "other {species.name}"]
-    for id in ids { put(edit state, id, animal(species), "a") }
-    bond(edit state, ids)
-  }
-
-  birds: List<Text> = ["new", "mate", "other mate"]
-  for id in birds { put(edit state, id, animal(:bird)) }
-  bond(edit state, birds)
+  add_home(edit state, "a", places: 4, accepts: [:cat, :dog, :rabbit, :bird])
+  add_home(edit state, "b", places: 2, accepts: [:cat])
+  add_home(edit state, "c", places: 2, accepts: [:dog, :rabbit])
+  add_animal(edit state, "rabbit", animal(:rabbit), "c")
+  add_party(edit state, ["cat", "other cat"], animal(:cat), "a")
+  add_party(edit state, ["dog", "other dog"], animal(:dog), "a")
+  add_newcomer(edit state, animal(:bird), party_size: 3)
   expect plan_in(state) == "cat>b rabbit>a dog>c new>a"
 }
 
@@ -163,29 +133,28 @@ type OtherReason = second_cat | pet | child | kind | no_room
 
 test "a chain may take away one of a settling newcomer's reasons to leave, if another is left" {
   var state = State {}, profile = animal(:dog, restrictions: avoiding(:cat))
-  var own_home = home(places: 3, accepts: [:dog, :cat, :rabbit])
+  add_home(edit state, "a", places: 3, accepts: [:dog, :cat, :rabbit])
   match each(OtherReason.all) {
     :second_cat => {
-      put(edit state, "other cat", animal(:cat), "a")
+      add_animal(edit state, "other cat", animal(:cat), "a")
       settle(edit state, "other cat")
     }
-    :pet => own_home.household.pets = [animal(:cat)]
+    :pet => expect state.homes.update("a", row => { row.household.pets = [animal(:cat)] })
     :child => {
-      own_home.household.children = [Child { born: time.date(now) }]
+      baby = Child { born: time.date(now) }
+      expect state.homes.update("a", row => { row.household.children = [baby] })
       profile.restrictions.min_child_age = 1
     }
-    :kind => own_home = home(places: 3, accepts: [:cat, :rabbit])
+    :kind => add_home(edit state, "a", places: 3, accepts: [:cat, :rabbit])
     :no_room => profile.restrictions.separate_room = true
   }
 
-  state.homes.put("a", own_home)
-  with_room = Household { name: "Lindqvist", separate_rooms: 1 }
-  state.homes.put("b", home(places: 1, accepts: [:dog, :rabbit], household: with_room))
-  state.homes.put("c", home(places: 1, accepts: [:cat]))
-  put(edit state, "new", profile, "a")
+  add_home(edit state, "b", places: 1, accepts: [:dog, :rabbit], rooms: 1)
+  add_home(edit state, "c", places: 1, accepts: [:cat])
+  add_newcomer(edit state, profile, home_id: "a")
   settle(edit state, "new")
-  put(edit state, "cat", animal(:cat, restrictions: avoiding(:rabbit)), "a")
-  put(edit state, "rabbit", animal(:rabbit), "b")
+  add_animal(edit state, "cat", animal(:cat, restrictions: avoiding(:rabbit)), "a")
+  add_animal(edit state, "rabbit", animal(:rabbit), "b")
   expect plan_in(state) == "cat>c rabbit>a new>b"
 }
 
@@ -193,15 +162,14 @@ test "a chain may take away one of a settling newcomer's reasons to leave, if an
 // newcomer would have no reason to leave, so none of those chains is allowed.
 test "a settling newcomer with one reason to leave gets a quick answer in a large, full shelter" {
   var state = State {}
-  state.homes.put("own", home(places: 2))
-  state.homes.put("spare", home(places: 1, accepts: [:dog]))
-  put(edit state, "new", animal(:cat, restrictions: avoiding(:dog)), "own")
+  add_home(edit state, "own", places: 2)
+  add_home(edit state, "spare", places: 1, accepts: [:dog])
+  add_newcomer(edit state, animal(:cat, restrictions: avoiding(:dog)), home_id: "own")
   settle(edit state, "new")
-  put(edit state, "dog", animal(:dog), "own")
+  add_animal(edit state, "dog", animal(:dog), "own")
   for i in 0..300 {
-    state.homes.put("{i}", home(places: 2, accepts: [:cat]))
-    for name in ["x", "y"] { put(edit state, "{name}{i}", animal(:cat), "{i}") }
+    add_home(edit state, "{i}", places: 2, accepts: [:cat], fosters: [:cat, :cat])
   }
 
-  expect tasks.isolated(limits: tasks.Limits { cpu: :total(1s) }, () => plan_in(state)) == "none"
+  expect plan_within(1s, state) == "none"
 }

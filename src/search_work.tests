@@ -1,26 +1,17 @@
-// Checks that the search's work keeps to the square of the shelter's size. A test measures CPU time
-// by counting steps, so the limit here is the same on every machine.
+// Checks that the search's work keeps to the square of the shelter's size.
 import random
-import tasks
 import time
-import ./animals { Animal, BodySize, Bond, Profile, Restrictions, Species }
-import ./bonds
+import ./animals { BodySize, Restrictions, Species }
 import ./homes { Child }
 import ./model_draws { add_full_home, copy_home, tight_model }
 import ./model_state { state_of }
-import ./samples { animal, avoiding, home, now }
-import ./search
+import ./samples { animal, avoiding, now }
+import ./search_samples { add_home, add_newcomer, bond, plan_within, settle }
 import ./state { State }
 
 const full_homes = 200
 const limit_per_pair_of_homes = 60us  // The hardest case below takes 30 to 40.
-
-fn add_home(edit state: State, id: Str, accepts: [Species], fosters: [Species], free_places: Int) {
-  state.homes.put(id, home(places: fosters.size + free_places, accepts))
-  for index, species in fosters {
-    state.animals.put("{id}/{index}", Animal { profile: animal(species), home_id: id })
-  }
-}
+const square_limit = limit_per_pair_of_homes * full_homes * full_homes
 
 const pairs: List<List<Species>> = [[:cat, :cat], [:cat, :dog], [:dog, :dog]]
 
@@ -31,26 +22,18 @@ test "the search's work keeps to the square, whoever the newcomer is and whereve
   fosters = each(pairs)
   accepts = fosters + [:cat]
   for i in 0..full_homes {
-    add_home(edit state, "{i}", accepts, fosters, free_places: 0)
+    add_home(edit state, "{i}", places: fosters.size, accepts: accepts, fosters: fosters)
   }
 
-  add_home(edit state, "spare", [each(Species.cat, :dog)], [], free_places: each(1, 2))
+  add_home(edit state, "spare", places: each(1, 2), accepts: [each(Species.cat, :dog)])
 
   housemates = each(pairs)[each(0, 1)..]
-  add_home(edit state, "own", [:cat, :dog], housemates, free_places: 1)
+  add_home(edit state, "own", places: housemates.size + 1, fosters: housemates)
   restrictions = each(avoiding(:cat), avoiding(:dog), Restrictions { only_animal: true })
-  state.animals.put("new", Animal {
-    profile: animal(:cat, restrictions: restrictions),
-    home_id: each(some("own"), none),
-    is_settling_in: each(false, true),
-  })
-
-  expect_quick_search(state)
-}
-
-fn expect_quick_search(state: State) {
-  limits = tasks.Limits { cpu: :total(limit_per_pair_of_homes * full_homes * full_homes) }
-  expect tasks.isolated(limits, () => search.shortest_plan(state, "new", now)) succeeds
+  newcomer = animal(:cat, restrictions: restrictions)
+  add_newcomer(edit state, newcomer, home_id: each(some("own"), none))
+  if each(false, true) { settle(edit state, "new") }
+  expect plan_within(square_limit, state) succeeds
 }
 
 // Where parties differ in size, one that can leave may not free the places or the room that another
@@ -62,65 +45,43 @@ test "it does so with bonds" {
   fosters: List<Species> = [:cat, :cat, each(Species.cat, :dog)]
   for i in 0..full_homes {
     id = "{i}"
-    add_home(edit state, id, fosters, fosters, free_places: 0)
-    _ = state.homes.update(id, row => { row.household.separate_rooms = 1 })
+    add_home(edit state, id, places: 3, accepts: fosters, rooms: 1, fosters: fosters)
     _ = state.animals.update("{id}/{with_room}", row => {
       row.profile.restrictions.separate_room = true
     })
 
-    bonds.form(edit state, id, Bond { animal_ids: List.filled_by(bonded, at => "{id}/{at}") })
+    bond(edit state, List.filled_by(bonded, at => "{id}/{at}"))
   }
 
-  add_home(edit state, "spare", [:cat, each(Species.cat, :dog)], [], free_places: each(1, 2, 3))
-  _ = state.homes.update("spare", row => { row.household.separate_rooms = each(0, 1) })
+  accepts: List<Species> = [:cat, each(Species.cat, :dog)]
+  add_home(edit state, "spare", places: each(1, 2, 3), accepts: accepts, rooms: each(0, 1))
   restrictions = each(Restrictions { separate_room: true }, Restrictions { only_animal: true })
-  ids: List<Text> = ["new", "mate", "other mate"]
-  for id in ids {
-    state.animals.put(id, Animal { profile: animal(:cat, restrictions: restrictions) })
-  }
-
-  bonds.form(edit state, "new", Bond { animal_ids: ids[..each(2, 3)] })
-  expect_quick_search(state)
+  add_newcomer(edit state, animal(:cat, restrictions: restrictions), party_size: each(2, 3))
+  expect plan_within(square_limit, state) succeeds
 }
 
-// Returns the chain for the animal "new", as in "cat>b new>a", if the search ends in time.
-fn plan_within(limit: Duration, state: State) -> Text {
-  tasks.isolated(limits: tasks.Limits { cpu: :total(limit) }, () => {
-    plan = search.shortest_plan(state, "new", now) else return "none"
-    (plan.moves.map(move => "{move.animal_id}>{move.to}") + ["new>{plan.home_id}"]).join(" ")
-  })
-}
-
-fn add_newcomer(edit state: State, profile: Profile, party_size: Size) {
-  ids = List.filled_by(party_size, at => if at == 0 { "new" } else { "mate {at}" })
-  for id in ids { state.animals.put(id, Animal { profile }) }
-  if party_size > 1 { bonds.form(edit state, "new", Bond { animal_ids: ids }) }
-}
-
-fn bond_in_pairs(edit state: State, home_id: Str, count: Int) {
-  for pair in 0..count {
-    animal_ids = List.filled_by(2, at => "{home_id}/{2 * pair + at}")
-    bonds.form(edit state, "{home_id}/{pair}", Bond { animal_ids })
-  }
+// The home is full. One whose cats are in pairs would take a dog too, and the others wouldn't.
+fn add_home_of_cats(edit state: State, id: Str, size: Size, has_pairs: Bool = false) {
+  party_size: Size = if has_pairs { 2 } else { 1 }
+  accepts: List<Species> = if has_pairs { [:cat, :dog] } else { [:cat] }
+  cats = List.filled(size - size % party_size, Species.cat)
+  add_home(edit state, id, cats.size, accepts, fosters: cats, party_size: party_size)
 }
 
 test "a pair gets its finding in time when a large shelter has one free place" {
   set_time_limit(120s)
   var state = State {}
   (homes, size) = each((400, 10), (1_000, 6), (40, 50))
-  for i in 0..homes {
-    add_home(edit state, "{i}", [:cat], List.filled(size, Species.cat), free_places: 0)
-  }
-
-  add_home(edit state, "spare", [:cat], [], free_places: 1)
+  for i in 0..homes { add_home_of_cats(edit state, "{i}", size) }
+  add_home(edit state, "spare", places: 1, accepts: [:cat])
   add_newcomer(edit state, animal(:cat), party_size: 2)
   expect plan_within(10s, state) == "none"
 
-  add_home(edit state, "w", [:cat, :dog], [:dog], free_places: 1)
+  add_home(edit state, "w", places: 2, accepts: [:cat, :dog], fosters: [:dog])
   expect state.animals.update("w/0", dog => { dog.profile.restrictions.only_animal = true })
-  add_home(edit state, "x", [:dog, :rabbit], [:rabbit], free_places: 0)
-  add_home(edit state, "y", [:rabbit, :bird], [:bird], free_places: 0)
-  add_home(edit state, "z", [:bird], [], free_places: 1)
+  add_home(edit state, "x", places: 1, accepts: [:dog, :rabbit], fosters: [:rabbit])
+  add_home(edit state, "y", places: 1, accepts: [:rabbit, :bird], fosters: [:bird])
+  add_home(edit state, "z", places: 1, accepts: [:bird])
   expect plan_within(10s, state) == "y/0>z x/0>y w/0>x new>w"
 }
 
@@ -128,14 +89,11 @@ test "so does a dog that could only take the place of a pair" {
   set_time_limit(120s)
   var state = State {}
   for i in 0..1_000 {
-    accepts: List<Species> = if i % 2 == 0 { [:cat, :dog] } else { [:cat] }
-    id = i.zero_pad(3)
-    add_home(edit state, id, accepts, List.filled(20, Species.cat), free_places: 0)
-    if i % 2 == 0 { bond_in_pairs(edit state, id, 10) }
+    add_home_of_cats(edit state, i.zero_pad(3), 20, has_pairs: i % 2 == 0)
   }
 
-  add_home(edit state, "spare", [:cat], [], free_places: 1)
-  add_newcomer(edit state, animal(:dog), party_size: 1)
+  add_home(edit state, "spare", places: 1, accepts: [:cat])
+  add_newcomer(edit state, animal(:dog))
   expect plan_within(10s, state) == "none"
 }
 
@@ -175,20 +133,16 @@ test "a search of a nearly full shelter does little more than try each animal in
 ) {
   var state = State {}, rng = random.new(seed)
   for i in 0..animal_count / size {
-    id = "{i}"
     has_pairs = shortage == :for_a_pair_to_leave and i % 2 == 0
-    accepts: List<Species> = if has_pairs { [:cat, :dog] } else { [:cat] }
-    count = if has_pairs { size - size % 2 } else { size }
-    add_home(edit state, id, accepts, List.filled(count, Species.cat), free_places: 0)
-    if has_pairs { bond_in_pairs(edit state, id, count / 2) }
+    add_home_of_cats(edit state, "{i}", size, has_pairs)
   }
 
   vary(edit state, edit rng)
   var party_size: Size = 2 + rng.below(2), newcomer = animal(:cat)
   match shortage {
-    :of_places => add_home(edit state, "spare", [:cat], [], free_places: party_size - 1)
+    :of_places => add_home(edit state, "spare", places: party_size - 1, accepts: [:cat])
     :for_a_pair_to_leave => {
-      add_home(edit state, "spare", [:cat], [], free_places: 1)
+      add_home(edit state, "spare", places: 1, accepts: [:cat])
       (party_size, newcomer) = (1, animal(:dog))
     }
     :of_rooms => {
@@ -200,18 +154,17 @@ test "a search of a nearly full shelter does little more than try each animal in
         _ = state.homes.update(id, row => { row.household.separate_rooms = size })
       }
 
-      add_home(edit state, "spare", [:cat], [], free_places: 3)
-      _ = state.homes.update("spare", row => { row.household.separate_rooms = party_size - 1 })
+      add_home(edit state, "spare", places: 3, accepts: [:cat], rooms: party_size - 1)
 
       // Every other home takes the newcomer, but this one has a pet that it can't live with.
       _ = state.homes.update("spare", row => { row.household.pets = [animal(:dog)] })
       newcomer = animal(:cat, restrictions: avoiding(:dog))
     }
     :of_moves => {
-      add_home(edit state, "spare", [:cat], [], free_places: party_size - 1)
-      add_home(edit state, "x", [:cat, :rabbit], [:rabbit], free_places: 0)
-      add_home(edit state, "y", [:rabbit, :bird], [:bird], free_places: 0)
-      add_home(edit state, "z", [:bird], [], free_places: 1)
+      add_home(edit state, "spare", places: party_size - 1, accepts: [:cat])
+      add_home(edit state, "x", places: 1, accepts: [:cat, :rabbit], fosters: [:rabbit])
+      add_home(edit state, "y", places: 1, accepts: [:rabbit, :bird], fosters: [:bird])
+      add_home(edit state, "z", places: 1, accepts: [:bird])
     }
   }
 
@@ -235,7 +188,6 @@ fn search_among_look_alikes(seed: u64, size: HomeSize) {
     add_full_home(edit model, size, edit rng)
     copy_home(edit model, model.homes.size - 1, copies: animal_count / size)
     state = state_of(model, now)
-    limits = tasks.Limits { cpu: :total(limit_for(state)) }
-    expect tasks.isolated(limits, () => search.shortest_plan(state, "0", now)) succeeds
+    expect plan_within(limit_for(state), state, newcomer_id: "0") succeeds
   }
 }
