@@ -42,27 +42,27 @@ test "the search finds a shortest allowed chain whenever there is one" {
   compare_in_shelters(40_000, [], at_least: 300)
 }
 
-test "it does so whichever one thing more keeps animals out of homes" {
+test "the search agrees with the model whichever one twist keeps animals out of homes" {
   set_time_limit(120s)
   compare_in_shelters(10_000, [each(Twist.all)], at_least: 40)
 }
 
-test "it does so when all of those do" {
+test "the search agrees with the model under every twist at once" {
   set_time_limit(120s)
   compare_in_shelters(40_000, Twist.all, at_least: 40)
 }
 
-test "it does so with bonds" {
+test "the search agrees with the model with bonds" {
   set_time_limit(120s)
   compare_in_shelters(30_000, [], at_least: 200, has_bonds: true)
 }
 
-test "it does so with bonds and any one thing more" {
+test "the search agrees with the model with bonds and any one twist" {
   set_time_limit(120s)
   compare_in_shelters(5_000, [each(Twist.all)], at_least: 15, has_bonds: true)
 }
 
-test "it does so where every place and room counts" {
+test "the search agrees with the model where every place and room counts" {
   set_time_limit(120s)
   var rng = random.new(1), longest = 0
   for _ in 0..30_000 {
@@ -72,7 +72,7 @@ test "it does so where every place and room counts" {
   expect longest > 200
 }
 
-test "it does so among homes that are alike, or differ in one thing" {
+test "the search agrees with the model among homes that are alike, or differ in one thing" {
   set_time_limit(120s)
   var rng = random.new(1), longest = 0
   for _ in 0..5_000 {
@@ -89,7 +89,7 @@ test "it does so among homes that are alike, or differ in one thing" {
 }
 
 // Unlike the tests above, this one tries new shelters under `stet test --for`.
-test "it does so with any mix of them" (seed: u64, twists: Set<Twist>) {
+test "the search agrees with the model under any mix of twists" (seed: u64, twists: Set<Twist>) {
   var rng = random.new(seed)
   for _ in 0..10 {
     var model = twisted_model(edit rng, twists.keys())

@@ -6,7 +6,7 @@ import ./homes { Child }
 import ./model_draws { add_full_home, copy_home, tight_model }
 import ./model_state { state_of }
 import ./samples { animal, avoiding, now }
-import ./search_samples { add_home, add_newcomer, bond, plan_within, settle }
+import ./search_samples { add_animal, add_home, add_newcomer, add_party, bond, plan_within, settle }
 import ./state { State }
 
 const full_homes = 200
@@ -38,7 +38,7 @@ test "the search's work keeps to the square, whoever the newcomer is and whereve
 
 // Where parties differ in size, one that can leave may not free the places or the room that another
 // needs.
-test "it does so with bonds" {
+test "the search's work keeps to the square with bonds" {
   set_time_limit(120s)
   var state = State {}
   (bonded, with_room) = (each(2, 3), each(-1, 0, 2))
@@ -85,7 +85,7 @@ test "a pair gets its finding in time when a large shelter has one free place" {
   expect plan_within(10s, state) == "y/0>z x/0>y w/0>x new>w"
 }
 
-test "so does a dog that could only take the place of a pair" {
+test "a dog that could only take the place of a pair gets its finding in time" {
   set_time_limit(120s)
   var state = State {}
   for i in 0..1_000 {
@@ -173,15 +173,10 @@ test "a search of a nearly full shelter does little more than try each animal in
 }
 
 // The rest of the shelter is small, and can put anything in a chain's way.
-test "so does a search among many homes that are alike" (seed: u64, size: HomeSize) {
-  search_among_look_alikes(seed, size)
-}
-
-test "it does so where enough places are free, but can't be used together" {
-  search_among_look_alikes(1_208_662_053_180, size: 4)
-}
-
-fn search_among_look_alikes(seed: u64, size: HomeSize) {
+test "a search among many homes that are alike does little more than try each animal in each" (
+  seed: u64,
+  size: HomeSize,
+) {
   var rng = random.new(seed)
   for _ in 0..10 {
     var model = tight_model(edit rng)
@@ -190,4 +185,40 @@ fn search_among_look_alikes(seed: u64, size: HomeSize) {
     state = state_of(model, now)
     expect plan_within(limit_for(state), state, newcomer_id: "0") succeeds
   }
+}
+
+// The pair needs two places and a room, and "b" and "d" each have a place and a room free. So
+// counting rules out none of the 251 full homes that are alike. But any cat or dog that's sent to
+// "d" clashes with someone there, and that can't be put right in the moves that are left.
+test "a search ends in time where enough places are free, but can't be used together" {
+  var state = State {}
+  apart = Restrictions { separate_room: true }
+  (cat_apart, dog_apart) = (animal(:cat, restrictions: apart), animal(:dog, restrictions: apart))
+  add_newcomer(edit state, cat_apart, party_size: 2)
+
+  add_home(edit state, "a", places: 3, fosters: [:cat, :cat, :cat])
+  bond(edit state, ["a/0", "a/1"])
+
+  add_home(edit state, "b", places: 6, rooms: 4)
+  add_party(edit state, ["b/0", "b/1", "b/2"], cat_apart, "b")
+  for id in ["b/3", "b/4"] { add_animal(edit state, id, cat_apart, "b") }
+
+  add_home(edit state, "c", places: 4, accepts: [:cat], rooms: 1)
+  add_party(edit state, ["c/0", "c/1", "c/2"], animal(:dog), "c")
+  add_animal(edit state, "c/3", dog_apart, "c")
+
+  add_home(edit state, "d", places: 5, rooms: 2)
+  add_party(edit state, ["d/0", "d/1"], animal(:cat, restrictions: avoiding(:cat)), "d")
+  add_animal(edit state, "d/2", dog_apart, "d")
+  add_animal(edit state, "d/3", animal(:dog, restrictions: avoiding(:dog)), "d")
+
+  for i in 0..251 {
+    id = "full {i}"
+    add_home(edit state, id, places: 4, rooms: 4)
+    for at, profile in [dog_apart, cat_apart, cat_apart, cat_apart] {
+      add_animal(edit state, "{id}/{at}", profile, id)
+    }
+  }
+
+  expect plan_within(limit_for(state), state) == "none"
 }
