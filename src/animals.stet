@@ -48,8 +48,11 @@ pub data Animal {
   revision: Revision = "",  // This is the profile's.
 }
 
+pub const max_members = 12  // The message below has to spell this out.
+
 pub type MemberIds = List<Text>
-  where 2 <= it.size <= 12 and Set.of(it).size == it.size, "must list 2 to 12 different ids"
+  where 2 <= it.size <= max_members and Set.of(it).size == it.size,
+    "must list 2 to 12 different ids"
 
 // Animals that stay together, in the order that staff gave. A rule in state.stet keeps them the
 // same as those that have its `bond_id`.

@@ -5,7 +5,7 @@ import server/http { Created, Reply, Request, Response, SignedIn }
 import server/verbs { Verbs }
 import ./animals { Bond, MemberIds }
 import ./bonds
-import ./chains { Origin }
+import ./origins { Origin }
 import ./paging { Page, Wanted }
 import ./placement_routes
 import ./placements

@@ -1,12 +1,10 @@
 // Makes, grows and ends bonds. Only a join moves anybody.
-import ./animals { Animal, Bond }
-import ./chains { Origin }
+import ./animals { Animal, Bond, max_members }
+import ./origins { Origin }
 import ./placements
 import ./safety
 import ./shelter { Shelter, has_bond, party_of }
 import ./state { State }
-
-const max_members = 12  // as MemberIds allows
 
 pub type Refusal = not_there | no_such_animal | already_bonded | not_together | bond_full
 
@@ -71,7 +69,7 @@ spec fn first_join_refusal(
   from: Origin?,
   companion_id: Str,
 ) -> Refusal? {
-  if chains.is_elsewhere(start, animal_id, from) { return :not_there }
+  if origins.is_elsewhere(start, animal_id, from) { return :not_there }
   companion = start.animal(companion_id) else return :no_such_animal
   if start.animal(animal_id)?.bond_id is not none { return :already_bonded }
   if start.members(party_of(companion_id, companion)).size >= 12 { return :bond_full }
@@ -190,7 +188,7 @@ pub fn join(
     panic("a new id isn't in use")
   }
 
-  members = listed_with(state, companion_id, companion)
+  members = state.party_ids(companion_id, companion)
   placements.move_in_with(edit state, animal_id, companion_id, now)
 
   id: Text = companion.bond_id else new_id
@@ -215,12 +213,6 @@ pub fn join(
 
   proof shelter.suited_is_safe(state.shelter(), animal_id, now)
   id
-}
-
-// The ids in the animal's bond, in its order, or else just the animal's own.
-fn listed_with(state: State, animal_id: Str, animal: Animal) -> List<Text> {
-  id = animal.bond_id else return [animal_id]
-  state.bonds.get(id)?.animal_ids else panic("a rule keeps each member's bond")
 }
 
 pub fn end(edit state: State, id: Str) {

@@ -3,7 +3,7 @@ part proofs/chains
 
 import json { Json }
 import server/store
-import ./animals { Animal }
+import ./origins { Origin, is_elsewhere }
 import ./placements { Refusal }
 import ./shelter { Shelter, is_in }
 import ./state { State }
@@ -15,23 +15,6 @@ pub data Move { animal_id: Text, mates: List<Text> = [], from: Text, to: Text }
 pub Move is Json { mates as "with" }
 
 pub type Moves = List<Move> where it.size <= max_moves, "must list at most 3 moves"
-
-// Where an animal lives. It's written as "shelter", or as the home's id, which is never a word.
-pub type Origin = shelter | home(Text)
-
-pub Origin is Shown, FromText {
-  fn text(self) -> Text {
-    if self is :home(id) { id } else { "shelter" }
-  }
-
-  fn read(text: Str) -> Origin? {
-    if text == "shelter" { :shelter } else { :home(text) }
-  }
-}
-
-pub fn Origin.of(animal: Animal) -> Origin {
-  if animal.home_id is some(id) { :home(id) } else { :shelter }
-}
 
 // The moves happen in order, and then the newcomer goes to `home_id`. Without `from`, it's taken
 // from wherever it is. Without `mates` too, it goes with whatever bond it has.
@@ -72,16 +55,6 @@ spec fn may_make_room(shelter: Shelter, move: Move, now: Moment) -> Bool {
 // Whether each move is allowed in the shelter as those before it left it.
 spec fn are_allowed(start: Shelter, moves: [Move], now: Moment) -> Bool {
   every at in 0..moves.size { may_make_room(after(start, moves[..at]), moves[at], now) }
-}
-
-// Whether the animal is somewhere other than where a plan or a join says.
-pub spec fn is_elsewhere(shelter: Shelter, animal_id: Str, from: Origin?) -> Bool {
-  animal = shelter.animal(animal_id) else return false
-  match from {
-    none => false
-    some(:shelter) => animal.home_id is not none
-    some(:home(id)) => not is_in(animal, id)
-  }
 }
 
 // Whether the newcomer's bond is other than the plan says.

@@ -5,11 +5,12 @@ import json { Json }
 import random
 import server/scenarios { TestClient, kill, start, wait }
 import ./animals { Profile }
-import ./chains { Origin, Plan }
+import ./chains { Plan }
 import ./homes { Household, Status }
 import ./model { Model, ModelAnimal, ModelHome, Standing }
 import ./model_draws { Twist, twisted_model }
 import ./model_state { home_of, profile_of }
+import ./origins { Origin }
 
 // The server's ids are in the order of the model's lists, which is the order that it lists them in.
 type Trial {

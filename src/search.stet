@@ -11,8 +11,9 @@
 // can't get enough. In a nearly full shelter it would otherwise try every way to use one twice.
 import ./animals { Animal, BodySize, Kind, Profile, Species }
 import ./approvals { Approval }
-import ./chains { Move, Origin, Plan, max_moves }
+import ./chains { Move, Plan, max_moves }
 import ./fit
+import ./origins { Origin }
 import ./state { State }
 
 // Returns none if no chain opens a place. A plan has no moves if the animal fits somewhere already.
@@ -90,11 +91,6 @@ fn get_along(a: Party, b: Party) -> Bool {
   (a.kinds_avoided & b.kinds) == 0 and (b.kinds_avoided & a.kinds) == 0
 }
 
-fn ids_of_party(state: State, id: Str, animal: Animal) -> List<Text> {
-  bond_id = animal.bond_id else return [id]
-  state.bonds.get(bond_id)?.animal_ids else panic("a rule keeps each member's bond")
-}
-
 // `when_empty` is the approval that the home would have with none of its fostered animals.
 // `is_redundant` means that a chain could always use an earlier home that's just like it.
 type Site { id: Text, when_empty: Approval, fosters: List<Size>, is_redundant: Bool = false }
@@ -137,13 +133,13 @@ type Search {
 
 fn Search.new(state: State, newcomer_id: Str, now: Moment) -> Search {
   subject = state.animals.get(newcomer_id) else panic("the caller has found it")
-  var parties: List<Party> = [Party(state, ids_of_party(state, newcomer_id, subject))]
+  var parties: List<Party> = [Party(state, state.party_ids(newcomer_id, subject))]
   is_settling_in = not replace(edit parties[newcomer].is_movable, false)
   var sites = List<Site>(), reasons_to_leave = List<Size>()
   for (home_id, home) in state.homes.all().to_list() {
     var fosters = List<Size>()
     for (id, animal) in state.placed_in(home_id) {
-      ids = ids_of_party(state, id, animal)
+      ids = state.party_ids(id, animal)
       if ids[0] != id { continue }  // A bond is added once, for its first member.
       if id == parties[newcomer].ids[0] {
         parties[newcomer].home = sites.size

@@ -116,6 +116,12 @@ pub fn State.party_members(self, animal_id: Str) -> List<Foster> {
   @bonded_by(bond_id).map(((id, member)) => Foster.of(id, member))
 }
 
+// The ids in the animal's bond, in the bond's order, or else just the animal's own.
+pub fn State.party_ids(self, animal_id: Str, animal: Animal) -> List<Text> {
+  bond_id = animal.bond_id else return [animal_id]
+  @bonds.get(bond_id)?.animal_ids else panic("a rule keeps each member's bond")
+}
+
 pub fn State.bonded_by(self, bond_id: Str) -> List<(Text, Animal)> {
   claim every entry in result {
     @animals.row(entry.0) == some(entry.1) and has_bond(entry.1, bond_id)
