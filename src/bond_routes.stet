@@ -7,8 +7,8 @@ import ./animals { Bond, MemberIds }
 import ./bonds
 import ./origins { Origin }
 import ./paging { Page, Wanted }
-import ./placement_routes
 import ./placements
+import ./refusals
 import ./state { database }
 
 pub fn add_routes(edit router: http.Router<Text>) {
@@ -41,7 +41,7 @@ fn add(staff: SignedIn<Text>, request: Request, new: NewBond) -> Response {
   bond = Bond { animal_ids: new.animal_ids }
   database.write(request, staff, (state, tx) => {
     id = tx.new_id()
-    bonds.form(edit state, id, bond) catch refusal { fail conflict(refusal) }
+    bonds.form(edit state, id, bond) catch refusal { fail refusals.of_bond(refusal) }
     Created(view_of(id, bond)).respond()
   })
 }
@@ -64,23 +64,13 @@ fn join(staff: SignedIn<Text>, request: Request, id: Str, wanted: Joining) -> Re
       tx.now,
     ) catch e {
       match e {
-        bonds.Refusal(refusal) => fail conflict(refusal)
-        placements.Refusal(refusal) => return placement_routes.refused(refusal)
+        bonds.Refusal(refusal) => fail refusals.of_bond(refusal)
+        placements.Refusal(refusal) => return refusals.of_move(refusal)
       }
     }
 
     http.json_of(200, view_of(bond_id, state.bonds.get(bond_id) else panic("it was just saved")))
   })
-}
-
-fn conflict(refusal: bonds.Refusal) -> error.Error {
-  match refusal {
-    :not_there => error.conflict("The animal isn't where the join says.", code: "not_there")
-    :no_such_animal => error.conflict("There's no such animal.", code: "no_such_animal")
-    :already_bonded => error.conflict("An animal is already in a bond.", code: "already_bonded")
-    :not_together => error.conflict("The animals aren't all in one place.", code: "not_together")
-    :bond_full => error.conflict("The bond can't have any more members.", code: "bond_full")
-  }
 }
 
 fn remove(staff: SignedIn<Text>, request: Request, id: Str) -> Response {
