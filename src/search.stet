@@ -9,11 +9,11 @@
 // A move makes no new place or room, but only passes a free one from the home that it enters to the
 // home that it leaves. So the search traces how many could reach each home, and skips a home that
 // can't get enough. In a nearly full shelter it would otherwise try every way to use one twice.
-import ./animals { Animal, BodySize, Kind, Profile, Species }
+import ./animals { Profile }
 import ./approvals { Approval }
 import ./chains { Move, Plan, max_moves }
-import ./fit
 import ./origins { Origin }
+import ./search/summary { Summary, Usage, get_along, newcomer }
 import ./state { State }
 
 // Returns none if no chain opens a place. A plan has no moves if the animal fits somewhere already.
@@ -28,72 +28,35 @@ pub fn shortest_plan(state: State, newcomer_id: Str, now: Moment) -> Plan? {
   claim if result is some(plan) { chains.is_tied_to(state.shelter(), newcomer_id, plan) }
 
   if state.must_stay(newcomer_id, now) { return none }
-  var search = Search(state, newcomer_id, now)
-  plan = try search.run()
+  var search = Search(Summary(state, newcomer_id, now))
+  chain = try search.run()
+  from = Origin.of(state.animals.get(newcomer_id) else panic("the caller has found it"))
+  plan = plan_of(chain, search.summary, newcomer_id, from)
   if not chains.is_allowed(state, newcomer_id, plan, now) { panic("the search broke a rule") }
   proof chains.from_ties_plan(state.shelter(), newcomer_id, plan, now)
   plan
 }
 
-// Parties and homes are known here by their positions in the Search's lists.
-type Party {
-  ids: List<Text> = [],  // These are in the bond's order.
-  profiles: List<Profile> = [],
-  needs_room: Bool = false,
-  home: Size? = none,
-  is_movable: Bool = true,
+fn plan_of(chain: [Step], summary: Summary, newcomer_id: Str, from: Origin) -> Plan {
+  claim result.from is not none
 
-  // These have a bit for each kind that a member is, or can't live with. So comparing two parties,
-  // which is most of the search's work, takes no loop.
-  kinds: u64 = 0,
-  kinds_avoided: u64 = 0,
-
-  // At least this many other moves have to come before it has anywhere to go. 0 and 1 have to be
-  // exact, or the search's work grows with the cube of the shelter's size.
-  waits_for: Int = max_moves,
-
-  // Homes that it fits in before anything moves, up to `enough_open_homes`.
-  open_homes: List<Size> = [],
-
-  // The last party before it in its home that's just like it, and so might as well leave first.
-  twin: Size? = none,
-}
-
-fn Party.new(state: State, ids: [Text]) -> Party {
-  var party = Party {}
-  for id in ids {
-    party.add(id, state.animals.get(id) else panic("a rule keeps a bond's members"))
-  }
-
-  party
-}
-
-fn Party.add(edit self, id: Str, take member: Animal) {
-  if member.profile.restrictions.separate_room { @needs_room = true }
-  if member.is_settling_in { @is_movable = false }
-  @kinds |= bit_for(member.profile.kind())
-  for species in Species.all {
-    for size in BodySize.all {
-      kind = Kind { species, size }
-      if not member.profile.tolerates(kind) { @kinds_avoided |= bit_for(kind) }
+  moves = chain[1..].reversed().map(step => {
+    mover = summary.parties[step.party]
+    Move {
+      animal_id: mover.ids[0],
+      mates: mover.ids[1..],
+      from: id_of(mover.home, summary),
+      to: id_of(step.to, summary),
     }
-  }
+  })
 
-  @ids.push(id)
-  @profiles.push(take member.profile)
+  mates = summary.parties[newcomer].ids.filter(id => id != newcomer_id)
+  Plan { moves, from, mates, home_id: id_of(chain[0].to, summary) }
 }
 
-fn bit_for(kind: Kind) -> u64 {
-  u64(1) << (Int(kind.species) * BodySize.all.size + Int(kind.size))
+fn id_of(home: Size?, summary: Summary) -> Text {
+  summary.homes[home else panic("a finished chain's moves go from one home to another")].id
 }
-
-fn get_along(a: Party, b: Party) -> Bool {
-  (a.kinds_avoided & b.kinds) == 0 and (b.kinds_avoided & a.kinds) == 0
-}
-
-// `when_empty` is the approval that the home would have with none of its fostered animals.
-// `is_redundant` means that a chain could always use an earlier home that's just like it.
-type Site { id: Text, when_empty: Approval, fosters: List<Size>, is_redundant: Bool = false }
 
 // The most places, or separate rooms, that a home could have free after some number of moves.
 // `sources` are the homes that they could come from, each with how many it has free at the start.
@@ -114,71 +77,50 @@ type Step { party: Size, to: Size? }
 // than that can always go where it's in nobody's way, and no other home needs trying.
 const enough_open_homes = max_moves + 1
 
-const newcomer = 0
-
 type Search {
-  newcomer_id: Text,
-  from: Origin,
-  parties: List<Party>,
-  sites: List<Site>,
+  summary: Summary,
+
+  // For each party, at least this many other moves have to come before it has anywhere to go. 0 and
+  // 1 have to be exact, or the search's work grows with the cube of the shelter's size.
+  waits_for: List<Int>,
+
+  // For each party, homes that it fits in before anything moves, up to `enough_open_homes`.
+  open_homes: List<List<Size>>,
+
+  // For each party, the last before it in its home that's just like it, and so might as well leave
+  // first.
+  twins: List<Size?>,
+
+  // For each home, whether a chain could always use an earlier home that's just like it.
+  is_redundant: List<Bool>,
 
   // These are by the number of moves made, and then by home.
   places: List<List<Supply>> = [],
   rooms: List<List<Supply>> = [],
-
-  // A settling newcomer can only leave while its home is unsafe. If that's just because of other
-  // fostered animals, these are their parties, and a chain can't move them all.
-  reasons_to_leave: List<Size> = [],
 }
 
-fn Search.new(state: State, newcomer_id: Str, now: Moment) -> Search {
-  subject = state.animals.get(newcomer_id) else panic("the caller has found it")
-  var parties: List<Party> = [Party(state, state.party_ids(newcomer_id, subject))]
-  is_settling_in = not replace(edit parties[newcomer].is_movable, false)
-  var sites = List<Site>(), reasons_to_leave = List<Size>()
-  for (home_id, home) in state.homes.all().to_list() {
-    var fosters = List<Size>()
-    for (id, animal) in state.placed_in(home_id) {
-      ids = state.party_ids(id, animal)
-      if ids[0] != id { continue }  // A bond is added once, for its first member.
-      if id == parties[newcomer].ids[0] {
-        parties[newcomer].home = sites.size
-        fosters.push(newcomer)
-      } else {
-        fosters.push(parties.size)
-        parties.push(Party { ..Party(state, ids), home: sites.size })
-      }
-    }
-
-    own = parties[newcomer]
-    if is_settling_in
-        and subject.lives_in(home_id)
-        and own.profiles.all(profile => fit.is_safe(home, [], profile, now, own.profiles.size)) {
-      reasons_to_leave =
-        fosters.filter(other => other != newcomer and not get_along(own, parties[other]))
-    }
-
-    sites.push(Site { id: home_id, when_empty: approvals.derive(home, [], now), fosters })
+fn Search.new(take summary: Summary) -> Search {
+  parties = summary.parties.size
+  Search {
+    waits_for: List.filled(parties, max_moves),
+    open_homes: List.filled(parties, List<Size>()),
+    twins: List<Size?>.filled(parties, none),
+    is_redundant: List.filled(summary.homes.size, false),
+    summary,
   }
-
-  // No chain can move the only reason, so nobody's `waits_for` may count on it.
-  if reasons_to_leave is [only] { parties[only].is_movable = false }
-  Search { newcomer_id, from: Origin.of(subject), parties, sites, reasons_to_leave }
 }
 
-fn Search.run(edit self) -> Plan? {
-  claim if result is some(plan) { plan.from is not none }
-
+fn Search.run(edit self) -> List<Step>? {
   for moves in 0..=max_moves {
     // If this finds nobody, every party still has to wait for another, so none can go first.
     if moves == 1 and not @find_open_homes() { return none }
     if moves > 1 { @find_who_can_follow(moves - 1) }
     if moves == 0 { @count_supplies() } else { @trace_supplies(moves) }
     if moves == max_moves { @find_look_alikes() }  // Shorter searches are quick without this.
-    for to, site in @sites {
-      if site.is_redundant { continue }
+    for to in 0..@summary.homes.size {
+      if @is_redundant[to] { continue }
       var chain: List<Step> = [Step { party: newcomer, to }]
-      if @complete(edit chain, moves) { return @plan_of(chain) }
+      if @complete(edit chain, moves) { return chain }
     }
   }
 
@@ -187,26 +129,26 @@ fn Search.run(edit self) -> Plan? {
 
 // Returns whether any party has one.
 fn Search.find_open_homes(edit self) -> Bool {
-  for party in 0..@parties.size {
-    if not @parties[party].is_movable { continue }
-    for to in 0..@sites.size {
+  for party in 0..@summary.parties.size {
+    if not @summary.is_movable(party) { continue }
+    for to in 0..@summary.homes.size {
       if @departures_needed(party, to, [], 0) is none { continue }
-      @parties[party].waits_for = 0
-      @parties[party].open_homes.push(to)
-      if @parties[party].open_homes.size == enough_open_homes { break }
+      @waits_for[party] = 0
+      @open_homes[party].push(to)
+      if @open_homes[party].size == enough_open_homes { break }
     }
   }
 
-  @parties.any(party => party.waits_for == 0)
+  @waits_for.has(0)
 }
 
 // Marks the parties that might have somewhere to go after this many other moves.
 fn Search.find_who_can_follow(edit self, moves: Int) {
-  for party in 0..@parties.size {
-    if not @parties[party].is_movable or @parties[party].waits_for < moves { continue }
-    for to in 0..@sites.size {
+  for party in 0..@summary.parties.size {
+    if not @summary.is_movable(party) or @waits_for[party] < moves { continue }
+    for to in 0..@summary.homes.size {
       if @departures_needed(party, to, [], moves) is none { continue }
-      @parties[party].waits_for = moves
+      @waits_for[party] = moves
       break
     }
   }
@@ -214,8 +156,8 @@ fn Search.find_who_can_follow(edit self, moves: Int) {
 
 fn Search.count_supplies(edit self) {
   var places = List<Supply>(), rooms = List<Supply>()
-  for home, site in @sites {
-    used = @usage_of(site.fosters)
+  for home, site in @summary.homes {
+    used = @summary.usage_of(site.fosters)
     places.push(Supply.at_start(home, site.when_empty.places_left - used.places))
     rooms.push(Supply.at_start(home, site.when_empty.separate_rooms_left - used.rooms))
   }
@@ -226,11 +168,12 @@ fn Search.count_supplies(edit self) {
 
 // Works out each home's supplies after this many moves, from those after one fewer.
 fn Search.trace_supplies(edit self, moves: Int) {
-  largest_party = @parties.map(party => party.ids.size).max() else panic("there's a newcomer")
+  largest_party =
+    @summary.parties.map(party => party.ids.size).max() else panic("there's a newcomer")
   var all_places = List<Supply>(), all_rooms = List<Supply>()
-  for home, site in @sites {
-    leavers = site.fosters.filter(party => @parties[party].waits_for < moves)
-    with_room = leavers.filter(party => @parties[party].needs_room)
+  for home, site in @summary.homes {
+    leavers = site.fosters.filter(party => @waits_for[party] < moves)
+    with_room = leavers.filter(party => @summary.parties[party].needs_room)
     var places = @traced(@places[moves - 1], home, leavers, moves, enough: largest_party)
     rooms = @traced(@rooms[moves - 1], home, with_room, moves, enough: max_moves + 1)
 
@@ -269,8 +212,8 @@ fn Search.traced(
 // A party that needs a room frees its places only if it gets one in another home. One more can
 // leave by trading homes, but whoever arrives for it takes a place back.
 fn Search.places_limited_by_rooms(self, home: Size, leavers: [Size], rooms: Supply) -> Int {
-  leaving = @usage_of(leavers)
-  without_room = @usage_of(leavers.filter(party => not @parties[party].needs_room))
+  leaving = @summary.usage_of(leavers)
+  without_room = @summary.usage_of(leavers.filter(party => not @summary.parties[party].needs_room))
   rooms_elsewhere = rooms.most - @rooms[0][home].most
   freed_with_rooms = max((rooms_elsewhere + 1) * leaving.largest_with_room - 1, 0)
   @places[0][home].most + without_room.places + freed_with_rooms
@@ -280,30 +223,30 @@ fn Search.places_limited_by_rooms(self, home: Size, leavers: [Size], rooms: Supp
 // party leaves the home, or the last to leave trades with another, which takes a place back.
 fn Search.places_limited_by_moves(self, home: Size, leavers: [Size], moves: Int) -> Int {
   nearer = Supply(@places[moves - 1][home].sources)
-  @usage_of(leavers).largest + max(@places[0][home].most, nearer.most - 1)
+  @summary.usage_of(leavers).largest + max(@places[0][home].most, nearer.most - 1)
 }
 
 // Parties that differ only in their names can stand in for each other, and so can homes with the
 // same approval and such parties. A chain needs no more such homes than it has steps.
 fn Search.find_look_alikes(edit self) {
   var looks = Map<(List<Profile>, Bool), Int>(), homes_like = Map<(Approval, List<Int>), Int>()
-  for home, edit site in @sites {
+  for home, site in @summary.homes {
     var held = List<Int>()
     for foster in site.fosters {
-      edit party = @parties[foster]
+      party = @summary.parties[foster]
       unnamed = party.profiles.map(profile => Profile { ..profile, name: "-" })
       count = looks.size
-      look = looks.get_or_insert((unnamed, party.is_movable), count)
-      party.twin = held.find_last_where(other => other == look).map(at => site.fosters[at])
+      look = looks.get_or_insert((unnamed, @summary.is_movable(foster)), count)
+      @twins[foster] = held.find_last_where(other => other == look).map(at => site.fosters[at])
       held.push(look)
     }
 
-    if @parties[newcomer].home == home { continue }
+    if @summary.parties[newcomer].home == home { continue }
     held.sort()
     approval = Approval { ..copy site.when_empty, lapses_at: none }
     edit seen = homes_like.get_or_insert((approval, held), 0)
     seen += 1
-    site.is_redundant = seen > max_moves + 1
+    @is_redundant[home] = seen > max_moves + 1
   }
 }
 
@@ -315,9 +258,9 @@ fn Search.complete(self, edit chain: List<Step>, moves: Int) -> Bool {
   entered = chain.filter_map(step => step.to)
   for index, home in entered {
     if entered[..index].has(home) { continue }
-    for party in @sites[home].fosters {
-      if @parties[party].waits_for >= moves or is_moved(party, chain) { continue }
-      if @parties[party].twin is some(twin) and not is_moved(twin, chain) { continue }
+    for party in @summary.homes[home].fosters {
+      if @waits_for[party] >= moves or is_moved(party, chain) { continue }
+      if @twins[party] is some(twin) and not is_moved(twin, chain) { continue }
       chain.push(Step { party, to: none })
 
       // allow(may-not-terminate): `moves` goes down each time, and no step is added once it's 0
@@ -331,11 +274,12 @@ fn Search.complete(self, edit chain: List<Step>, moves: Int) -> Bool {
 
 // Like `complete`, but first chooses where the earliest step goes.
 fn Search.choose_home(self, edit chain: List<Step>, entered: [Size], moves: Int) -> Bool {
-  if not @reasons_to_leave.is_empty() and @reasons_to_leave.all(other => is_moved(other, chain)) {
+  if not @summary.reasons_to_leave.is_empty()
+      and @summary.reasons_to_leave.all(other => is_moved(other, chain)) {
     return false
   }
 
-  open_homes = @parties[chain[chain.size - 1].party].open_homes
+  open_homes = @open_homes[chain[chain.size - 1].party]
   for to in open_homes {
     if @try_home(edit chain, to, moves) { return true }
   }
@@ -350,8 +294,8 @@ fn Search.choose_home(self, edit chain: List<Step>, entered: [Size], moves: Int)
 
   // For a home that the chain doesn't enter yet, that has to be a move that it can spare.
   if needed == moves { return false }
-  for to, site in @sites {
-    if not site.is_redundant and @try_home(edit chain, to, moves) { return true }
+  for to in 0..@summary.homes.size {
+    if not @is_redundant[to] and @try_home(edit chain, to, moves) { return true }
   }
 
   false
@@ -396,7 +340,7 @@ fn Search.moves_needed(self, chain: [Step], moves: Int) -> Int? {
 // once the `earlier` steps are done. 0 and 1 are exact. Returns none if `moves` more moves can't be
 // enough.
 fn Search.departures_needed(self, party: Size, to: Size, earlier: [Step], moves: Int) -> Int? {
-  (mover, site, moves_before) = (@parties[party], @sites[to], earlier.size + moves)
+  (mover, site, moves_before) = (@summary.parties[party], @summary.homes[to], earlier.size + moves)
   if @places[moves_before][to].most < mover.profiles.size { return none }
   if mover.needs_room and @rooms[moves_before][to].most == 0 { return none }
   if mover.home == to or not mover.profiles.all(profile => site.when_empty.admits(profile)) {
@@ -407,8 +351,8 @@ fn Search.departures_needed(self, party: Size, to: Size, earlier: [Step], moves:
   var clashing = 0, staying = Usage {}, optional = Usage {}
   for foster in site.fosters {
     if is_moved(foster, earlier) { continue }
-    other = @parties[foster]
-    can_leave = other.waits_for < moves
+    other = @summary.parties[foster]
+    can_leave = @waits_for[foster] < moves
     if not get_along(mover, other) {
       if not can_leave { return none }
       clashing += 1
@@ -421,8 +365,8 @@ fn Search.departures_needed(self, party: Size, to: Size, earlier: [Step], moves:
 
   for step in earlier {
     if step.to != to { continue }
-    if not get_along(mover, @parties[step.party]) { return none }
-    staying.add(@parties[step.party])
+    if not get_along(mover, @summary.parties[step.party]) { return none }
+    staying.add(@summary.parties[step.party])
   }
 
   places = site.when_empty.places_left - staying.places - mover.profiles.size
@@ -435,42 +379,4 @@ fn Search.departures_needed(self, party: Size, to: Size, earlier: [Step], moves:
   for_places = if places_short > 0 { places_short.ceil_div(optional.largest) } else { 0 }
   needed = clashing + for_room + for_places
   if needed <= moves { needed } else { none }
-}
-
-// What some parties take up in a home, and the most places that one of them takes.
-type Usage { places: Int = 0, rooms: Int = 0, largest: Int = 0, largest_with_room: Int = 0 }
-
-fn Usage.add(edit self, party: Party) {
-  size = party.profiles.size
-  @places += size
-  @largest = max(@largest, size)
-  if party.needs_room {
-    @rooms += 1
-    @largest_with_room = max(@largest_with_room, size)
-  }
-}
-
-fn Search.usage_of(self, parties: [Size]) -> Usage {
-  var usage = Usage {}
-  for party in parties { usage.add(@parties[party]) }
-  usage
-}
-
-fn Search.plan_of(self, chain: [Step]) -> Plan {
-  moves = chain[1..].reversed().map(step => {
-    mover = @parties[step.party]
-    Move {
-      animal_id: mover.ids[0],
-      mates: mover.ids[1..],
-      from: @id_of(mover.home),
-      to: @id_of(step.to),
-    }
-  })
-
-  mates = @parties[newcomer].ids.filter(id => id != @newcomer_id)
-  Plan { moves, from: @from, mates, home_id: @id_of(chain[0].to) }
-}
-
-fn Search.id_of(self, home: Size?) -> Text {
-  @sites[home else panic("a finished chain's moves go from one home to another")].id
 }

@@ -1,5 +1,5 @@
 import time
-import ./animals { Animal, Group, Groups, Restrictions, Species }
+import ./animals { Restrictions, Species }
 import ./homes { Child }
 import ./samples { animal, avoiding, now }
 import ./search_samples {
@@ -113,20 +113,6 @@ test "a trade of homes can free more places than either party that leaves had" {
   add_party(edit state, ["dog", "other dog"], animal(:dog), "a")
   add_newcomer(edit state, animal(:bird), party_size: 3)
   expect plan_in(state) == "cat>b rabbit>a dog>c new>a"
-}
-
-test "two parties clash exactly when one of them can't live with a kind in the other" {
-  (avoided, other) = (
-    Kind { species: each(Species.all), size: each(BodySize.all) },
-    Kind { species: each(Species.all), size: each(BodySize.all) },
-  )
-  var wary = Party {}, stranger = Party {}
-  not_with: Groups = [Group { species: avoided.species, sizes: [avoided.size] }]
-  wary.add("x", Animal { profile: animal(:cat, restrictions: Restrictions { not_with }) })
-  wary.add("y", Animal { profile: animal(:cat) })
-  stranger.add("z", Animal { profile: animal(other.species, other.size) })
-  expect get_along(wary, stranger) == (other != avoided)
-    and get_along(stranger, wary) == (other != avoided)
 }
 
 type OtherReason = second_cat | pet | child | kind | no_room
