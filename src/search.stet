@@ -9,10 +9,9 @@
 // A move makes no new place or room, but only passes a free one from the home that it enters to the
 // home that it leaves. So the search traces how many could reach each home, and skips a home that
 // can't get enough. In a nearly full shelter it would otherwise try every way to use one twice.
-import ./animals { Profile }
-import ./approvals { Approval }
 import ./chains { Move, Plan, max_moves }
 import ./origins { Origin }
+import ./search/look_alikes { LookAlikes }
 import ./search/summary { Summary, Usage, get_along, newcomer }
 import ./state { State }
 
@@ -87,12 +86,7 @@ type Search {
   // For each party, homes that it fits in before anything moves, up to `enough_open_homes`.
   open_homes: List<List<Size>>,
 
-  // For each party, the last before it in its home that's just like it, and so might as well leave
-  // first.
-  twins: List<Size?>,
-
-  // For each home, whether a chain could always use an earlier home that's just like it.
-  is_redundant: List<Bool>,
+  look_alikes: LookAlikes,
 
   // These are by the number of moves made, and then by home.
   places: List<List<Supply>> = [],
@@ -104,8 +98,7 @@ fn Search.new(take summary: Summary) -> Search {
   Search {
     waits_for: List.filled(parties, max_moves),
     open_homes: List.filled(parties, List<Size>()),
-    twins: List<Size?>.filled(parties, none),
-    is_redundant: List.filled(summary.homes.size, false),
+    look_alikes: LookAlikes.ignored(summary),
     summary,
   }
 }
@@ -116,9 +109,11 @@ fn Search.run(edit self) -> List<Step>? {
     if moves == 1 and not @find_open_homes() { return none }
     if moves > 1 { @find_who_can_follow(moves - 1) }
     if moves == 0 { @count_supplies() } else { @trace_supplies(moves) }
-    if moves == max_moves { @find_look_alikes() }  // Shorter searches are quick without this.
+
+    // Shorter searches are quick without this.
+    if moves == max_moves { @look_alikes = LookAlikes.find(@summary) }
     for to in 0..@summary.homes.size {
-      if @is_redundant[to] { continue }
+      if @look_alikes.is_redundant[to] { continue }
       var chain: List<Step> = [Step { party: newcomer, to }]
       if @complete(edit chain, moves) { return chain }
     }
@@ -226,30 +221,6 @@ fn Search.places_limited_by_moves(self, home: Size, leavers: [Size], moves: Int)
   @summary.usage_of(leavers).largest + max(@places[0][home].most, nearer.most - 1)
 }
 
-// Parties that differ only in their names can stand in for each other, and so can homes with the
-// same approval and such parties. A chain needs no more such homes than it has steps.
-fn Search.find_look_alikes(edit self) {
-  var looks = Map<(List<Profile>, Bool), Int>(), homes_like = Map<(Approval, List<Int>), Int>()
-  for home, site in @summary.homes {
-    var held = List<Int>()
-    for foster in site.fosters {
-      party = @summary.parties[foster]
-      unnamed = party.profiles.map(profile => Profile { ..profile, name: "-" })
-      count = looks.size
-      look = looks.get_or_insert((unnamed, @summary.is_movable(foster)), count)
-      @twins[foster] = held.find_last_where(other => other == look).map(at => site.fosters[at])
-      held.push(look)
-    }
-
-    if @summary.parties[newcomer].home == home { continue }
-    held.sort()
-    approval = Approval { ..copy site.when_empty, lapses_at: none }
-    edit seen = homes_like.get_or_insert((approval, held), 0)
-    seen += 1
-    @is_redundant[home] = seen > max_moves + 1
-  }
-}
-
 // Adds at most `moves` earlier steps to a chain, whose last step comes first, so that every step is
 // allowed. If it can't, it returns false and leaves the chain as it was.
 fn Search.complete(self, edit chain: List<Step>, moves: Int) -> Bool {
@@ -260,7 +231,7 @@ fn Search.complete(self, edit chain: List<Step>, moves: Int) -> Bool {
     if entered[..index].has(home) { continue }
     for party in @summary.homes[home].fosters {
       if @waits_for[party] >= moves or is_moved(party, chain) { continue }
-      if @twins[party] is some(twin) and not is_moved(twin, chain) { continue }
+      if @look_alikes.twins[party] is some(twin) and not is_moved(twin, chain) { continue }
       chain.push(Step { party, to: none })
 
       // allow(may-not-terminate): `moves` goes down each time, and no step is added once it's 0
@@ -295,7 +266,7 @@ fn Search.choose_home(self, edit chain: List<Step>, entered: [Size], moves: Int)
   // For a home that the chain doesn't enter yet, that has to be a move that it can spare.
   if needed == moves { return false }
   for to in 0..@summary.homes.size {
-    if not @is_redundant[to] and @try_home(edit chain, to, moves) { return true }
+    if not @look_alikes.is_redundant[to] and @try_home(edit chain, to, moves) { return true }
   }
 
   false
