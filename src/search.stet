@@ -5,14 +5,11 @@
 // out of homes that a later step enters. With at most three moves, it also moves nobody twice.
 //
 // What it moves is a party, which is a bond or an animal that has none.
-//
-// A move makes no new place or room, but only passes a free one from the home that it enters to the
-// home that it leaves. So the search traces how many could reach each home, and skips a home that
-// can't get enough. In a nearly full shelter it would otherwise try every way to use one twice.
 import ./chains { Move, Plan, max_moves }
 import ./origins { Origin }
 import ./search/look_alikes { LookAlikes }
 import ./search/summary { Summary, Usage, get_along, newcomer }
+import ./search/supplies { Supplies }
 import ./state { State }
 
 // Returns none if no chain opens a place. A plan has no moves if the animal fits somewhere already.
@@ -57,18 +54,6 @@ fn id_of(home: Size?, summary: Summary) -> Text {
   summary.homes[home else panic("a finished chain's moves go from one home to another")].id
 }
 
-// The most places, or separate rooms, that a home could have free after some number of moves.
-// `sources` are the homes that they could come from, each with how many it has free at the start.
-type Supply { most: Int, sources: List<(Size, Int)> }
-
-fn Supply.new(take sources: List<(Size, Int)>) -> Supply {
-  Supply { most: sources.sum(((_, free)) => free), sources }
-}
-
-fn Supply.at_start(home: Size, free: Int) -> Supply {
-  Supply(if free > 0 { [(home, free)] } else { [] })
-}
-
 // `to` is none while the search hasn't chosen where the party goes.
 type Step { party: Size, to: Size? }
 
@@ -88,9 +73,8 @@ type Search {
 
   look_alikes: LookAlikes,
 
-  // These are by the number of moves made, and then by home.
-  places: List<List<Supply>> = [],
-  rooms: List<List<Supply>> = [],
+  // These are by the number of moves made.
+  supplies: List<Supplies>,
 }
 
 fn Search.new(take summary: Summary) -> Search {
@@ -99,6 +83,7 @@ fn Search.new(take summary: Summary) -> Search {
     waits_for: List.filled(parties, max_moves),
     open_homes: List.filled(parties, List<Size>()),
     look_alikes: LookAlikes.ignored(summary),
+    supplies: [Supplies.at_start(summary)],
     summary,
   }
 }
@@ -108,7 +93,7 @@ fn Search.run(edit self) -> List<Step>? {
     // If this finds nobody, every party still has to wait for another, so none can go first.
     if moves == 1 and not @find_open_homes() { return none }
     if moves > 1 { @find_who_can_follow(moves - 1) }
-    if moves == 0 { @count_supplies() } else { @trace_supplies(moves) }
+    if moves > 0 { @trace_supplies(moves) }
 
     // Shorter searches are quick without this.
     if moves == max_moves { @look_alikes = LookAlikes.find(@summary) }
@@ -149,76 +134,15 @@ fn Search.find_who_can_follow(edit self, moves: Int) {
   }
 }
 
-fn Search.count_supplies(edit self) {
-  var places = List<Supply>(), rooms = List<Supply>()
-  for home, site in @summary.homes {
-    used = @summary.usage_of(site.fosters)
-    places.push(Supply.at_start(home, site.when_empty.places_left - used.places))
-    rooms.push(Supply.at_start(home, site.when_empty.separate_rooms_left - used.rooms))
-  }
-
-  @places.push(places)
-  @rooms.push(rooms)
-}
-
 // Works out each home's supplies after this many moves, from those after one fewer.
 fn Search.trace_supplies(edit self, moves: Int) {
-  largest_party =
-    @summary.parties.map(party => party.ids.size).max() else panic("there's a newcomer")
-  var all_places = List<Supply>(), all_rooms = List<Supply>()
-  for home, site in @summary.homes {
-    leavers = site.fosters.filter(party => @waits_for[party] < moves)
-    with_room = leavers.filter(party => @summary.parties[party].needs_room)
-    var places = @traced(@places[moves - 1], home, leavers, moves, enough: largest_party)
-    rooms = @traced(@rooms[moves - 1], home, with_room, moves, enough: max_moves + 1)
-
-    places.most = min(places.most, @places_limited_by_rooms(home, leavers, rooms))
-    places.most = min(places.most, @places_limited_by_moves(home, leavers, moves))
-    all_places.push(places)
-    all_rooms.push(rooms)
-  }
-
-  @places.push(all_places)
-  @rooms.push(all_rooms)
-}
-
-// Adds to a home's supply that of each home where one of its leavers might go as the last of these
-// moves. It stops at `enough` sources, which have more between them than a chain can ask for.
-fn Search.traced(
-  self,
-  before: [Supply],
-  home: Size,
-  leavers: [Size],
-  moves: Int,
-  enough: Int,
-) -> Supply {
-  var sources = copy before[home].sources
-  for to, supply in before {
-    if leavers.is_empty() or sources.size >= enough { break }
-    if supply.sources.all(source => sources.has(source)) { continue }
-    if leavers.any(party => @departures_needed(party, to, [], moves - 1) is not none) {
-      for source in supply.sources { sources.push_unique(source) }
-    }
-  }
-
-  Supply(sources)
-}
-
-// A party that needs a room frees its places only if it gets one in another home. One more can
-// leave by trading homes, but whoever arrives for it takes a place back.
-fn Search.places_limited_by_rooms(self, home: Size, leavers: [Size], rooms: Supply) -> Int {
-  leaving = @summary.usage_of(leavers)
-  without_room = @summary.usage_of(leavers.filter(party => not @summary.parties[party].needs_room))
-  rooms_elsewhere = rooms.most - @rooms[0][home].most
-  freed_with_rooms = max((rooms_elsewhere + 1) * leaving.largest_with_room - 1, 0)
-  @places[0][home].most + without_room.places + freed_with_rooms
-}
-
-// A source that takes all these moves to reach leaves none to spare. So to use one, either just one
-// party leaves the home, or the last to leave trades with another, which takes a place back.
-fn Search.places_limited_by_moves(self, home: Size, leavers: [Size], moves: Int) -> Int {
-  nearer = Supply(@places[moves - 1][home].sources)
-  @summary.usage_of(leavers).largest + max(@places[0][home].most, nearer.most - 1)
+  after = @supplies[moves - 1].after_another_move(
+    @supplies[0],
+    @summary,
+    may_leave: party => @waits_for[party] < moves,
+    may_enter: (party, to) => @departures_needed(party, to, [], moves - 1) is not none,
+  )
+  @supplies.push(after)
 }
 
 // Adds at most `moves` earlier steps to a chain, whose last step comes first, so that every step is
@@ -312,8 +236,8 @@ fn Search.moves_needed(self, chain: [Step], moves: Int) -> Int? {
 // enough.
 fn Search.departures_needed(self, party: Size, to: Size, earlier: [Step], moves: Int) -> Int? {
   (mover, site, moves_before) = (@summary.parties[party], @summary.homes[to], earlier.size + moves)
-  if @places[moves_before][to].most < mover.profiles.size { return none }
-  if mover.needs_room and @rooms[moves_before][to].most == 0 { return none }
+  if @supplies[moves_before].places[to].most < mover.profiles.size { return none }
+  if mover.needs_room and @supplies[moves_before].rooms[to].most == 0 { return none }
   if mover.home == to or not mover.profiles.all(profile => site.when_empty.admits(profile)) {
     return none
   }
