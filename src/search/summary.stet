@@ -113,6 +113,11 @@ pub fn Summary.is_movable(self, party: Size) -> Bool {
   party != newcomer and not @parties[party].is_settling_in and not is_only_reason_to_leave
 }
 
+// One step of a chain. `to` is none while the search hasn't chosen where the party goes.
+pub data Step { party: Size, to: Size? }
+
+pub fn is_moved(party: Size, steps: [Step]) -> Bool { steps.any(step => step.party == party) }
+
 // What some parties take up in a home, and the most places that one of them takes.
 pub data Usage { places: Int = 0, rooms: Int = 0, largest: Int = 0, largest_with_room: Int = 0 }
 
