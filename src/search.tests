@@ -2,9 +2,7 @@ import time
 import ./animals { Restrictions, Species }
 import ./homes { Child }
 import ./samples { animal, avoiding, now }
-import ./search_samples {
-  add_animal, add_home, add_newcomer, add_party, bond, plan_in, plan_within, settle,
-}
+import ./search_samples { add_animal, add_home, add_newcomer, bond, plan_in, plan_within, settle }
 
 // Each home has one place, and takes its own animal and the one from the home before it. So the
 // newcomer only gets in if they all move along.
@@ -101,18 +99,6 @@ test "one move is enough only if it frees both the places and the room that a bo
     bond(edit state, ["y", "z"])
     expect plan_in(state) == "y>b x>b new>a"
   }
-}
-
-test "a trade of homes can free more places than either party that leaves had" {
-  var state = State {}
-  add_home(edit state, "a", places: 4, accepts: [:cat, :dog, :rabbit, :bird])
-  add_home(edit state, "b", places: 2, accepts: [:cat])
-  add_home(edit state, "c", places: 2, accepts: [:dog, :rabbit])
-  add_animal(edit state, "rabbit", animal(:rabbit), "c")
-  add_party(edit state, ["cat", "other cat"], animal(:cat), "a")
-  add_party(edit state, ["dog", "other dog"], animal(:dog), "a")
-  add_newcomer(edit state, animal(:bird), party_size: 3)
-  expect plan_in(state) == "cat>b rabbit>a dog>c new>a"
 }
 
 type OtherReason = second_cat | pet | child | kind | no_room

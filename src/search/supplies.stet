@@ -92,14 +92,32 @@ fn traced(
   Supply(sources)
 }
 
-// A party that needs a room frees its places only if it gets one in another home. One more can
-// leave by trading homes, but whoever arrives for it takes a place back.
+// ## Two more limits on a home's free places
+//
+// In both, `own` is the places that the home has free at the start. supplies.tests has shelters in
+// which a chain frees exactly as many as each term allows.
+
+// The reasoning below needs there to be too few moves for two trades.
+claim max_moves <= 3
+
+// In a trade, a party arrives from another home, and then one leaves for that home. The one that
+// leaves frees at most `largest` places, and the one that arrives takes at least one of them back.
+fn most_freed_by_trade(largest: Int) -> Int { max(largest - 1, 0) }
+
+// Parties that need no room may all leave, which frees `without_room` places. One that does need a
+// room frees at most `largest`, and can only leave if it gets a room elsewhere. Each of the
+// `rooms_elsewhere` that are free serves one such party. A trade serves one more, which takes the
+// room that its partner has left.
 fn places_limited_by_rooms(own: Int, without_room: Int, largest: Int, rooms_elsewhere: Int) -> Int {
-  own + without_room + max((rooms_elsewhere + 1) * largest - 1, 0)
+  own + without_room + rooms_elsewhere * largest + most_freed_by_trade(largest)
 }
 
-// A source that takes all these moves to reach leaves none to spare. So to use one, either just one
-// party leaves the home, or the last to leave trades with another, which takes a place back.
+// `nearer` is all the places in the sources that fewer moves can reach, including the home's own.
+// The home can only have more than that if the last party to leave needs every earlier move to open
+// its way. It frees at most `largest` places, and there are two cases:
+// - No earlier move took a party out of this home, so until then it had at most its own.
+// - One did, which left it at most `nearer`. That can only have helped the last party by making way
+//   for a partner to arrive, so the other two moves are a trade.
 fn places_limited_by_moves(own: Int, nearer: Int, largest: Int) -> Int {
-  largest + max(own, nearer - 1)
+  max(own + largest, nearer + most_freed_by_trade(largest))
 }
