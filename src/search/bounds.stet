@@ -82,14 +82,20 @@ fn Bounds.find_who_can_follow(edit self, moves: Int) {
 }
 
 // Whether the party might fit in this home after this many other moves.
-fn Bounds.may_enter(self, party: Size, to: Size, moves: Int) -> Bool {
+inline fn Bounds.may_enter(self, party: Size, to: Size, moves: Int) -> Bool {
   @departures_needed(party, to, [], moves) is not none
 }
 
 // Returns a lower bound on how many more parties have to leave a home before this one can enter it,
 // once the `earlier` steps are done. 0 and 1 are exact. Returns none if `moves` more moves can't be
-// enough.
-pub fn Bounds.departures_needed(self, party: Size, to: Size, earlier: [Step], moves: Int) -> Int? {
+// enough. The search spends most of its time here, and is up to 8% slower unless this is inline.
+pub inline fn Bounds.departures_needed(
+  self,
+  party: Size,
+  to: Size,
+  earlier: [Step],
+  moves: Int,
+) -> Int? {
   (mover, home, moves_before) = (@summary.parties[party], @summary.homes[to], earlier.size + moves)
   if @supplies[moves_before].places[to].most < mover.profiles.size { return none }
   if mover.needs_room and @supplies[moves_before].rooms[to].most == 0 { return none }
