@@ -54,8 +54,8 @@ pub type MemberIds = List<Text>
   where 2 <= it.size <= max_members and Set.of(it).size == it.size,
     "must list 2 to 12 different ids"
 
-// Animals that stay together, in the order that staff gave. A rule in state.stet keeps them the
-// same as those that have its `bond_id`.
+// Animals that stay together, in the order that staff gave. A rule in state_rules.stet keeps them
+// the same as those that have its `bond_id`.
 pub data Bond { animal_ids: MemberIds }
 
 // Those that move as one: a bond, or an animal that has none. Each case holds the id.

@@ -53,8 +53,8 @@ fn rooms_taken_by(fosters: [Foster]) -> Size {
   parties.size
 }
 
-// `inspection` is the only one that counts. A rule in state.stet keeps it a copy of the latest.
-// `revision` is the household's.
+// `inspection` is the only one that counts. A rule in state_rules.stet keeps it a copy of the
+// latest. `revision` is the household's.
 pub data Home { household: Household, inspection: Inspection? = none, revision: Revision = "" }
 
 pub type Status = approved | not_inspected | failed_inspection | lapsed

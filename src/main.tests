@@ -45,7 +45,7 @@ fn set_up_shelter(_name: Str) -> Customer {
   Customer { people: [staff("ann"), staff("bob")] }
 }
 
-// This sends generated requests, and fails if one breaks a rule in state.stet, panics or gets
+// This sends generated requests, and fails if one breaks a rule in state_rules.stet, panics or gets
 // a 500.
 test "no sequence of requests breaks a rule" (seed: request_search.Seed) {
   request_search.run(with_server, seed, set_up_shelter)

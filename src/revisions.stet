@@ -5,7 +5,7 @@ import server/http { Request }
 import server/saved_state { Tx }
 
 // The id of the last edit, or "" if there has been none. Unlike a count, an id isn't given out
-// again after a restore from a backup. A rule in state.stet keeps it up to date.
+// again after a restore from a backup. A rule in state_rules.stet keeps it up to date.
 pub type Revision = Text
 
 // A revision only goes up, so even an edit that has been undone is noticed.

@@ -1,4 +1,7 @@
-// The stored data, and the rules that every change to it follows.
+// The stored data, and what can be read from it. state_rules.stet has the rules that every change
+// to it follows.
+part state_rules
+
 import server/saved_state { Tx }
 import server/store
 import ./animals { Animal, Bond, Foster, Party }
@@ -275,103 +278,4 @@ pub fn State.record_inspection(edit self, home_id: Str, id: Str, inspection: Ins
   @inspections.insert((home_id, inspection.inspected_at, id), inspection)
   latest = @latest_inspection(home_id)
   _ = @homes.update(home_id, home => { home.inspection = latest })
-}
-
-// Whether the bond lists the animal if, and only if, the animal has the bond's id.
-fn State.agrees_on(self, bond_id: Str, animal_id: Str) -> Bool {
-  (@bonds.get(bond_id) is some(bond) and bond.animal_ids.has(animal_id))
-    == (@animals.get(animal_id)?.bond_id is some(id) and id == bond_id)
-}
-
-pub State is saved_state.Stored {
-  // These are proved of every route, including any that is added later. They also run after every
-  // change, and if one is broken, nothing is saved.
-  fn rules(before: State, after: State, edit tx: Tx) {
-    // A new table won't compile until it's listed here. Give it a rule, or write `name: _`.
-    State { homes, animals, bonds, inspections } = after
-
-    // Only an arrival is judged. A home may stop suiting an animal that's already there.
-    arrivals_fit = animals.all_changes(before.animals, (id, was, row) => {
-      animal = row else return true
-      home_id = animal.home_id else return true
-      if was?.home_id == animal.home_id { return true }
-      homes.has(home_id) and after.concerns(id, tx.now).is_empty()
-    })
-
-    kept_arrivals_fit = tx.keeps_rule("an animal arrives only where it fits", arrivals_fit)
-    proved require kept_arrivals_fit
-
-    settling_stay = animals.all_changes(before.animals, (id, was, row) => {
-      row is none or was?.home_id == row?.home_id or not before.must_stay(id, tx.now)
-    })
-
-    kept_settling_stay =
-      tx.keeps_rule("an animal that's settling in stays, unless that's unsafe", settling_stay)
-    proved require kept_settling_stay
-
-    bonds_together = animals.all_changes(before.animals, (_, was, row) => {
-      animal = row else return true
-      bond_id = animal.bond_id else return true
-      (was?.bond_id == animal.bond_id and was?.home_id == animal.home_id)
-        or after.is_all_at(bond_id, animal.home_id)
-    })
-
-    kept_bonds_together = tx.keeps_rule("bonded animals are in the same place", bonds_together)
-    proved require kept_bonds_together
-
-    // This can be broken from either table.
-    members_listed = animals.all_changes(before.animals, (id, was, row) => {
-      was?.bond_id == row?.bond_id
-        or ((was?.bond_id is not some(left) or after.agrees_on(left, id))
-          and (row?.bond_id is not some(joined) or after.agrees_on(joined, id)))
-    })
-      and bonds.all_changes(before.bonds, (id, was, row) => {
-        listed: List<Text> = was?.animal_ids else []
-        lists: List<Text> = row?.animal_ids else []
-        listed.all(member => lists.has(member) or after.agrees_on(id, member))
-          and lists.all(member => listed.has(member) or after.agrees_on(id, member))
-      })
-
-    kept_members_listed = tx.keeps_rule("a bond lists just its members", members_listed)
-    proved require kept_members_listed
-
-    none_stranded = homes.all_changes(before.homes, (id, _, home) => {
-      home is not none or animals.count_by(it => it.home, id) == 0
-    })
-
-    kept_none_stranded =
-      tx.keeps_rule("a home isn't removed while it fosters an animal", none_stranded)
-    proved require kept_none_stranded
-
-    // This can be broken from either table. It also leaves no inspection without a home.
-    latest_counts = homes.all_changes(before.homes, (id, was, home) => {
-      was?.inspection == home?.inspection or home?.inspection == after.latest_inspection(id)
-    })
-      and inspections.all_changes(before.inspections, ((home_id, _, _), _, _) => {
-        homes.get(home_id)?.inspection == after.latest_inspection(home_id)
-      })
-
-    kept_latest_counts = tx.keeps_rule("a home goes by its latest inspection", latest_counts)
-    proved require kept_latest_counts
-
-    filed_by_time = inspections.all_changes(before.inspections, ((_, time, _), _, row) => {
-      inspection = row else return true
-      inspection.inspected_at == time
-    })
-
-    kept_filed_by_time = tx.keeps_rule("an inspection is filed under its own time", filed_by_time)
-    proved require kept_filed_by_time
-
-    edits_show = homes.all_changes(before.homes, (_, was, row) => {
-      (some(earlier), some(home)) = (was, row) else return true
-      revisions.keeps_up(earlier.household != home.household, earlier.revision, home.revision)
-    })
-      and animals.all_changes(before.animals, (_, was, row) => {
-        (some(earlier), some(animal)) = (was, row) else return true
-        revisions.keeps_up(earlier.profile != animal.profile, earlier.revision, animal.revision)
-      })
-
-    kept_edits_show = tx.keeps_rule("an edit, and nothing else, makes a new revision", edits_show)
-    proved require kept_edits_show
-  }
 }
