@@ -1,7 +1,7 @@
 // The routes for the shelter's animals.
 import error
 import json { Json }
-import server/http { Created, Reply, Request, Response, SignedIn }
+import server/http { Request, Response, SignedIn }
 import server/verbs { Verbs }
 import ./animals { Animal, Profile }
 import ./bonds

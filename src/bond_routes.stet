@@ -1,7 +1,7 @@
 // The routes for bonds.
 import error
 import json { Json }
-import server/http { Created, Reply, Request, Response, SignedIn }
+import server/http { Created, Request, Response, SignedIn }
 import server/verbs { Verbs }
 import ./animals { Bond, MemberIds }
 import ./bonds

@@ -2,7 +2,7 @@
 import error
 import format { Flat }
 import json { Json }
-import server/http { Created, Reply, Request, Response, SignedIn }
+import server/http { Created, Request, Response, SignedIn }
 import server/verbs { Verbs }
 import ./approvals { Approval }
 import ./fit { Obstacle }

@@ -12,7 +12,7 @@ pub fn join(
   new_id: Str,
   now: Moment,
 ) -> Text {
-  require state.animals.has(animal_id), animal_id != companion_id
+  proved require state.animals.has(animal_id), animal_id != companion_id
 
   // What staff are promised.
   spec start = (old state).shelter()

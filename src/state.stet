@@ -264,7 +264,7 @@ fn State.latest_inspection(self, home_id: Str) -> Inspection? {
 // `id` comes from `tx.new_id()`, and so sorts after those of the inspections that were entered
 // earlier. An old report that's entered late doesn't displace a newer one.
 pub fn State.record_inspection(edit self, home_id: Str, id: Str, inspection: Inspection) {
-  require @homes.has(home_id)
+  proved require @homes.has(home_id)
 
   // The inspection is filed, and nothing else changes but which one counts for this home.
   claim @inspections.row((home_id, inspection.inspected_at, id)) == some(inspection)
