@@ -88,10 +88,7 @@ fn change(
 ) -> Response {
   database.write(request, staff, (state, tx) => {
     var animal = error.found(state.animals.get(id))
-    revisions.check_if_match(request, id, animal.revision)
-    profile = patch.applied_to(animal.profile)
-    if profile != animal.profile { animal.revision = revisions.next(animal.revision, edit tx) }
-    animal.profile = profile
+    revisions.apply_patch(patch, request, id, edit animal.profile, edit animal.revision, edit tx)
     state.animals.put(id, animal)
     reply_with_etag(200, state, id, tx.now)
   })

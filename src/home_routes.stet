@@ -83,10 +83,7 @@ fn change(
 ) -> Response {
   database.write(request, staff, (state, tx) => {
     var home = error.found(state.homes.get(id))
-    revisions.check_if_match(request, id, home.revision)
-    household = patch.applied_to(home.household)
-    if household != home.household { home.revision = revisions.next(home.revision, edit tx) }
-    home.household = household
+    revisions.apply_patch(patch, request, id, edit home.household, edit home.revision, edit tx)
     state.homes.put(id, home)
     reply_with_etag(200, state, id, tx.now)
   })

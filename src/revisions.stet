@@ -1,6 +1,7 @@
 // Tells each version of a household or a profile from the others, so that a patch can be refused if
 // its sender hasn't seen the latest.
 import error
+import json { Json }
 import server/http { Request }
 import server/saved_state { Tx }
 
@@ -13,7 +14,25 @@ pub fn keeps_up(is_edited: Bool, before: Revision, after: Revision) -> Bool {
   if is_edited { after > before } else { after == before }
 }
 
-pub fn next(current: Revision, edit tx: Tx) -> Revision {
+// Applies a patch to the household or the profile of the row `id`, and gives it a new revision if
+// that changes it. Fails with a 412 before it reads the patch, if the sender's copy is out of date.
+pub fn apply_patch<T: Json + Owned + Equal + Copy>(
+  patch: http.Patch<T>,
+  request: Request,
+  id: Str,
+  edit value: T,
+  edit revision: Revision,
+  edit tx: Tx,
+) {
+  claim keeps_up(value != old value, old revision, revision)
+
+  check_if_match(request, id, revision)
+  patched = patch.applied_to(value)
+  if patched != value { revision = next(revision, edit tx) }
+  value = patched
+}
+
+fn next(current: Revision, edit tx: Tx) -> Revision {
   claim result > current
 
   id = tx.new_id()
@@ -29,8 +48,8 @@ fn version(id: Str, revision: Revision) -> http.Version {
 // It doesn't cover the rest of a reply, such as an approval, so it can't be used to answer a 304.
 pub fn etag(id: Str, revision: Revision) -> Text { version(id, revision).etag() }
 
-// Fails with a 412 if the request has an If-Match for another version. Call it inside the write.
-pub fn check_if_match(request: Request, id: Str, revision: Revision) {
+// Fails with a 412 if the request has an If-Match for another version.
+fn check_if_match(request: Request, id: Str, revision: Revision) {
   if request.header("if-match") is none { return }
   if request.check_preconditions(version(id, revision)) is not :full {
     fail error.new(412, "This has changed since you read it.", code: "precondition_failed")
