@@ -6,7 +6,7 @@ import server/verbs { Verbs }
 import ./animals { Animal, Profile }
 import ./bonds
 import ./fit { Obstacle }
-import ./paging { Page, Wanted }
+import ./paging { Page, PageQuery }
 import ./revisions
 import ./state { State, database }
 
@@ -48,19 +48,19 @@ fn reply_with_etag(status: u16, state: State, id: Str, now: Moment) -> Response 
   http.json_of(status, view_of(state, id, now)).header("etag", etag)
 }
 
-fn list(_: SignedIn<Text>, request: Request, wanted: Wanted) -> Page<AnimalView> {
+fn list(_: SignedIn<Text>, request: Request, query: PageQuery) -> Page<AnimalView> {
   now = Clock.now()
   database.read(request, state => {
     rows = state.animals.all()
-    Page.of(rows.page(wanted.from, wanted.limit, (id, _) => some(view_of(state, id, now))))
+    Page.of(rows.page(query.from, query.limit, (id, _) => some(view_of(state, id, now))))
   })
 }
 
 // Lists the fostered animals whose homes no longer suit them.
-fn list_concerns(_: SignedIn<Text>, request: Request, wanted: Wanted) -> Page<AnimalView> {
+fn list_concerns(_: SignedIn<Text>, request: Request, query: PageQuery) -> Page<AnimalView> {
   now = Clock.now()
   database.read(request, state => {
-    Page.of(state.animals.all().page(wanted.from, wanted.limit, (id, _) => {
+    Page.of(state.animals.all().page(query.from, query.limit, (id, _) => {
       if state.concerns(id, now).is_empty() { none } else { some(view_of(state, id, now)) }
     }))
   })
@@ -96,10 +96,10 @@ fn change(
 
 data Mark is Json { is_settling_in: Bool }
 
-fn mark(staff: SignedIn<Text>, request: Request, id: Str, wanted: Mark) -> Response {
+fn mark(staff: SignedIn<Text>, request: Request, id: Str, new_mark: Mark) -> Response {
   database.write(request, staff, (state, tx) => {
     var animal = error.found(state.animals.get(id))
-    animal.is_settling_in = wanted.is_settling_in
+    animal.is_settling_in = new_mark.is_settling_in
     state.animals.put(id, animal)
     http.json_of(200, view_of(state, id, tx.now))
   })

@@ -6,7 +6,7 @@ import server/verbs { Verbs }
 import ./animals { Bond, MemberIds }
 import ./bonds
 import ./origins { Origin }
-import ./paging { Page, Wanted }
+import ./paging { Page, PageQuery }
 import ./placements
 import ./refusals
 import ./state { database }
@@ -23,11 +23,9 @@ data BondView is Json { id: Text, animal_ids: List<Text> }
 
 fn view_of(id: Str, bond: Bond) -> BondView { BondView { id, animal_ids: bond.animal_ids } }
 
-fn list(_: SignedIn<Text>, request: Request, wanted: Wanted) -> Page<BondView> {
+fn list(_: SignedIn<Text>, request: Request, query: PageQuery) -> Page<BondView> {
   database.read(request, state => {
-    Page.of(
-      state.bonds.all().page(wanted.from, wanted.limit, (id, bond) => some(view_of(id, bond)))
-    )
+    Page.of(state.bonds.all().page(query.from, query.limit, (id, bond) => some(view_of(id, bond))))
   })
 }
 
@@ -51,15 +49,15 @@ data Joining { companion_id: Text, from: Origin? = none }
 // As in a plan, a null is refused, since it might be meant as the shelter.
 Joining is Json { null_is_none = false }
 
-fn join(staff: SignedIn<Text>, request: Request, id: Str, wanted: Joining) -> Response {
+fn join(staff: SignedIn<Text>, request: Request, id: Str, joining: Joining) -> Response {
   database.write(request, staff, (state, tx) => {
     if not state.animals.has(id) { fail error.not_found() }
-    if wanted.companion_id == id { fail error.bad_request("An animal can't join itself.") }
+    if joining.companion_id == id { fail error.bad_request("An animal can't join itself.") }
     bond_id = bonds.join(
       edit state,
       id,
-      wanted.from,
-      wanted.companion_id,
+      joining.from,
+      joining.companion_id,
       tx.new_id(),
       tx.now,
     ) catch e {

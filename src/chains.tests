@@ -1,5 +1,5 @@
 import ./animals { Animal }
-import ./fit { Barrier }
+import ./fit { PartyObstacle }
 import ./samples { animal, home, now }
 
 // The homes "a" to "c" have one place each. Cats live in "a" and "b", and a third is waiting.
@@ -19,7 +19,7 @@ fn refusal_of(take state: State, take moves: Moves) -> Refused? {
   none
 }
 
-const no_place = Refusal.does_not_fit([Barrier { obstacle: :full }])
+const no_place = Refusal.does_not_fit([PartyObstacle { obstacle: :full }])
 
 const a_to_b = Move { animal_id: "cat a", from: "a", to: "b" }
 const b_to_c = Move { animal_id: "cat b", from: "b", to: "c" }

@@ -39,19 +39,24 @@ pub fn obstacles(
 
 // An obstacle to a party. `animal_id` is the member of a bond that it keeps out, unless it's one
 // that the bond meets as a whole.
-pub data Barrier { obstacle: Obstacle, animal_id: Text? = none }
+pub data PartyObstacle { obstacle: Obstacle, animal_id: Text? = none }
 
 // Returns everything that keeps a party out of a home that fosters none of its members.
-pub fn barriers(home: Home, fosters: [Foster], members: [Foster], now: Moment) -> List<Barrier> {
+pub fn party_obstacles(
+  home: Home,
+  fosters: [Foster],
+  members: [Foster],
+  now: Moment,
+) -> List<PartyObstacle> {
   claim result.is_empty() == safety.all_fit(home, fosters, members, now)
-  claim safety.are_the_barriers(result, home, fosters, members, now)
-  claim every barrier: Barrier {
-    if safety.is_shared(barrier.obstacle) { result.count_of(barrier) <= 1 }
+  claim safety.are_the_party_obstacles(result, home, fosters, members, now)
+  claim every one: PartyObstacle {
+    if safety.is_shared(one.obstacle) { result.count_of(one) <= 1 }
   }
 
   once_if_shared(members.flat_map(member => {
     obstacles(home, fosters, member.profile, now, members.size)
-      .map(obstacle => Barrier.of(obstacle, member))
+      .map(obstacle => PartyObstacle.of(obstacle, member))
   }))
 }
 
@@ -59,21 +64,21 @@ fn Obstacle.is_shared(self) -> Bool {
   self is :not_inspected | :failed_inspection | :lapsed | :full | :no_separate_room
 }
 
-fn Barrier.of(obstacle: Obstacle, member: Foster) -> Barrier {
+fn PartyObstacle.of(obstacle: Obstacle, member: Foster) -> PartyObstacle {
   is_named = member.party is :bond(_) and not obstacle.is_shared()
-  Barrier { obstacle, animal_id: if is_named { member.id } else { none } }
+  PartyObstacle { obstacle, animal_id: if is_named { member.id } else { none } }
 }
 
-fn once_if_shared(all: [Barrier]) -> List<Barrier> {
+fn once_if_shared(all: [PartyObstacle]) -> List<PartyObstacle> {
   claim result.is_empty() == all.is_empty()
-  claim every barrier: Barrier { result.has(barrier) == all.has(barrier) }
-  claim every barrier: Barrier {
-    if safety.is_shared(barrier.obstacle) { result.count_of(barrier) <= 1 }
+  claim every one: PartyObstacle { result.has(one) == all.has(one) }
+  claim every one: PartyObstacle {
+    if safety.is_shared(one.obstacle) { result.count_of(one) <= 1 }
   }
 
-  var kept = List<Barrier>()
-  for barrier in all {
-    if not (barrier.obstacle.is_shared() and kept.has(barrier)) { kept.push(barrier) }
+  var kept = List<PartyObstacle>()
+  for one in all {
+    if not (one.obstacle.is_shared() and kept.has(one)) { kept.push(one) }
   }
 
   kept

@@ -8,7 +8,7 @@ import ./approvals { Approval }
 import ./fit { Obstacle }
 import ./homes { Home, Household }
 import ./inspections { Inspection, Notes, Outcome }
-import ./paging { Page, Wanted }
+import ./paging { Page, PageQuery }
 import ./revisions
 import ./state { State, database }
 
@@ -52,11 +52,11 @@ fn reply_with_etag(status: u16, state: State, id: Str, now: Moment) -> Response 
   http.json_of(status, view_of(state, id, now)).header("etag", etag)
 }
 
-fn list(_: SignedIn<Text>, request: Request, wanted: Wanted) -> Page<HomeView> {
+fn list(_: SignedIn<Text>, request: Request, query: PageQuery) -> Page<HomeView> {
   now = Clock.now()
   database.read(request, state => {
     Page.of(
-      state.homes.all().page(wanted.from, wanted.limit, (id, _) => some(view_of(state, id, now)))
+      state.homes.all().page(query.from, query.limit, (id, _) => some(view_of(state, id, now)))
     )
   })
 }
@@ -107,12 +107,12 @@ fn list_inspections(
   _: SignedIn<Text>,
   request: Request,
   id: Str,
-  wanted: Wanted,
+  query: PageQuery,
 ) -> Page<Inspection> {
   database.read(request, state => {
     if not state.homes.has(id) { fail error.not_found() }
     rows = state.inspections.all().under(id).reversed()
-    Page.of(rows.page(wanted.from, wanted.limit, (_, inspection) => some(copy inspection)))
+    Page.of(rows.page(query.from, query.limit, (_, inspection) => some(copy inspection)))
   })
 }
 

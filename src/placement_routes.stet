@@ -5,9 +5,9 @@ import server/http { Request, Response, SignedIn }
 import server/verbs { Verbs }
 import ./chains { Plan }
 import ./fit
-import ./paging { Page, Wanted }
+import ./paging { Page, PageQuery }
 import ./placements
-import ./refusals { BarrierView }
+import ./refusals { ObstacleView }
 import ./search
 import ./state { database }
 
@@ -20,18 +20,29 @@ pub fn add_routes(edit router: http.Router<Text>) {
   router.with(http.Options { slow: :finish }, group => group.read("GET /animals/:id/plan", propose))
 }
 
-data Option is Json { home_id: Text, name: Text, fits: Bool, obstacles: List<BarrierView> }
+data CandidateHome is Json { home_id: Text, name: Text, fits: Bool, obstacles: List<ObstacleView> }
 
 // Lists every home but the animal's own, with what would keep it or its bond out of each.
-fn list_homes(_: SignedIn<Text>, request: Request, id: Str, wanted: Wanted) -> Page<Option> {
+fn list_homes(
+  _: SignedIn<Text>,
+  request: Request,
+  id: Str,
+  query: PageQuery,
+) -> Page<CandidateHome> {
   now = Clock.now()
   database.read(request, state => {
     animal = error.found(state.animals.get(id))
     members = state.party_members(id)
-    Page.of(state.homes.all().page(wanted.from, wanted.limit, (home_id, home) => {
+    Page.of(state.homes.all().page(query.from, query.limit, (home_id, home) => {
       if animal.lives_in(home_id) { return none }
-      obstacles = refusals.views_of(fit.barriers(home, state.fosters_in(home_id), members, now))
-      some(Option { home_id, name: home.household.name, fits: obstacles.is_empty(), obstacles })
+      obstacles =
+        refusals.views_of(fit.party_obstacles(home, state.fosters_in(home_id), members, now))
+      some(CandidateHome {
+        home_id,
+        name: home.household.name,
+        fits: obstacles.is_empty(),
+        obstacles,
+      })
     }))
   })
 }

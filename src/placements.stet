@@ -1,6 +1,6 @@
 // Moves animals. Nothing else changes where an animal lives.
 import ./animals { Animal, Foster }
-import ./fit { Barrier }
+import ./fit { PartyObstacle }
 import ./safety
 import ./shelter { Shelter, is_in, party_of }
 import ./state { Housemates, State }
@@ -12,7 +12,7 @@ pub type Refusal =
   | not_there
   | bond_changed
   | settling_in
-  | does_not_fit(List<Barrier>)
+  | does_not_fit(List<PartyObstacle>)
 
 // Whether this is a true reason to refuse the move.
 pub spec fn is_reason(
@@ -28,11 +28,11 @@ pub spec fn is_reason(
     :already_there => shelter.animal(animal_id) is some(animal) and is_in(animal, to)
     :not_there | :bond_changed => false
     :settling_in => shelter.must_stay(animal_id, now)
-    :does_not_fit(barriers) => shelter.animal(animal_id) is some(animal)
+    :does_not_fit(obstacles) => shelter.animal(animal_id) is some(animal)
       and shelter.homes.row(to) is some(home)
-      and not barriers.is_empty()
-      and safety.are_the_barriers(
-        barriers,
+      and not obstacles.is_empty()
+      and safety.are_the_party_obstacles(
+        obstacles,
         home,
         shelter.fosters_in(to),
         shelter.members(party_of(animal_id, animal)),
@@ -113,8 +113,8 @@ pub fn move(edit state: State, animal_id: Str, to: Str, now: Moment) {
   if animal.lives_in(to) { fail Refusal.already_there }
   if state.must_stay(animal_id, now) { fail Refusal.settling_in }
   members = state.party_members(animal_id)
-  barriers = fit.barriers(home, state.fosters_in(to), members, now)
-  if not barriers.is_empty() { fail Refusal.does_not_fit(barriers) }
+  obstacles = fit.party_obstacles(home, state.fosters_in(to), members, now)
+  if not obstacles.is_empty() { fail Refusal.does_not_fit(obstacles) }
   proof shelter.move_harms_nobody(state.shelter(), animal_id, to, now)
   spec start = state.shelter()
   proof shelter.bond_excuses_nothing_else(start, animal_id, to, now)
@@ -161,14 +161,14 @@ pub spec fn is_reason_to_stay(
   now: Moment,
 ) -> Bool {
   if shelter.must_stay(animal_id, now) { return refusal is :settling_in }
-  refusal is :does_not_fit(barriers)
+  refusal is :does_not_fit(obstacles)
     and shelter.animal(animal_id) is some(animal)
     and shelter.animal(companion_id) is some(companion)
     and companion.home_id is some(to)
     and shelter.homes.row(to) is some(home)
-    and every barrier in barriers { barrier.animal_id is none }
+    and every one in obstacles { one.animal_id is none }
     and safety.are_the_obstacles(
-      barriers.map(barrier => barrier.obstacle),
+      obstacles.map(one => one.obstacle),
       home,
       shelter.fosters_beside(party_of(companion_id, companion), to),
       animal.profile,
@@ -208,7 +208,7 @@ pub fn move_in_with(edit state: State, animal_id: Str, companion_id: Str, now: M
     Housemates { members, others } = state.housemates(companion.party(companion_id), to)
     obstacles = fit.obstacles(home, others, animal.profile, now, members.size + 1)
     if not obstacles.is_empty() {
-      fail Refusal.does_not_fit(obstacles.map(obstacle => Barrier { obstacle }))
+      fail Refusal.does_not_fit(obstacles.map(obstacle => PartyObstacle { obstacle }))
     }
   }
 

@@ -5,7 +5,7 @@ import format { Flat }
 import json { Json }
 import server/http { Response }
 import ./bonds
-import ./fit { Barrier, Obstacle }
+import ./fit { Obstacle, PartyObstacle }
 import ./placements
 
 // Its body has just the `error` and `message` of the server's other errors.
@@ -20,7 +20,7 @@ pub fn of_bond(refusal: bonds.Refusal) -> error.Error {
 }
 
 // A refused move has the details too. It has a `step` only if it's part of a plan.
-data RefusalView is Json { error: Text, message: Text, step: Int?, obstacles: List<BarrierView> }
+data RefusalView is Json { error: Text, message: Text, step: Int?, obstacles: List<ObstacleView> }
 
 pub fn of_move(refusal: placements.Refusal, step: Int? = none) -> Response {
   (code, message) = match refusal {
@@ -33,15 +33,12 @@ pub fn of_move(refusal: placements.Refusal, step: Int? = none) -> Response {
     :does_not_fit(_) => ("does_not_fit", "The animal doesn't fit in that home.")
   }
 
-  obstacles: List<BarrierView> = if refusal is :does_not_fit(found) { views_of(found) } else { [] }
+  obstacles: List<ObstacleView> = if refusal is :does_not_fit(found) { views_of(found) } else { [] }
   http.json(409, json.encode(RefusalView { error: code, message, step, obstacles }))
 }
 
-pub data BarrierView is Json { obstacle: Flat<Obstacle>, animal_id: Text? }
+pub data ObstacleView is Json { obstacle: Flat<Obstacle>, animal_id: Text? }
 
-pub fn views_of(barriers: [Barrier]) -> List<BarrierView> {
-  barriers.map(barrier => BarrierView {
-    obstacle: Flat(barrier.obstacle),
-    animal_id: barrier.animal_id,
-  })
+pub fn views_of(obstacles: [PartyObstacle]) -> List<ObstacleView> {
+  obstacles.map(one => ObstacleView { obstacle: Flat(one.obstacle), animal_id: one.animal_id })
 }

@@ -82,7 +82,7 @@ pub fn compare(staff: TestClient, seed: u64) {
 
     trial.check_animals(who)
     trial.check_homes(at)
-    trial.check_options(who)
+    trial.check_candidates(who)
     _ = trial.checked_plan(who)
   }
 
@@ -372,17 +372,17 @@ fn Trial.check_homes(self, shown: Size) {
   }
 }
 
-data SeenOption is Json { home_id: Text, fits: Bool }
+data SeenCandidate is Json { home_id: Text, fits: Bool }
 
-fn Trial.check_options(self, who: Size) {
-  var expected = List<SeenOption>()
+fn Trial.check_candidates(self, who: Size) {
+  var expected = List<SeenCandidate>()
   for at, home_id in @home_ids {
     if @model.animals[who].home != at {
-      expected.push(SeenOption { home_id, fits: @model.fits(who, at) })
+      expected.push(SeenCandidate { home_id, fits: @model.fits(who, at) })
     }
   }
 
-  expect @list<SeenOption>("{@path_of(who)}/homes") == expected
+  expect @list<SeenCandidate>("{@path_of(who)}/homes") == expected
 }
 
 data SeenProposal is Json { finding: Text, plan: Plan? }

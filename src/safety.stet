@@ -2,7 +2,7 @@
 // that one slip can't change both.
 import time
 import ./animals { Foster, Group, Party, Profile }
-import ./fit { Barrier, Obstacle, Resident }
+import ./fit { Obstacle, PartyObstacle, Resident }
 import ./homes { Home, Household, Status }
 
 pub spec fn is_in(group: Group, animal: Profile) -> Bool {
@@ -183,26 +183,26 @@ pub spec fn is_shared(obstacle: Obstacle) -> Bool {
   }
 }
 
-pub spec fn is_named_for(barrier: Barrier, member: Foster) -> Bool {
-  if member.party is :alone(_) or is_shared(barrier.obstacle) {
-    barrier.animal_id is none
+pub spec fn is_named_for(one: PartyObstacle, member: Foster) -> Bool {
+  if member.party is :alone(_) or is_shared(one.obstacle) {
+    one.animal_id is none
   } else {
-    barrier.animal_id is some(id) and id == member.id
+    one.animal_id is some(id) and id == member.id
   }
 }
 
 // Every member's obstacles are given, under the right id, and nothing else is.
-pub spec fn are_the_barriers(
-  given: [Barrier],
+pub spec fn are_the_party_obstacles(
+  given: [PartyObstacle],
   home: Home,
   fosters: [Foster],
   members: [Foster],
   now: Moment,
 ) -> Bool {
-  every barrier: Barrier {
-    given.has(barrier) == any member in members {
-      is_named_for(barrier, member)
-        and stands_in_way(barrier.obstacle, home, fosters, member.profile, now, members.size)
+  every one: PartyObstacle {
+    given.has(one) == any member in members {
+      is_named_for(one, member)
+        and stands_in_way(one.obstacle, home, fosters, member.profile, now, members.size)
     }
   }
 }

@@ -136,10 +136,10 @@ test "a pair of loners is offered the home with two places, and clash there once
     (miso, tofu) =
       (add_animal("cat", restrictions: only_animal), add_animal("cat", restrictions: only_animal))
     pair = bond([miso, tofu])
-    options = staff().get("/animals/{tofu}/homes")
-    expect options.text_at("items.0.home_id") == a
-      and options.json_at("items.0.obstacles") == `[{"reason":"full"}]`
-    expect options.json_at("items.1.fits") == "true"
+    candidates = staff().get("/animals/{tofu}/homes")
+    expect candidates.text_at("items.0.home_id") == a
+      and candidates.json_at("items.0.obstacles") == `[{"reason":"full"}]`
+    expect candidates.json_at("items.1.fits") == "true"
 
     proposal = proposal_for(tofu)
     expect offers(proposal, "fits_now", from: "shelter", home: b) and goes_with(proposal, [miso])
