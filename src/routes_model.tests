@@ -3,7 +3,7 @@
 // them the right home, animal and time, and save and show what they should.
 import json { Json }
 import random
-import server/scenarios { TestClient, kill, start, wait }
+import server/scenarios { TestClient, wait }
 import ./animals { Profile }
 import ./chains { Plan }
 import ./homes { Household, Status }
@@ -11,6 +11,7 @@ import ./model { Model, ModelAnimal, ModelHome, Standing }
 import ./model_draws { Twist, twisted_model }
 import ./model_state { home_of, profile_of }
 import ./origins { Origin }
+import ./scenes/steps { restart }
 
 // The server's ids are in the order of the model's lists, which is the order that it lists them in.
 type Trial {
@@ -40,7 +41,7 @@ type Action =
   | end_bond
   | crash
 
-const steps = 22
+const step_count = 22
 
 pub fn compare(staff: TestClient, seed: u64) {
   var rng = random.new(seed)
@@ -57,7 +58,7 @@ pub fn compare(staff: TestClient, seed: u64) {
     trial.follow_plan(who)
   }
 
-  for _ in 0..steps {
+  for _ in 0..step_count {
     (who, at) = (rng.below(trial.animal_ids.size), rng.below(trial.home_ids.size))
     match Action.all[rng.below(Action.all.size)] {
       :place => trial.place(who, at)
@@ -74,10 +75,7 @@ pub fn compare(staff: TestClient, seed: u64) {
       :bond => trial.bond(trial.draw_members(who, edit rng))
       :join => trial.join(who, trial.draw_origin(who, edit rng), rng.below(trial.animal_ids.size))
       :end_bond => trial.end_bond(who)
-      :crash => {
-        kill()
-        start([])
-      }
+      :crash => restart()
     }
 
     trial.check_animals(who)
