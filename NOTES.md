@@ -76,7 +76,8 @@
 ### Patches and retries
 
 - A patch that changes nothing keeps the `ETag`. An edit that's later undone doesn't bring it back.
-- `If-Match` may list several tags. One that's blank, weak or unquoted matches nothing.
+- `If-Match` may list several tags. One that's blank, weak or unquoted matches nothing. A read
+  never gets a 304.
 - A repeat under an `Idempotency-Key` gets the first reply, whatever its `If-Match`. Another write
   under that key gets 409 `key_reused`.
 - One member of staff may have 700,000 keys at a time, and then gets a 429.
